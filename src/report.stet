@@ -1,0 +1,33 @@
+// What a node says about itself.
+import ./position { Name, Position }
+
+pub type Role = primary | replica
+
+// These needn't be in any order. A former primary has written more than it received, and a copy
+// that's restored from an archive has applied more.
+pub data Progress { written: Position, received: Position, applied: Position }
+
+pub data Report {
+  cluster: Name,
+  node: Name,
+  sent_at: Moment,  // by the node's clock, which puts its reports in order and dates nothing
+  role: Role,
+  progress: Progress,
+}
+
+// Reads "CLUSTER NODE UNIX_MS ROLE WRITTEN RECEIVED APPLIED".
+pub fn Report.parse(bytes: [u8]) -> Report? {
+  words = (try bytes.utf8()).words().list()
+  [cluster, node, sent_ms, role, written, received, applied] = words[..] else return none
+  Report {
+    cluster: try Name.of(cluster),
+    node: try Name.of(node),
+    sent_at: try Moment.checked_from_ms(try sent_ms.to_int()),
+    role: try Role.from_name(role),
+    progress: Progress {
+      written: try Position.parse(written),
+      received: try Position.parse(received),
+      applied: try Position.parse(applied),
+    },
+  }
+}
