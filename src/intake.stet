@@ -1,5 +1,7 @@
 // Receives the nodes' reports over UDP. A report is confirmed only once it's on disk.
+import codec
 import error
+import keys
 import net
 import tasks
 import server/rules
@@ -12,11 +14,11 @@ data Datagram { sender: net.Peer, bytes: List<u8> }
 
 // Gives each datagram a task, so that many reports share one write to the disk. Returns when it's
 // canceled or the socket fails.
-pub fn serve(socket: net.Socket) {
+pub fn serve(socket: net.Socket, key: keys.Key) {
   tasks.workers<Datagram>(
     limits: tasks.request_limits,
     () => next_datagram(socket),
-    datagram => handle_datagram(socket, datagram),
+    datagram => handle_datagram(socket, key, datagram),
   )
 }
 
@@ -29,9 +31,22 @@ fn next_datagram(socket: net.Socket) -> tasks.Next<Datagram> {
   }
 }
 
-fn handle_datagram(socket: net.Socket, datagram: Datagram) {
+// A sender's address can be forged, so a datagram that isn't signed gets no reply at all.
+fn handle_datagram(socket: net.Socket, key: keys.Key, datagram: Datagram) {
+  // Nothing is read as a report unless those very bytes were signed with the key.
+  claim before respond(signed) { keys.verify(key, signed, _) returned some(_) }
+
+  (signature_hex, rest) = datagram.bytes.cut(' ')
+  body = rest else return
+  signature = codec.from_hex(signature_hex) else return
+  verified = keys.verify(key, body, signature) catch e {
+    return Log.line("can't check a report's signature: {e}")
+  }
+
+  if verified is none { return }
+
   // A lost reply does no harm, since the node's next report says everything again.
-  _ = Udp.reply(socket, datagram.sender, "{respond(datagram.bytes)}\n")
+  _ = Udp.reply(socket, datagram.sender, "{respond(body)}\n")
 }
 
 fn respond(body: [u8]) -> Text {
