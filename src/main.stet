@@ -1,19 +1,21 @@
-// replica-lag --reports HOST:PORT [--data DIR]
+// replica-lag --reports HOST:PORT --listen HOST:PORT [--data DIR]
 //
 // Collects the log positions of database nodes. README.md describes the protocol.
 import cli
 import keys
 import net
-import serving
 import system
 import tasks
 import server/config
+import server/listener
 import server/saved_state
 import ./intake
 import ./state { database }
+import ./talk
 
 data Options is cli.Cli {
   reports: net.Address,  // where nodes send their reports, over UDP
+  listen: net.Address,   // where operators connect, over TCP
   data: cli.File?,       // the folder that holds the history (data by default)
 }
 
@@ -25,18 +27,33 @@ fn report_key() -> keys.Key {
   key
 }
 
-fn serve(options: Options, key: keys.Key) {
-  _serving = serving.begin()
+fn serve(options: Options, key: keys.Key, tokens: config.Tokens) {
   socket = net.listen_udp(options.reports.host, options.reports.port)
-  tasks.cancel_when(() => intake.serve(socket, key), () => { _ = Signal.wait_for_term() })
+  has_listened = listener.serve(
+    options.listen.host,
+    options.listen.port,
+    talk.options,
+    port => Console.line("listening on {options.listen.line_with_port(port)}"),
+    connection => talk.handle_connection(edit connection, tokens),
+    talk.send_goodbye,
+    background: () => {
+      intake.serve(socket, key)
+      if not tasks.is_canceled() {
+        Log.line("the socket for reports has failed")
+        tasks.quit(1)
+      }
+    },
+  )
+  if not has_listened { tasks.quit(1) }
 }
 
 fn main() {
   system.private_file_modes()
   options = cli.read<Options>("replica-lag")
   key = report_key()
+  tokens = config.tokens_from_env("TOKENS")
   data: Path = options.data?.path() else "data"
   with saved_state.Store = database.open_in(data) {
-    database.upkeep().run(() => serve(options, key))
+    database.upkeep().run(() => serve(options, key, tokens))
   }
 }

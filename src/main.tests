@@ -1,14 +1,26 @@
 // These tests run the real main on a simulated network, disk and clock.
 import codec
 import sha256
-import server/scenarios { udp_connect_to, write_bytes }
+import server/scenarios { checkpoint, send_sigterm, udp_connect_to, write_bytes }
 
 with scenarios
 
 const test_key = "a key for the nodes to share"
+const test_token = "0123456789abcdef0123456789abcdef"
 
 fn with_server(scenario: fn()) {
-  scenarios.run(main, settings: ["--reports", "127.0.0.1:8090", "REPORT_KEY={test_key}"], scenario)
+  scenarios.run(
+    main,
+    settings: [
+      "--reports",
+      "127.0.0.1:8090",
+      "--listen",
+      "127.0.0.1:8090",
+      "REPORT_KEY={test_key}",
+      "TOKENS=ann:{test_token}",
+    ],
+    scenario,
+  )
 }
 
 // Returns the reply, which is empty if there wasn't one.
@@ -21,6 +33,15 @@ fn stamped(node: Str, rest: Str) -> Text { "shop {node} {Clock.now().ms()} {rest
 
 fn signed(body: Str, key: Str = test_key) -> Text {
   "{codec.hex(sha256.hmac(key, body).to_send())} {body}"
+}
+
+fn report(node: Str, rest: Str) -> Text { send_datagram(node, signed(stamped(node, rest))) }
+
+// Signs in on a new connection, and returns the reply to one command.
+fn ask(command: Str) -> Text {
+  reply = write_bytes("operator", "auth {test_token}\r\n{command}\r\n", 2s).bytes().utf8_lossy()
+  scenarios.close("operator")
+  (reply.strip_prefix("ok 0\n") else panic("the token was refused")).trim_end()
 }
 
 test "a report is confirmed once" {
@@ -41,5 +62,40 @@ test "a forged report gets no reply, and isn't recorded" {
     }
 
     expect send_datagram("a", signed(body)) == "ok"
+  })
+}
+
+test "an operator sees each cluster once" {
+  with_server(() => {
+    expect ask("clusters") == "ok 0"
+    for node in ["shop a", "shop2 a", "mail a", "shop b"] {
+      body = "{node} {Clock.now().ms()} replica 1-p/5 1-p/5 1-p/5"
+      expect send_datagram("node", signed(body)) == "ok"
+    }
+
+    expect ask("clusters") == "ok 3\nmail\nshop\nshop2"
+  })
+}
+
+test "without a token, no command is run" {
+  with_server(() => {
+    reply = write_bytes("stranger", "{each("clusters", "auth ", "auth guess")}\nclusters\n", 1s)
+    expect reply.bytes() == "error denied\n" and reply.is_closed()
+  })
+}
+
+test "a line that isn't a command closes the connection" {
+  with_server(() => {
+    expect ask("{each("hello", "x".repeat(2_000))}\nclusters") == "error malformed"
+  })
+}
+
+test "a shutdown doesn't wait for an idle operator" {
+  with_server(() => {
+    expect report("a", "primary 1-a/5 1-a/5 1-a/5") == "ok"
+    expect write_bytes("idle", "auth {test_token}\n", 1s).bytes() == "ok 0\n"
+    since = checkpoint()
+    send_sigterm()
+    expect since.exit_codes() == [0] and checkpoint().at - since.at < 1000
   })
 }

@@ -29,6 +29,16 @@ pub State is saved_state.Stored {
   fn rules(_before: State, _after: State, edit _tx: saved_state.Tx) {}
 }
 
+pub fn State.cluster_names(self) -> List<Name> {
+  var names = List<Name>(), next = @nodes.all().limit(1).keys()
+  while next.first() is some((cluster, _)) {
+    names.push(cluster)
+    next = @nodes.all().after(cluster).limit(1).keys()
+  }
+
+  names
+}
+
 // If this fails, the State has to be discarded, as it is in a change to the database.
 pub fn State.record(edit self, report: Report, now: Moment) fails Refusal {
   @check_report(report, now)
