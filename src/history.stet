@@ -1,0 +1,71 @@
+// A cluster's branching history, which is the only way to compare positions on different branches.
+import ./position { Branch, Offset, Position }
+
+// `branch` has the log up to `origin`, and its own bytes from there on.
+pub data Promotion { branch: Branch, origin: Position }
+  where origin.branch.generation < branch.generation
+
+// Reads text such as "2-bravo=1-alpha/500".
+pub fn Promotion.parse(text: Str) -> Promotion? {
+  (branch_text, origin_text) = text.cut('=')
+  branch = try Branch.parse(branch_text)
+  origin = try Position.parse(try origin_text)
+  if origin.branch.generation >= branch.generation { return none }
+  Promotion { branch, origin }
+}
+
+// A branch has no origin if it's the cluster's first, or if nobody has reported its promotion yet.
+pub type History { origins: Map<Branch, Position> }
+  // So no branch is its own ancestor.
+  claim every branch, origin in @origins { origin.branch.generation < branch.generation }
+
+pub fn History.new(promotions: [Promotion]) -> History {
+  var history = History { origins: Map() }
+  for promotion in promotions { history.origins[promotion.branch] = promotion.origin }
+  history
+}
+
+// The branch whose primary wrote the byte at this index, in the log as `branch` has it. Two logs
+// have the same byte at an index only if it has the same writer.
+pub spec fn History.writer(self, branch: Branch, byte: Int) -> Branch {
+  decreases branch.generation
+  claim result == branch or result.generation < branch.generation
+
+  origin = @origins.get(branch) else return branch
+  if byte >= origin.offset { branch } else { @writer(origin.branch, byte) }
+}
+
+// The oldest ancestor of `branch` that's known.
+pub spec fn History.root(self, branch: Branch) -> Branch {
+  decreases branch.generation
+  claim result == branch or result.generation < branch.generation
+
+  origin = @origins.get(branch) else return branch
+  @root(origin.branch)
+}
+
+// Returns how many bytes two positions have in common, or none if no known promotions connect them.
+pub fn History.shared_bytes(self, a: Position, b: Position) -> Offset? {
+  claim (result is none) == (@root(a.branch) != @root(b.branch))
+  claim if result is some(size) { size <= a.offset and size <= b.offset }
+
+  // Of the bytes that both have, just those that one primary wrote count as shared.
+  claim if result is some(size) {
+    every byte in 0..min(a.offset, b.offset) {
+      (byte < size) == (@writer(a.branch, byte) == @writer(b.branch, byte))
+    }
+  }
+
+  if a.branch == b.branch { return min(a.offset, b.offset) }
+  if a.branch.generation >= b.branch.generation {
+    @shared_bytes(try @inherited_part(a), b)
+  } else {
+    @shared_bytes(a, try @inherited_part(b))
+  }
+}
+
+// The part of a position that its branch took over from its parent.
+fn History.inherited_part(self, whole: Position) -> Position? {
+  origin = try @origins.get(whole.branch)
+  Position { branch: origin.branch, offset: min(whole.offset, origin.offset) }
+}
