@@ -1,19 +1,35 @@
 // The operators' commands, and the lines that answer them.
+import ./position { Name }
 import ./state { database, State }
 
-pub type Command = clusters
+pub type Command = clusters | history(cluster: Name)
+
+// The command names something that no node has reported.
+pub data Missing {}
 
 pub fn Command.parse(line: [u8]) -> Command? {
   match (try line.utf8()).words().list() {
     ["clusters"] => :clusters
+    ["history", cluster] => :history(try Name.of(cluster))
     else => none
   }
 }
 
 pub fn Command.run(self) -> List<Text> {
+  state = database.state()
   match self {
-    :clusters => cluster_lines(database.state())
+    :clusters => state.cluster_names().map(name => "{name}")
+    :history(cluster) => history_lines(state, cluster)
   }
 }
 
-fn cluster_lines(state: State) -> List<Text> { state.cluster_names().map(name => "{name}") }
+fn history_lines(state: State, cluster: Name) -> List<Text> {
+  if not state.has_cluster(cluster) { fail Missing {} }
+  current = state.head(cluster)?.branch
+  state.branches.all().under(cluster).map(row => {
+    (_, branch) = row.key()
+    record = row.value()
+    origin = record.origin.map(at => "{at}") else "-"
+    "{branch} origin={origin} end={record.end} current={current == branch}"
+  })
+}

@@ -1,8 +1,14 @@
 import ./report { Report }
+import ./state { State }
 
 pub fn second(n: Int) -> Moment { Moment.from_seconds(n) }
 
 // A report from the cluster "shop". `rest` is the role and all that follows it.
 pub fn report_from(node: Str, sent_at: Moment, rest: Str) -> Report {
   Report.parse("shop {node} {sent_at.ms()} {rest}") else panic("the test's report is malformed")
+}
+
+// Records a report that's sent, and arrives, at this second.
+pub fn hear(edit state: State, at: Int, node: Str, rest: Str) {
+  state.record(report_from(node, second(at), rest), second(at))
 }

@@ -1,6 +1,7 @@
 // These tests run the real main on a simulated network, disk and clock.
 import codec
 import sha256
+import tasks
 import server/scenarios { checkpoint, send_sigterm, udp_connect_to, write_bytes }
 
 with scenarios
@@ -97,5 +98,39 @@ test "a shutdown doesn't wait for an idle operator" {
     since = checkpoint()
     send_sigterm()
     expect since.exit_codes() == [0] and checkpoint().at - since.at < 1000
+  })
+}
+
+test "an operator reads the branching history" {
+  with_server(() => {
+    expect ask("history shop") == "error missing"
+    expect report("a", "primary 1-a/600 1-a/0 1-a/0") == "ok"
+    expect report("b", "primary 2-b/550 1-a/500 1-a/500 2-b=1-a/500") == "ok"
+    expect ask("history shop").lines()
+      == ["ok 2", "1-a origin=- end=600 current=false", "2-b origin=1-a/500 end=550 current=true"]
+  })
+}
+
+test "whatever fails, a promotion is saved whole or not at all, and a confirmed one is kept" {
+  with_server(() => {
+    expect report("a", "primary 1-a/400 1-a/0 1-a/0") == "ok"
+    reply = simulate(() => report("b", "primary 2-b/550 1-a/500 1-a/500 2-b=1-a/500"))
+
+    listing = ask("history shop")
+    was_saved =
+      listing == "ok 2\n1-a origin=- end=500 current=false\n2-b origin=1-a/500 end=550 current=true"
+    was_dropped = listing == "ok 1\n1-a origin=- end=400 current=true"
+    expect was_saved or (was_dropped and reply != "ok")
+  })
+}
+
+test "when nodes give different branch points at once, just one is confirmed and kept" {
+  with_server(() => {
+    replies = simulate(only: [], () => {
+      tasks.map_index(3, i => report("n{i}", "replica 2-b/9 2-b/9 2-b/9 2-b=1-a/{i}"))
+    })
+
+    expect replies.sorted() == ["error conflict", "error conflict", "ok"]
+    expect replies.find("ok") is some(i) and ask("history shop").contains("2-b origin=1-a/{i} ")
   })
 }

@@ -16,7 +16,7 @@ pub data Branch { generation: Generation, primary: Name }
 // order, since equal offsets on different branches may stand for different bytes.
 pub data Position { branch: Branch, offset: Offset }
 
-pub Branch is Bytes
+pub Branch is Bytes, Ordered
 pub Position is Bytes
 
 pub Branch is Shown {

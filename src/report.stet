@@ -1,4 +1,5 @@
 // What a node says about itself.
+import ./history { Promotion }
 import ./position { Name, Position }
 
 pub type Role = primary | replica
@@ -7,19 +8,25 @@ pub type Role = primary | replica
 // that's restored from an archive has applied more.
 pub data Progress { written: Position, received: Position, applied: Position }
 
+pub fn Progress.positions(self) -> List<Position> { [@written, @received, @applied] }
+
 pub data Report {
   cluster: Name,
   node: Name,
   sent_at: Moment,  // by the node's clock, which puts its reports in order and dates nothing
   role: Role,
   progress: Progress,
+  promotions: List<Promotion>,
 }
 
-// Reads "CLUSTER NODE UNIX_MS ROLE WRITTEN RECEIVED APPLIED".
+// Reads "CLUSTER NODE UNIX_MS ROLE WRITTEN RECEIVED APPLIED [PROMOTION...]".
 pub fn Report.parse(bytes: [u8]) -> Report? {
   words = (try bytes.utf8()).words().list()
-  [cluster, node, sent_ms, role, written, received, applied] = words[..] else return none
-  Report {
+  [cluster, node, sent_ms, role, written, received, applied, ..] = words[..] else return none
+  var promotions = List<Promotion>()
+  for word in words[7..] { promotions.push(try Promotion.parse(word)) }
+
+  report = Report {
     cluster: try Name.of(cluster),
     node: try Name.of(node),
     sent_at: try Moment.checked_from_ms(try sent_ms.to_int()),
@@ -29,5 +36,13 @@ pub fn Report.parse(bytes: [u8]) -> Report? {
       received: try Position.parse(received),
       applied: try Position.parse(applied),
     },
+    promotions,
   }
+
+  // If two primaries wrote on one branch, its offsets would stand for two different logs.
+  if report.role is :primary and report.progress.written.branch.primary != report.node {
+    return none
+  }
+
+  report
 }

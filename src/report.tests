@@ -17,3 +17,13 @@ test "a report with a missing, extra or bad word isn't read" {
   )
   expect Report.parse(text) is none
 }
+
+test "a report may end with promotions" {
+  report =
+    Report.parse("shop c 1 primary 3-c/9 2-b/8 2-b/8 2-b=1-a/5 3-c=2-b/8") else panic("it's valid")
+  expect report.promotions.map(promotion => "{promotion.origin}") == ["1-a/5", "2-b/8"]
+}
+
+test "a primary can only write on a branch of its own" {
+  expect Report.parse("shop b 1 primary 1-a/9 1-a/8 1-a/8") is none
+}

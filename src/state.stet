@@ -1,23 +1,34 @@
 // The stored data, and how a report changes it.
 import server/saved_state
 import server/store
-import ./position { Name }
+import ./history { History, Promotion }
+import ./position { Branch, Name, Offset, Position }
 import ./report { Progress, Report, Role }
 
 const max_nodes_per_cluster = 100
+const max_branches_per_cluster = 1_000
 
 // This bounds how long a captured report can be replayed, and how long one that's stamped in the
 // future can make its node's later reports look stale.
 const max_clock_difference = 10s
 
 // Why a report wasn't recorded. README.md explains each.
-pub type Refusal = clock | stale | full
+pub type Refusal = clock | stale | conflict | rewound | full
 
 // A node's latest report.
 pub data Node { sent_at: Moment, heard_at: Moment, role: Role, progress: Progress }
 
+pub data BranchRecord {
+  origin: Position? = none,
+  end: Offset = 0,      // the furthest that any node has reported
+  written: Offset = 0,  // the furthest that its own primary has reported
+}
+
 // Every key begins with the cluster's name.
-pub type State { pub readonly nodes: store.Table<(Name, Name), Node> = store.Table() }
+pub type State {
+  pub readonly nodes: store.Table<(Name, Name), Node> = store.Table(),
+  pub readonly branches: store.Table<(Name, Branch), BranchRecord> = store.Table(),
+}
 
 pub State is store.Tables
 
@@ -26,23 +37,75 @@ pub const database = saved_state.Database<State>.new()
 pub fn State.new() -> State { State {} }
 
 pub State is saved_state.Stored {
-  fn rules(_before: State, _after: State, edit _tx: saved_state.Tx) {}
+  fn rules(before: State, after: State, edit tx: saved_state.Tx) {
+    history_only_grows = after.branches.all_changes(before.branches, (_, old_row, new_row) => {
+      earlier = old_row else return true
+      later = new_row else return false
+      later.end >= earlier.end and (earlier.origin is none or later.origin == earlier.origin)
+    })
+
+    tx.guard_rule("no branch point moves, and no branch gets shorter", history_only_grows)
+  }
 }
 
+// ## Reading
+
+pub fn State.has_cluster(self, cluster: Name) -> Bool { @branches.count_under(cluster) > 0 }
+
 pub fn State.cluster_names(self) -> List<Name> {
-  var names = List<Name>(), next = @nodes.all().limit(1).keys()
+  var names = List<Name>(), next = @branches.all().limit(1).keys()
   while next.first() is some((cluster, _)) {
     names.push(cluster)
-    next = @nodes.all().after(cluster).limit(1).keys()
+    next = @branches.all().after(cluster).limit(1).keys()
   }
 
   names
 }
 
+pub fn State.history(self, cluster: Name) -> History {
+  var promotions = List<Promotion>()
+  for ((_, branch), record) in @branches.all().under(cluster).to_list() {
+    if record.origin is some(origin) { promotions.push(Promotion { branch, origin }) }
+  }
+
+  History(promotions)
+}
+
+// Returns the end of the current history, which is on the branch with the highest generation. If
+// several have that, there's no head unless just one of them still has its primary.
+pub fn State.head(self, cluster: Name) -> Position? {
+  var rivals = List<Position>()
+  for row in @branches.all().under(cluster).reversed() {
+    (_, branch) = row.key()
+    if rivals.first() is some(newest) and branch.generation < newest.branch.generation { break }
+    rivals.push(Position { branch, offset: row.value().end })
+  }
+
+  if rivals.size > 1 {
+    rivals.retain(rival => @primary_of(cluster, rival.branch) is not none)
+  }
+
+  if rivals.size == 1 { rivals[0] } else { none }
+}
+
+// Returns the node that started this branch, if its latest report says that it's still writing it.
+pub fn State.primary_of(self, cluster: Name, branch: Branch) -> Node? {
+  node = try @nodes.get((cluster, branch.primary))
+  if node.role is :primary and node.progress.written.branch == branch { node } else { none }
+}
+
+// ## Recording a report
+
 // If this fails, the State has to be discarded, as it is in a change to the database.
 pub fn State.record(edit self, report: Report, now: Moment) fails Refusal {
+  cluster = report.cluster
   @check_report(report, now)
-  @nodes.put((report.cluster, report.node), Node {
+  for promotion in report.promotions { @add_promotion(cluster, promotion) }
+  for reached in report.progress.positions() { @extend_branch(cluster, reached) }
+  if report.role is :primary { @advance_primary(cluster, report.progress.written) }
+  if @branches.count_under(cluster) > max_branches_per_cluster { fail :full }
+
+  @nodes.put((cluster, report.node), Node {
     sent_at: report.sent_at,
     heard_at: now,
     role: report.role,
@@ -56,5 +119,35 @@ fn State.check_report(self, report: Report, now: Moment) fails Refusal {
     if report.sent_at <= previous.sent_at { fail :stale }
   } else if @nodes.count_under(report.cluster) >= max_nodes_per_cluster {
     fail :full
+  }
+}
+
+fn State.add_promotion(edit self, cluster: Name, promotion: Promotion) fails Refusal {
+  Promotion { branch, origin } = promotion
+  var record = @branches.get((cluster, branch)) else BranchRecord {}
+  if record.origin == origin { return }
+  if record.origin is not none { fail :conflict }
+  record.origin = origin
+  @branches.put((cluster, branch), record)
+
+  // A branch point shows that both branches got that far, even if no other report does.
+  @extend_branch(cluster, origin)
+  @extend_branch(cluster, Position { branch, offset: origin.offset })
+}
+
+// Any node's report can do this, since a primary may die before it reports what it has sent.
+fn State.extend_branch(edit self, cluster: Name, reached: Position) {
+  key = (cluster, reached.branch)
+  known = @branches.get(key)
+  if known is some(record) and reached.offset <= record.end { return }
+  @branches.put(key, BranchRecord { ..(known else BranchRecord {}), end: reached.offset })
+}
+
+fn State.advance_primary(edit self, cluster: Name, written: Position) fails Refusal {
+  key = (cluster, written.branch)
+  record = @branches.get(key) else panic("the report's branches have been added")
+  if written.offset < record.written { fail :rewound }
+  if written.offset > record.written {
+    @branches.put(key, BranchRecord { ..record, written: written.offset })
   }
 }

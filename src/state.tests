@@ -1,12 +1,10 @@
-import ./helpers { report_from, second }
+import ./helpers { hear, report_from, second }
 
-fn State.hear(edit self, at: Int, node: Str, rest: Str) {
-  @record(report_from(node, second(at), rest), second(at))
-}
+fn head_text(state: State) -> Text { state.head("shop").map(head => "{head}") else "contested" }
 
 test "a report that's repeated or overtaken is refused" {
   var state = State()
-  state.hear(5, "b", "replica 1-a/9 1-a/9 1-a/9")
+  hear(edit state, 5, "b", "replica 1-a/9 1-a/9 1-a/9")
   late = report_from("b", second(each(4, 5)), "replica 1-a/1 1-a/1 1-a/1")
   expect state.record(late, second(6)) fails :stale
   expect state.nodes.get(("shop", "b"))?.heard_at == second(5)
@@ -21,7 +19,74 @@ test "a report from a wrong clock is refused, and doesn't block the next one" {
 
 test "a full cluster takes no new node, and still hears its own" {
   var state = State()
-  for i in 0..100 { state.hear(1, "n{i}", "replica 1-a/1 1-a/1 1-a/1") }
-  expect state.hear(2, "extra", "replica 1-a/1 1-a/1 1-a/1") fails :full
-  state.hear(2, "n0", "replica 1-a/2 1-a/2 1-a/2")
+  for i in 0..100 { hear(edit state, 1, "n{i}", "replica 1-a/1 1-a/1 1-a/1") }
+  expect hear(edit state, 2, "extra", "replica 1-a/1 1-a/1 1-a/1") fails :full
+  hear(edit state, 2, "n0", "replica 1-a/2 1-a/2 1-a/2")
+}
+
+test "a promotion moves the head to its branch, however far the old primary goes on" {
+  var state = State()
+  hear(edit state, 1, "a", "primary 1-a/600 1-a/0 1-a/0")
+  expect head_text(state) == "1-a/600"
+  hear(edit state, 2, "b", "primary 2-b/510 1-a/500 1-a/500 2-b=1-a/500")
+  hear(edit state, 3, "a", "primary 1-a/9000 1-a/0 1-a/0")
+  expect head_text(state) == "2-b/510"
+}
+
+test "a copy can be the first to tell of a position or a promotion" {
+  var state = State()
+  hear(edit state, 1, "a", "primary 9-a/100 9-a/0 9-a/0")
+  hear(edit state, 2, "c", "replica 9-a/110 9-a/120 9-a/90")
+  expect head_text(state) == "9-a/120"
+  hear(edit state, 3, "c", "replica 9-a/110 9-a/120 9-a/90 10-b=9-a/130")
+  expect head_text(state) == "10-b/130"
+}
+
+test "two promotions to one generation leave no head until one primary steps down" {
+  var state = State()
+  hear(edit state, 1, "b", "primary 2-b/510 1-a/500 1-a/500 2-b=1-a/500")
+  hear(edit state, 1, "c", "primary 2-c/520 1-a/500 1-a/500 2-c=1-a/500")
+  expect head_text(state) == "contested"
+  hear(edit state, 2, "c", "replica 2-c/520 1-a/500 1-a/500")
+  expect head_text(state) == "2-b/510"
+}
+
+test "a branch point can come late or twice, but can't be changed" {
+  var state = State()
+  hear(edit state, 1, "c", "replica 2-b/510 2-b/510 2-b/510")
+  for at in [2, 3] {
+    hear(edit state, at, "c", "replica 2-b/510 2-b/510 2-b/510 2-b=1-a/500")
+  }
+
+  moved = "replica 2-b/510 2-b/510 2-b/510 2-b={each("1-a/501", "1-z/500")}"
+  expect hear(edit state, 4, "c", moved) fails :conflict
+}
+
+test "a primary can't go back on its branch, though a copy can" {
+  var state = State()
+  hear(edit state, 1, "a", "primary 1-a/100 1-a/0 1-a/0")
+  hear(edit state, 2, "a", "replica 1-a/50 1-a/50 1-a/50")
+  expect hear(edit state, 3, "a", "primary 1-a/99 1-a/0 1-a/0") fails :rewound
+}
+
+test "a cluster has room for a thousand branches" {
+  var state = State()
+  for n in 1..=1_000 { hear(edit state, n, "a", "primary {n}-a/1 {n}-a/1 {n}-a/1") }
+  expect hear(edit state, 1_001, "a", "primary 1001-a/1 1-a/1 1-a/1") fails :full
+}
+
+test "the store's own rule refuses to move a branch point, or to shorten or drop a branch" {
+  var before = State()
+  hear(edit before, 1, "b", "primary 2-b/510 1-a/500 1-a/500 2-b=1-a/500")
+  key: (Name, Branch) = ("shop", Branch { generation: 2, primary: "b" })
+
+  var after = copy before, tx = saved_state.fake_tx("", Moment.epoch())
+  match each("move", "shorten", "drop") {
+    "move" => _ = after.branches.update(key, record => { record.origin = Position.parse("1-a/7") })
+    "shorten" => _ = after.branches.update(key, record => { record.end = 509 })
+    else => after.branches.remove(key)
+  }
+
+  saved_state.run_rules(before, after, edit tx)
+  expect tx.broken_rule is not none
 }

@@ -3,7 +3,7 @@ import net
 import server/auth_throttle
 import server/config
 import server/listener
-import ./commands { Command }
+import ./commands { Command, Missing }
 
 const max_line_size = 1_024
 
@@ -27,8 +27,12 @@ pub fn handle_connection(edit connection: listener.Connection, tokens: config.To
     connection.mark_idle()  // A shutdown doesn't wait for a connection that is between requests.
     line = connection.read_line(max_line_size)
     command = Command.parse(line) else return connection.send("error malformed\n")
-    connection.send(listing(command.run()))
+    connection.send(respond(command))
   }
+}
+
+fn respond(command: Command) -> Text {
+  listing(command.run()) catch Missing(_) { "error missing\n" }
 }
 
 fn listing(lines: [Text]) -> Text {
