@@ -1,8 +1,8 @@
 // The operators' commands, and the lines that answer them.
-import ./position { Name }
+import ./position { Name, Position }
 import ./state { database, State }
 
-pub type Command = clusters | history(cluster: Name)
+pub type Command = clusters | history(cluster: Name) | date(cluster: Name, reached: Position)
 
 // The command names something that no node has reported.
 pub data Missing {}
@@ -11,6 +11,7 @@ pub fn Command.parse(line: [u8]) -> Command? {
   match (try line.utf8()).words().list() {
     ["clusters"] => :clusters
     ["history", cluster] => :history(try Name.of(cluster))
+    ["date", cluster, reached] => :date(try Name.of(cluster), try Position.parse(reached))
     else => none
   }
 }
@@ -20,6 +21,7 @@ pub fn Command.run(self) -> List<Text> {
   match self {
     :clusters => state.cluster_names().map(name => "{name}")
     :history(cluster) => history_lines(state, cluster)
+    :date(cluster, reached) => [date_line(state, cluster, reached)]
   }
 }
 
@@ -32,4 +34,9 @@ fn history_lines(state: State, cluster: Name) -> List<Text> {
     origin = record.origin.map(at => "{at}") else "-"
     "{branch} origin={origin} end={record.end} current={current == branch}"
   })
+}
+
+fn date_line(state: State, cluster: Name, reached: Position) -> Text {
+  date = state.date_of(cluster, state.history(cluster), reached) else fail Missing {}
+  if date.is_late { "{date.at} or earlier" } else { "{date.at}" }
 }

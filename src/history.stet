@@ -64,6 +64,17 @@ pub fn History.shared_bytes(self, a: Position, b: Position) -> Offset? {
   }
 }
 
+// Returns the position's own branch, and each ancestor that has all of the position too.
+pub fn History.branches_holding(self, held: Position) -> List<Branch> {
+  var branches: List<Branch> = [held.branch], branch = held.branch
+  while @origins.get(branch) is some(origin) and held.offset <= origin.offset {
+    branch = origin.branch
+    branches.push(branch)
+  }
+
+  branches
+}
+
 // The part of a position that its branch took over from its parent.
 fn History.inherited_part(self, whole: Position) -> Position? {
   origin = try @origins.get(whole.branch)

@@ -1,6 +1,7 @@
 // The stored data, and how a report changes it.
 import server/saved_state
 import server/store
+import ./dates { Date, Dates }
 import ./history { History, Promotion }
 import ./position { Branch, Name, Offset, Position }
 import ./report { Progress, Report, Role }
@@ -12,11 +13,17 @@ const max_branches_per_cluster = 1_000
 // future can make its node's later reports look stale.
 const max_clock_difference = 10s
 
+// A node that hasn't been heard for longer than this is silent.
+const max_silence = 10s
+
 // Why a report wasn't recorded. README.md explains each.
 pub type Refusal = clock | stale | conflict | rewound | full
 
 // A node's latest report.
 pub data Node { sent_at: Moment, heard_at: Moment, role: Role, progress: Progress }
+
+// A report from the future means that the clock was set back, so its age isn't known.
+pub fn Node.is_reporting(self, now: Moment) -> Bool { 0s <= now - @heard_at <= max_silence }
 
 pub data BranchRecord {
   origin: Position? = none,
@@ -28,6 +35,7 @@ pub data BranchRecord {
 pub type State {
   pub readonly nodes: store.Table<(Name, Name), Node> = store.Table(),
   pub readonly branches: store.Table<(Name, Branch), BranchRecord> = store.Table(),
+  dates: Dates = Dates(),
 }
 
 pub State is store.Tables
@@ -94,14 +102,24 @@ pub fn State.primary_of(self, cluster: Name, branch: Branch) -> Node? {
   if node.role is :primary and node.progress.written.branch == branch { node } else { none }
 }
 
+// Returns when the log was first known to have reached a position, on whichever branch. There's no
+// date for the empty log, or for a position that nobody has reached.
+pub fn State.date_of(self, cluster: Name, history: History, reached: Position) -> Date? {
+  record = try @branches.get((cluster, reached.branch))
+  if reached.offset == 0 or reached.offset > record.end { return none }
+  sightings = history.branches_holding(reached)
+    .filter_map(branch => @dates.of_byte(cluster, branch, reached.offset - 1))
+  sightings.min_by(date => date.at)
+}
+
 // ## Recording a report
 
 // If this fails, the State has to be discarded, as it is in a change to the database.
 pub fn State.record(edit self, report: Report, now: Moment) fails Refusal {
   cluster = report.cluster
   @check_report(report, now)
-  for promotion in report.promotions { @add_promotion(cluster, promotion) }
-  for reached in report.progress.positions() { @extend_branch(cluster, reached) }
+  for promotion in report.promotions { @add_promotion(cluster, promotion, now) }
+  for reached in report.progress.positions() { @extend_branch(cluster, reached, now) }
   if report.role is :primary { @advance_primary(cluster, report.progress.written) }
   if @branches.count_under(cluster) > max_branches_per_cluster { fail :full }
 
@@ -122,25 +140,33 @@ fn State.check_report(self, report: Report, now: Moment) fails Refusal {
   }
 }
 
-fn State.add_promotion(edit self, cluster: Name, promotion: Promotion) fails Refusal {
+fn State.add_promotion(edit self, cluster: Name, promotion: Promotion, now: Moment) fails Refusal {
   Promotion { branch, origin } = promotion
-  var record = @branches.get((cluster, branch)) else BranchRecord {}
-  if record.origin == origin { return }
-  if record.origin is not none { fail :conflict }
-  record.origin = origin
-  @branches.put((cluster, branch), record)
 
   // A branch point shows that both branches got that far, even if no other report does.
-  @extend_branch(cluster, origin)
-  @extend_branch(cluster, Position { branch, offset: origin.offset })
+  @extend_branch(cluster, origin, now)
+  @extend_branch(cluster, Position { branch, offset: origin.offset }, now)
+
+  record = @branches.get((cluster, branch)) else panic("the branch has just been added")
+  if record.origin == origin { return }
+  if record.origin is not none { fail :conflict }
+  @branches.put((cluster, branch), BranchRecord { ..record, origin })
 }
 
 // Any node's report can do this, since a primary may die before it reports what it has sent.
-fn State.extend_branch(edit self, cluster: Name, reached: Position) {
+fn State.extend_branch(edit self, cluster: Name, reached: Position, now: Moment) {
   key = (cluster, reached.branch)
   known = @branches.get(key)
-  if known is some(record) and reached.offset <= record.end { return }
-  @branches.put(key, BranchRecord { ..(known else BranchRecord {}), end: reached.offset })
+  record = known else BranchRecord {}
+  if reached.offset > record.end {
+    was_watched = known is not none
+      and @nodes.get((cluster, reached.branch.primary)) is some(primary)
+      and primary.is_reporting(now)
+    @dates.add(cluster, reached.branch, record.end, Date { at: now, is_late: not was_watched })
+    @branches.put(key, BranchRecord { ..record, end: reached.offset })
+  } else if known is none {
+    @branches.insert(key, record)
+  }
 }
 
 fn State.advance_primary(edit self, cluster: Name, written: Position) fails Refusal {

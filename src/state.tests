@@ -90,3 +90,39 @@ test "the store's own rule refuses to move a branch point, or to shorten or drop
   saved_state.run_rules(before, after, edit tx)
   expect tx.broken_rule is not none
 }
+
+fn date_at(state: State, text: Str) -> Date? {
+  state.date_of("shop", state.history("shop"), Position.parse(text) else panic("it's valid"))
+}
+
+test "a position keeps the date of the first report that reached it, through a promotion" {
+  var state = State()
+  for (at, end) in [(1, 100), (2, 200), (3, 200), (4, 300)] {
+    hear(edit state, at, "a", "primary 1-a/{end} 1-a/0 1-a/0")
+  }
+
+  hear(edit state, 5, "b", "replica 1-a/200 1-a/200 1-a/200")
+  hear(edit state, 6, "b", "primary 2-b/250 1-a/200 1-a/200 2-b=1-a/200")
+  expect date_at(state, each("1-a/101", "1-a/200", "2-b/200"))?.at == second(2)
+  expect date_at(state, "1-a/201") == Date { at: second(4), is_late: false }
+  expect date_at(state, "2-b/201") == Date { at: second(6), is_late: false }
+  expect date_at(state, each("1-a/0", "1-a/301", "2-b/251", "3-c/1")) is none
+}
+
+test "a date is late if nobody was watching when the bytes were written" {
+  var state = State()
+  for (at, end) in [(1, 100), (11, 200), (22, 300)] {
+    hear(edit state, at, "a", "primary 1-a/{end} 1-a/0 1-a/0")
+  }
+
+  expect date_at(state, "1-a/100")?.is_late == true
+  expect date_at(state, "1-a/200")?.is_late == false
+  expect date_at(state, "1-a/300")?.is_late == true
+}
+
+test "dates stay in order when the clock is set back" {
+  var state = State()
+  hear(edit state, 20, "a", "primary 1-a/100 1-a/0 1-a/0")
+  state.record(report_from("a", second(21), "primary 1-a/200 1-a/0 1-a/0"), second(15))
+  expect date_at(state, "1-a/200") == Date { at: second(20), is_late: true }
+}
