@@ -2,6 +2,12 @@
 import server/store
 import ./position { Branch, Name, Offset }
 
+// Thinning moves a date by at most one part in this many of its age.
+const precision = 20
+
+// A branch is thinned whenever its number of marks reaches a multiple of this.
+const thinning_interval = 64
+
 // `is_late` means that the primary wasn't reporting just before, so the bytes may be much older.
 pub data Date { at: Moment, is_late: Bool }
 
@@ -17,10 +23,29 @@ pub fn Dates.add(edit self, cluster: Name, branch: Branch, start: Offset, date: 
   // Later bytes never get an earlier date, even if the clock has been set back.
   at = @of_byte(cluster, branch, start).map(previous => max(previous.at, date.at)) else date.at
   @marks.insert((cluster, branch, start), Date { ..date, at })
+  if @marks.count_under((cluster, branch)) % thinning_interval == 0 { @thin(cluster, branch, at) }
 }
 
 // The caller has to know that the branch has reached this byte, since the last mark has no end.
 pub fn Dates.of_byte(self, cluster: Name, branch: Branch, byte: Offset) -> Date? {
   var earlier = @marks.all().under((cluster, branch)).through((cluster, branch, byte)).reversed()
   (try earlier.next()).value()
+}
+
+// Keeps fewer marks the older they are, so their number grows with the logarithm of the branch's
+// age. A dropped mark's bytes take the date of the mark before, so no copy's lag gets smaller.
+fn Dates.thin(edit self, cluster: Name, branch: Branch, now: Moment) {
+  marks = @marks.all().under((cluster, branch)).to_list()
+  var kept_at = marks[0].1.at
+  for i in 1..marks.size - 1 {
+    (key, date) = marks[i]
+
+    // This mark may already stand for dropped ones, whose dates went up to the next mark's.
+    latest_at = marks[i + 1].1.at
+    if (latest_at - kept_at) * precision <= now - latest_at {
+      @marks.remove(key)
+    } else {
+      kept_at = date.at
+    }
+  }
 }
