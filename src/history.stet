@@ -46,6 +46,8 @@ pub spec fn History.root(self, branch: Branch) -> Branch {
 
 // Returns how many bytes two positions have in common, or none if no known promotions connect them.
 pub fn History.shared_bytes(self, a: Position, b: Position) -> Offset? {
+  claim terminates
+  decreases a.branch.generation + b.branch.generation
   claim (result is none) == (@root(a.branch) != @root(b.branch))
   claim if result is some(size) { size <= a.offset and size <= b.offset }
 
