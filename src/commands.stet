@@ -1,8 +1,13 @@
 // The operators' commands, and the lines that answer them.
 import ./position { Name, Position }
 import ./state { database, State }
+import ./status { Figures, MaxLag, Span, Survey }
 
-pub type Command = clusters | history(cluster: Name) | date(cluster: Name, reached: Position)
+pub type Command =
+  | clusters
+  | status(cluster: Name)
+  | history(cluster: Name)
+  | date(cluster: Name, reached: Position)
 
 // The command names something that no node has reported.
 pub data Missing {}
@@ -10,20 +15,53 @@ pub data Missing {}
 pub fn Command.parse(line: [u8]) -> Command? {
   match (try line.utf8()).words().list() {
     ["clusters"] => :clusters
+    ["status", cluster] => :status(try Name.of(cluster))
     ["history", cluster] => :history(try Name.of(cluster))
     ["date", cluster, reached] => :date(try Name.of(cluster), try Position.parse(reached))
     else => none
   }
 }
 
-pub fn Command.run(self) -> List<Text> {
+pub fn Command.run(self, max_lag: MaxLag) -> List<Text> {
   state = database.state()
   match self {
     :clusters => state.cluster_names().map(name => "{name}")
+    :status(cluster) => status_lines(state, cluster, Clock.now(), max_lag)
     :history(cluster) => history_lines(state, cluster)
     :date(cluster, reached) => [date_line(state, cluster, reached)]
   }
 }
+
+fn status_lines(state: State, cluster: Name, now: Moment, max_lag: MaxLag) -> List<Text> {
+  if not state.has_cluster(cluster) { fail Missing {} }
+  survey = Survey(state, cluster, now, max_lag)
+  state.nodes.all().under(cluster).map(row => {
+    (_, name) = row.key()
+    found = survey.status_of(row.value())
+    var line = "{name} {found.health.name}"
+    if found.health is not :primary and found.figures is some(figures) {
+      line.add(" {figures_text(figures)}")
+    }
+
+    line
+  })
+}
+
+fn figures_text(figures: Figures) -> Text {
+  loss = "loss={span_text(figures.loss)} loss_bytes={figures.loss_bytes}"
+
+  // A stranded copy isn't behind, but somewhere else, so a lag would only mislead.
+  if figures.stranded_bytes > 0 { return "stranded_bytes={figures.stranded_bytes} {loss}" }
+
+  lag = figures.lag.map(span_text) else "unknown"
+  "lag={lag} lag_bytes={figures.lag_bytes} {loss}"
+}
+
+fn span_text(span: Span) -> Text {
+  "{seconds_text(span.time)}{if span.may_be_longer { "+" } else { "" }}"
+}
+
+fn seconds_text(time: Duration) -> Text { time.float_seconds().to_fixed(3) }
 
 fn history_lines(state: State, cluster: Name) -> List<Text> {
   if not state.has_cluster(cluster) { fail Missing {} }

@@ -60,6 +60,7 @@ pub fn History.shared_bytes(self, a: Position, b: Position) -> Offset? {
 
   if a.branch == b.branch { return min(a.offset, b.offset) }
   if a.branch.generation >= b.branch.generation {
+    // allow(deep-input): each call moves to a parent, and a cluster has at most 1,000 branches.
     @shared_bytes(try @inherited_part(a), b)
   } else {
     @shared_bytes(a, try @inherited_part(b))

@@ -1,4 +1,4 @@
-// replica-lag --reports HOST:PORT --listen HOST:PORT [--data DIR]
+// replica-lag --reports HOST:PORT --listen HOST:PORT [--data DIR] [--max-lag TIME]
 //
 // Collects the log positions of database nodes. README.md describes the protocol.
 import cli
@@ -11,12 +11,14 @@ import server/listener
 import server/saved_state
 import ./intake
 import ./state { database }
+import ./status { MaxLag }
 import ./talk
 
 data Options is cli.Cli {
-  reports: net.Address,  // where nodes send their reports, over UDP
-  listen: net.Address,   // where operators connect, over TCP
-  data: cli.File?,       // the folder that holds the history (data by default)
+  reports: net.Address,   // where nodes send their reports, over UDP
+  listen: net.Address,    // where operators connect, over TCP
+  data: cli.File?,        // the folder that holds the history (data by default)
+  max_lag: MaxLag = 30s,  // the most lag that a healthy copy may have
 }
 
 fn report_key() -> keys.Key {
@@ -34,7 +36,7 @@ fn serve(options: Options, key: keys.Key, tokens: config.Tokens) {
     options.listen.port,
     talk.options,
     port => Console.line("listening on {options.listen.line_with_port(port)}"),
-    connection => talk.handle_connection(edit connection, tokens),
+    connection => talk.handle_connection(edit connection, tokens, options.max_lag),
     talk.send_goodbye,
     background: () => {
       intake.serve(socket, key)

@@ -2,7 +2,7 @@
 import codec
 import sha256
 import tasks
-import server/scenarios { checkpoint, send_sigterm, udp_connect_to, write_bytes }
+import server/scenarios { checkpoint, send_sigterm, udp_connect_to, wait, write_bytes }
 
 with scenarios
 
@@ -17,6 +17,8 @@ fn with_server(scenario: fn()) {
       "127.0.0.1:8090",
       "--listen",
       "127.0.0.1:8090",
+      "--max-lag",
+      "3s",
       "REPORT_KEY={test_key}",
       "TOKENS=ann:{test_token}",
     ],
@@ -132,5 +134,17 @@ test "when nodes give different branch points at once, just one is confirmed and
 
     expect replies.sorted() == ["error conflict", "error conflict", "ok"]
     expect replies.find("ok") is some(i) and ask("history shop").contains("2-b origin=1-a/{i} ")
+  })
+}
+
+test "an operator watches a copy fall behind the limit" {
+  with_server(() => {
+    expect ask("status shop") == "error missing"
+    expect report("a", "primary 1-a/100 1-a/100 1-a/100") == "ok"
+    expect report("b", "replica 1-a/100 1-a/100 1-a/100") == "ok"
+    expect report("a", "primary 1-a/200 1-a/200 1-a/200") == "ok"
+    expect ask("status shop").starts_with("ok 2\na primary\nb healthy lag=0.")
+    wait(3s)
+    expect ask("status shop").starts_with("ok 2\na primary\nb lagging lag=3.")
   })
 }

@@ -109,7 +109,7 @@ pub fn State.date_of(self, cluster: Name, history: History, reached: Position) -
   if reached.offset == 0 or reached.offset > record.end { return none }
   sightings = history.branches_holding(reached)
     .filter_map(branch => @dates.of_byte(cluster, branch, reached.offset - 1))
-  sightings.min_by(date => date.at)
+  sightings.min_by(date => (date.at, date.is_late))
 }
 
 // ## Recording a report

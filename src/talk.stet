@@ -4,13 +4,18 @@ import server/auth_throttle
 import server/config
 import server/listener
 import ./commands { Command, Missing }
+import ./status { MaxLag }
 
 const max_line_size = 1_024
 
 pub const options: listener.Options = listener.Options { idle_timeout: 10m, shutdown_timeout: 4s }
 
-pub fn handle_connection(edit connection: listener.Connection, tokens: config.Tokens) {
-  claim before Command.run(_) {
+pub fn handle_connection(
+  edit connection: listener.Connection,
+  tokens: config.Tokens,
+  max_lag: MaxLag,
+) {
+  claim before Command.run(_, _) {
     auth_throttle.verify_token_text(_, _, tokens) returned :valid(_)
   }
 
@@ -27,12 +32,12 @@ pub fn handle_connection(edit connection: listener.Connection, tokens: config.To
     connection.mark_idle()  // A shutdown doesn't wait for a connection that is between requests.
     line = connection.read_line(max_line_size)
     command = Command.parse(line) else return connection.send("error malformed\n")
-    connection.send(respond(command))
+    connection.send(respond(command, max_lag))
   }
 }
 
-fn respond(command: Command) -> Text {
-  listing(command.run()) catch Missing(_) { "error missing\n" }
+fn respond(command: Command, max_lag: MaxLag) -> Text {
+  listing(command.run(max_lag)) catch Missing(_) { "error missing\n" }
 }
 
 fn listing(lines: [Text]) -> Text {

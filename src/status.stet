@@ -1,0 +1,137 @@
+// What operators are told about each node: its health, its lag, and what promoting it would lose.
+import ./dates { Date }
+import ./history { History }
+import ./position { Name, Offset, Position }
+import ./standing { can_be_placed, has_byte, is_on_course, is_part_of, Standing }
+import ./state { Node, State }
+
+// README.md explains each.
+pub type Health = stranded | silent | unknown | primary | deposed | orphaned | lagging | healthy
+
+pub type MaxLag = Duration where it >= 0s
+
+// `may_be_longer` means that the span starts at a late date.
+pub data Span { time: Duration, may_be_longer: Bool }
+
+const no_time = Span { time: 0s, may_be_longer: false }
+
+pub data Figures {
+  lag_bytes: Offset,
+  lag: Span?,  // none if the clock has been set back to before the lag began
+  loss_bytes: Offset,
+  loss: Span,
+  stranded_bytes: Offset,
+}
+
+// A node that can't be compared with the current history has no figures.
+pub data Status { health: Health, figures: Figures? }
+
+// One cluster at one moment.
+pub type Survey {
+  state: read State,
+  cluster: Name,
+  history: History,
+  head: Position?,
+  primary: Node?,  // the node that says it's writing the head's branch
+  now: Moment,
+  max_lag: MaxLag,
+}
+
+pub fn Survey.new(state: State, cluster: Name, now: Moment, max_lag: MaxLag) -> Survey {
+  head = state.head(cluster)
+  primary = if head is some(end) { state.primary_of(cluster, end.branch) } else { none }
+  Survey { state, cluster, history: state.history(cluster), head, primary, now, max_lag }
+}
+
+pub fn Survey.status_of(self, node: Node) -> Status {
+  // Every byte that a healthy copy has is in the current history, from the same writer.
+  claim if result.health is :healthy {
+    @head is some(head) and is_on_course(@history, node.progress, head)
+  }
+
+  claim (result.health is :stranded)
+    == (@head is some(head)
+      and can_be_placed(@history, node.progress, head)
+      and not is_on_course(@history, node.progress, head))
+
+  // Silence never looks like health.
+  claim if result.health is :healthy {
+    @now - node.heard_at <= 10s and @primary is some(primary) and @now - primary.heard_at <= 10s
+  }
+
+  claim (result.figures is not none)
+    == (@head is some(head) and can_be_placed(@history, node.progress, head))
+
+  // A copy that has applied everything shows no lag, however long ago the last write was.
+  claim if @head is some(head) and result.figures is some(figures) {
+    if is_part_of(@history, head, node.progress.applied) {
+      figures.lag_bytes == 0 and figures.lag?.time == 0s
+    }
+  }
+
+  // It's healthy too, as long as it has nothing else, and both it and the primary are reporting.
+  claim if @head is some(head) and @primary is some(primary) and node.role is :replica {
+    if can_be_placed(@history, node.progress, head)
+        and is_on_course(@history, node.progress, head)
+        and is_part_of(@history, head, node.progress.applied)
+        and node.is_reporting(@now)
+        and primary.is_reporting(@now) {
+      result.health is :healthy
+    }
+  }
+
+  // The bytes that a promotion is said to lose are exactly those that the node doesn't have.
+  claim if @head is some(head) and result.figures is some(figures) {
+    figures.loss_bytes <= head.offset and every byte in 0..head.offset {
+      (byte < head.offset - figures.loss_bytes) == has_byte(@history, node.progress, head, byte)
+    }
+  }
+
+  figures = @figures_of(node)
+  Status { health: @health_of(node, figures), figures }
+}
+
+fn Survey.figures_of(self, node: Node) -> Figures? {
+  head = try @head
+  found = try Standing.measure(@history, node.progress, head)
+  Figures {
+    lag_bytes: head.offset - found.applied,
+    lag: @lag_after(head, found.applied),
+    loss_bytes: head.offset - found.kept,
+    loss: @writes_after(head, found.kept),
+    stranded_bytes: found.abandoned,
+  }
+}
+
+fn Survey.health_of(self, node: Node, measured: Figures?) -> Health {
+  if measured is some(known) and known.stranded_bytes > 0 { return :stranded }
+  if not node.is_reporting(@now) { return :silent }
+  figures = measured else return :unknown
+  if node.role is :primary {
+    return if @head?.branch == node.progress.written.branch { :primary } else { :deposed }
+  }
+
+  if not (@primary is some(primary) and primary.is_reporting(@now)) { return :orphaned }
+  lag = figures.lag else return :unknown
+  if lag.time > @max_lag { :lagging } else if lag.may_be_longer { :unknown } else { :healthy }
+}
+
+// How long the oldest byte that hasn't been applied has waited. The age of the last one that has
+// been applied would be wrong, since that grows while the primary is idle.
+fn Survey.lag_after(self, head: Position, applied: Offset) -> Span? {
+  if applied == head.offset { return no_time }
+  oldest = @date_of(Position { ..head, offset: applied + 1 })
+  if oldest.at > @now { return none }
+  Span { time: @now - oldest.at, may_be_longer: oldest.is_late }
+}
+
+// The time from the first write that isn't kept to the last. It stops growing once a primary dies.
+fn Survey.writes_after(self, head: Position, kept: Offset) -> Span {
+  if kept == head.offset { return no_time }
+  first = @date_of(Position { ..head, offset: kept + 1 })
+  Span { time: @date_of(head).at - first.at, may_be_longer: first.is_late }
+}
+
+fn Survey.date_of(self, reached: Position) -> Date {
+  @state.date_of(@cluster, @history, reached) else panic("every byte up to the head has a date")
+}

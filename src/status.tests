@@ -1,0 +1,79 @@
+import ./helpers { hear, second }
+
+fn status_at(state: State, at: Int, name: Name) -> Status {
+  node = state.nodes.get(("shop", name)) else panic("the node has reported")
+  Survey(state, "shop", second(at), 30s).status_of(node)
+}
+
+fn lag_at(state: State, at: Int, name: Name) -> Span? {
+  (try status_at(state, at, name).figures).lag
+}
+
+// The primary a and its copy b both report, at these offsets on the first branch.
+fn hear_both(edit state: State, at: Int, written: Int, applied: Int) {
+  hear(edit state, at, "a", "primary 1-a/{written} 1-a/{written} 1-a/{written}")
+  hear(edit state, at, "b", "replica 1-a/{applied} 1-a/{applied} 1-a/{applied}")
+}
+
+test "an idle primary causes no lag, and its next write is only as old as it is" {
+  var state = State()
+  for at in [0, 3_600] { hear_both(edit state, at, 100, 100) }
+  expect status_at(state, 3_600, "b").health == :healthy and lag_at(state, 3_600, "b") == no_time
+
+  hear_both(edit state, 3_601, 200, 100)
+  expect lag_at(state, 3_603, "b") == Span { time: 2s, may_be_longer: false }
+}
+
+test "a stuck copy's lag grows past the limit, even if the primary goes idle" {
+  var state = State()
+  hear_both(edit state, 0, 100, 100)
+  for at in [1, 30] { hear_both(edit state, at, 101, 100) }
+  expect status_at(state, 31, "b").health == :healthy
+  expect status_at(state, 32, "b").health == :lagging
+}
+
+test "a copy that lacks bytes of unknown age isn't called healthy" {
+  var state = State()
+  hear_both(edit state, 0, 9_000, 100)
+  expect lag_at(state, 1, "b") == Span { time: 1s, may_be_longer: true }
+  expect status_at(state, 1, "b").health == :unknown
+  hear_both(edit state, 31, 9_000, 200)
+  expect status_at(state, 31, "b").health == :lagging
+}
+
+test "after ten seconds a node is silent, and a silent primary's copies are orphaned" {
+  var state = State()
+  hear_both(edit state, 0, 100, 100)
+  hear(edit state, 5, "b", "replica 1-a/100 1-a/100 1-a/100")
+  expect [10, 11].map(at => status_at(state, at, "a").health.name) == ["primary", "silent"]
+  expect [10, 11, 16].map(at => status_at(state, at, "b").health.name)
+    == ["healthy", "orphaned", "silent"]
+}
+
+test "the old primary is deposed at the branch point, and stranded past it until it's rewound" {
+  var state = State()
+  hear_both(edit state, 0, 500, 500)
+  hear(edit state, 1, "b", "primary 2-b/600 2-b/600 2-b/600 2-b=1-a/500")
+  expect status_at(state, 1, "a").health == :deposed
+  hear(edit state, 2, "a", "{each("primary", "replica")} 1-a/600 1-a/600 1-a/600")
+  expect status_at(state, each(2, 9_000), "a").health == :stranded
+  hear(edit state, 3, "a", "replica 2-b/600 2-b/600 2-b/600")
+  expect status_at(state, 3, "a").health == :healthy
+}
+
+test "until a branch point is reported, the old branch's copies aren't judged" {
+  var state = State()
+  hear_both(edit state, 0, 500, 500)
+  hear(edit state, 1, "c", "primary 2-c/500 2-c/500 2-c/500")
+  expect status_at(state, 1, "b") == Status { health: :unknown, figures: none }
+  hear(edit state, 2, "c", "primary 2-c/500 2-c/500 2-c/500 2-c=1-a/500")
+  expect status_at(state, 2, "b").health == :healthy and lag_at(state, 2, "b") == no_time
+}
+
+test "a clock that's set back gives no lag rather than a negative one" {
+  var state = State()
+  hear_both(edit state, 0, 100, 100)
+  hear(edit state, 5, "c", "replica 1-a/200 1-a/200 1-a/200")
+  expect lag_at(state, 3, "b") is none and status_at(state, 3, "b").health == :unknown
+  expect status_at(state, 3, "c").health == :silent
+}
