@@ -54,7 +54,13 @@ fn figures_text(figures: Figures) -> Text {
   if figures.stranded_bytes > 0 { return "stranded_bytes={figures.stranded_bytes} {loss}" }
 
   lag = figures.lag.map(span_text) else "unknown"
-  "lag={lag} lag_bytes={figures.lag_bytes} {loss}"
+  catch_up = match figures.catch_up {
+    :after(time) => seconds_text(time)
+    :not_gaining => "never"
+    :unknown => "unknown"
+  }
+
+  "lag={lag} lag_bytes={figures.lag_bytes} catch_up={catch_up} {loss}"
 }
 
 fn span_text(span: Span) -> Text {

@@ -24,9 +24,9 @@ test "after a primary dies, each copy shows what promoting it would lose" {
   hear(edit state, 20, "b", "replica 1-a/550 1-a/550 1-a/400")
   hear(edit state, 20, "c", "replica 1-a/200 1-a/200 1-a/50")
   expect status_lines(state, "shop", second(20), 30s) == [
-    "a silent lag=14.000 lag_bytes=50 loss=0.000 loss_bytes=50",
-    "b orphaned lag=15.000 lag_bytes=150 loss=0.000 loss_bytes=0",
-    "c orphaned lag=19.000+ lag_bytes=500 loss=3.000 loss_bytes=350",
+    "a silent lag=14.000 lag_bytes=50 catch_up=unknown loss=0.000 loss_bytes=50",
+    "b orphaned lag=15.000 lag_bytes=150 catch_up=never loss=0.000 loss_bytes=0",
+    "c orphaned lag=19.000+ lag_bytes=500 catch_up=unknown loss=3.000 loss_bytes=350",
   ]
 
   hear(edit state, 21, "c", "primary 2-c/210 2-c/210 2-c/210 2-c=1-a/200")

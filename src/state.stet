@@ -3,6 +3,7 @@ import server/saved_state
 import server/store
 import ./dates { Date, Dates }
 import ./history { History, Promotion }
+import ./pace { Pace, Sample }
 import ./position { Branch, Name, Offset, Position }
 import ./report { Progress, Report, Role }
 
@@ -20,7 +21,13 @@ const max_silence = 10s
 pub type Refusal = clock | stale | conflict | rewound | full
 
 // A node's latest report.
-pub data Node { sent_at: Moment, heard_at: Moment, role: Role, progress: Progress }
+pub data Node {
+  sent_at: Moment,
+  heard_at: Moment,
+  role: Role,
+  progress: Progress,
+  pace: Pace?,  // none for a primary, and while the cluster has no head
+}
 
 // A report from the future means that the clock was set back, so its age isn't known.
 pub fn Node.is_reporting(self, now: Moment) -> Bool { 0s <= now - @heard_at <= max_silence }
@@ -128,7 +135,15 @@ pub fn State.record(edit self, report: Report, now: Moment) fails Refusal {
     heard_at: now,
     role: report.role,
     progress: report.progress,
+    pace: @pace_after(report, now),
   })
+}
+
+fn State.pace_after(self, report: Report, now: Moment) -> Pace? {
+  if report.role is :primary { return none }
+  sample = Sample { at: now, applied: report.progress.applied, head: try @head(report.cluster) }
+  previous = @nodes.get((report.cluster, report.node))?.pace else return Pace(sample)
+  previous.with_sample(sample)
 }
 
 fn State.check_report(self, report: Report, now: Moment) fails Refusal {

@@ -1,6 +1,7 @@
 // What operators are told about each node: its health, its lag, and what promoting it would lose.
 import ./dates { Date }
 import ./history { History }
+import ./pace { CatchUp }
 import ./position { Name, Offset, Position }
 import ./standing { can_be_placed, has_byte, is_on_course, is_part_of, Standing }
 import ./state { Node, State }
@@ -18,6 +19,7 @@ const no_time = Span { time: 0s, may_be_longer: false }
 pub data Figures {
   lag_bytes: Offset,
   lag: Span?,  // none if the clock has been set back to before the lag began
+  catch_up: CatchUp,
   loss_bytes: Offset,
   loss: Span,
   stranded_bytes: Offset,
@@ -97,6 +99,7 @@ fn Survey.figures_of(self, node: Node) -> Figures? {
   Figures {
     lag_bytes: head.offset - found.applied,
     lag: @lag_after(head, found.applied),
+    catch_up: @catch_up(node, head, found),
     loss_bytes: head.offset - found.kept,
     loss: @writes_after(head, found.kept),
     stranded_bytes: found.abandoned,
@@ -123,6 +126,14 @@ fn Survey.lag_after(self, head: Position, applied: Offset) -> Span? {
   oldest = @date_of(Position { ..head, offset: applied + 1 })
   if oldest.at > @now { return none }
   Span { time: @now - oldest.at, may_be_longer: oldest.is_late }
+}
+
+fn Survey.catch_up(self, node: Node, head: Position, found: Standing) -> CatchUp {
+  if found.abandoned > 0 { return :not_gaining }
+  if found.applied == head.offset { return :after(0s) }
+  if not node.is_reporting(@now) { return :unknown }
+  recent = node.pace else return :unknown
+  recent.catch_up(@history, head, head.offset - found.applied)
 }
 
 // The time from the first write that isn't kept to the last. It stops growing once a primary dies.

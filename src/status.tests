@@ -77,3 +77,56 @@ test "a clock that's set back gives no lag rather than a negative one" {
   expect lag_at(state, 3, "b") is none and status_at(state, 3, "b").health == :unknown
   expect status_at(state, 3, "c").health == :silent
 }
+
+fn catch_up_at(state: State, at: Int) -> CatchUp? { status_at(state, at, "b").figures?.catch_up }
+
+test "the time to catch up allows for what the primary goes on writing" {
+  var state = State()
+  for at in 0..=20 { hear_both(edit state, at, 5_000 + 100 * at, 150 * at) }
+  expect catch_up_at(state, 20) == :after(80s)
+  expect catch_up_at(state, 31) == :unknown  // It has gone silent.
+}
+
+test "a copy that's no faster than the primary never catches up" {
+  var state = State()
+  speed = each(0, 50, 100)
+  for at in 0..=20 { hear_both(edit state, at, 5_000 + 100 * at, speed * at) }
+  expect catch_up_at(state, 20) == :not_gaining
+}
+
+test "a stall stops counting within ten seconds of its end" {
+  var state = State()
+  end = each(30..36)
+  for at in 0..=end + 10 { hear_both(edit state, at, 5_000, 100 * max(at - end, 0)) }
+  expect catch_up_at(state, end + 10) == :after(40s)
+}
+
+test "a copy that keeps level only has to apply the latest writes" {
+  var state = State()
+  for at in 0..=9 { hear_both(edit state, at, 100 * at, 100 * at) }
+  expect catch_up_at(state, 9) == :after(0s)
+  hear(edit state, 10, "a", "primary 1-a/950 1-a/950 1-a/950")
+  expect catch_up_at(state, 10) == :after(500ms)
+}
+
+test "there's no estimate from one report, or across a rebuild" {
+  var state = State()
+  hear_both(edit state, 0, 5_000, 4_000)
+  expect catch_up_at(state, 0) == :unknown
+  hear_both(edit state, 1, 5_000, 10)
+  expect catch_up_at(state, 1) == :unknown
+}
+
+test "a backlog that a promotion threw away doesn't count as progress" {
+  var state = State()
+  hear_both(edit state, 0, 5_000, 100)
+  hear(edit state, 1, "c", "primary 2-c/600 2-c/600 2-c/600 2-c=1-a/500")
+  hear(edit state, 2, "b", "replica 1-a/100 1-a/100 1-a/100")
+  expect catch_up_at(state, 2) == :unknown
+}
+
+test "the largest backlog doesn't overflow" {
+  var state = State()
+  for at in 0..2 { hear_both(edit state, at, Int.max_value(), at) }
+  expect catch_up_at(state, 1) == :not_gaining
+}
