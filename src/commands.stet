@@ -1,4 +1,5 @@
 // The operators' commands, and the lines that answer them.
+import server/rules
 import ./position { Name, Position }
 import ./state { database, State }
 import ./status { Figures, MaxLag, Span, Survey }
@@ -8,6 +9,8 @@ pub type Command =
   | status(cluster: Name)
   | history(cluster: Name)
   | date(cluster: Name, reached: Position)
+  | forget_node(cluster: Name, node: Name)
+  | forget_cluster(cluster: Name)
 
 // The command names something that no node has reported.
 pub data Missing {}
@@ -18,17 +21,34 @@ pub fn Command.parse(line: [u8]) -> Command? {
     ["status", cluster] => :status(try Name.of(cluster))
     ["history", cluster] => :history(try Name.of(cluster))
     ["date", cluster, reached] => :date(try Name.of(cluster), try Position.parse(reached))
+    ["forget-node", cluster, node] => :forget_node(try Name.of(cluster), try Name.of(node))
+    ["forget-cluster", cluster] => :forget_cluster(try Name.of(cluster))
     else => none
   }
 }
 
-pub fn Command.run(self, max_lag: MaxLag) -> List<Text> {
-  state = database.state()
+pub fn Command.run(self, operator: Str, max_lag: MaxLag) -> List<Text> {
   match self {
-    :clusters => state.cluster_names().map(name => "{name}")
-    :status(cluster) => status_lines(state, cluster, Clock.now(), max_lag)
-    :history(cluster) => history_lines(state, cluster)
-    :date(cluster, reached) => [date_line(state, cluster, reached)]
+    :clusters => database.state().cluster_names().map(name => "{name}")
+    :status(cluster) => status_lines(database.state(), cluster, Clock.now(), max_lag)
+    :history(cluster) => history_lines(database.state(), cluster)
+    :date(cluster, reached) => [date_line(database.state(), cluster, reached)]
+    :forget_node(cluster, node) => {
+      database.change(rules.no_caller(), (state, tx) => {
+        if not state.forget_node(cluster, node) { fail Missing {} }
+        tx.log_after_commit("{operator} removed the node {node} from {cluster}")
+      })
+
+      []
+    }
+    :forget_cluster(cluster) => {
+      database.change(rules.no_caller(), (state, tx) => {
+        if not state.forget_cluster(cluster) { fail Missing {} }
+        tx.log_after_commit("{operator} removed the cluster {cluster}")
+      })
+
+      []
+    }
   }
 }
 

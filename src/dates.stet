@@ -32,6 +32,8 @@ pub fn Dates.of_byte(self, cluster: Name, branch: Branch, byte: Offset) -> Date?
   (try earlier.next()).value()
 }
 
+pub fn Dates.forget_cluster(edit self, cluster: Name) { _ = @marks.remove_range(:under(cluster)) }
+
 // Keeps fewer marks the older they are, so their number grows with the logarithm of the branch's
 // age. A dropped mark's bytes take the date of the mark before, so no copy's lag gets smaller.
 fn Dates.thin(edit self, cluster: Name, branch: Branch, now: Moment) {

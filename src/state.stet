@@ -53,11 +53,14 @@ pub fn State.new() -> State { State {} }
 
 pub State is saved_state.Stored {
   fn rules(before: State, after: State, edit tx: saved_state.Tx) {
-    history_only_grows = after.branches.all_changes(before.branches, (_, old_row, new_row) => {
-      earlier = old_row else return true
-      later = new_row else return false
-      later.end >= earlier.end and (earlier.origin is none or later.origin == earlier.origin)
-    })
+    history_only_grows = after.branches.all_changes(
+      before.branches,
+      ((cluster, _), old_row, new_row) => {
+        earlier = old_row else return true
+        later = new_row else return not after.has_cluster(cluster)
+        later.end >= earlier.end and (earlier.origin is none or later.origin == earlier.origin)
+      },
+    )
 
     tx.guard_rule("no branch point moves, and no branch gets shorter", history_only_grows)
   }
@@ -117,6 +120,24 @@ pub fn State.date_of(self, cluster: Name, history: History, reached: Position) -
   sightings = history.branches_holding(reached)
     .filter_map(branch => @dates.of_byte(cluster, branch, reached.offset - 1))
   sightings.min_by(date => (date.at, date.is_late))
+}
+
+// ## Forgetting
+
+// The history keeps what the node reported. Returns false if there's no such node.
+pub fn State.forget_node(edit self, cluster: Name, node: Name) -> Bool {
+  if not @nodes.has((cluster, node)) { return false }
+  @nodes.remove((cluster, node))
+  true
+}
+
+// Returns false if there's no such cluster.
+pub fn State.forget_cluster(edit self, cluster: Name) -> Bool {
+  if not @has_cluster(cluster) { return false }
+  _ = @nodes.remove_range(:under(cluster))
+  _ = @branches.remove_range(:under(cluster))
+  @dates.forget_cluster(cluster)
+  true
 }
 
 // ## Recording a report

@@ -1,4 +1,5 @@
 // Handles one operator's connection: a token first, and then a command on each line.
+import error
 import net
 import server/auth_throttle
 import server/config
@@ -15,29 +16,38 @@ pub fn handle_connection(
   tokens: config.Tokens,
   max_lag: MaxLag,
 ) {
-  claim before Command.run(_, _) {
+  claim before Command.run(_, _, _) {
     auth_throttle.verify_token_text(_, _, tokens) returned :valid(_)
   }
 
   connection.mark_idle()
   greeting = connection.read_line(max_line_size).utf8_lossy()
   token = greeting.strip_prefix("auth ") else return connection.send("error denied\n")
-  match auth_throttle.verify_token_text(connection.socket, token, tokens) {
-    :valid(_) => connection.send(listing([]))
+  operator = match auth_throttle.verify_token_text(connection.socket, token, tokens) {
+    :valid(name) => name
     :invalid => return connection.send("error denied\n")
     :try_later => return connection.send("error busy\n")
   }
 
+  connection.send(listing([]))
   loop {
     connection.mark_idle()  // A shutdown doesn't wait for a connection that is between requests.
     line = connection.read_line(max_line_size)
     command = Command.parse(line) else return connection.send("error malformed\n")
-    connection.send(respond(command, max_lag))
+    connection.send(respond(command, operator, max_lag))
   }
 }
 
-fn respond(command: Command, max_lag: MaxLag) -> Text {
-  listing(command.run(max_lag)) catch Missing(_) { "error missing\n" }
+fn respond(command: Command, operator: Str, max_lag: MaxLag) -> Text {
+  listing(command.run(operator, max_lag)) catch e {
+    match e {
+      Missing(_) => "error missing\n"
+      error.Error(failure) => {
+        Log.line("can't save a removal: {failure}")
+        "error down\n"
+      }
+    }
+  }
 }
 
 fn listing(lines: [Text]) -> Text {
