@@ -5,14 +5,19 @@ import ./position { Branch, Name, Offset }
 // Thinning moves a date by at most one part in this many of its age.
 const precision = 20
 
-// A branch is thinned whenever its number of marks reaches a multiple of this.
+// A branch is thinned each time that it has gained this many marks.
 const thinning_interval = 64
 
 // `is_late` means that the primary wasn't reporting just before, so the bytes may be much older.
 pub data Date { at: Moment, is_late: Bool }
 
 // A mark dates a branch's bytes from its offset up to the next mark's. An idle branch adds none.
-pub type Dates { marks: store.Table<(Name, Branch, Offset), Date> = store.Table() }
+pub data Mark {
+  date: Date,
+  serial: Int,  // counts the branch's marks, including those that have been dropped
+}
+
+pub type Dates { pub readonly marks: store.Table<(Name, Branch, Offset), Mark> = store.Table() }
 
 pub Dates is store.Tables
 
@@ -20,14 +25,24 @@ pub fn Dates.new() -> Dates { Dates {} }
 
 // Dates the bytes that have just appeared on a branch, which used to end at `start`.
 pub fn Dates.add(edit self, cluster: Name, branch: Branch, start: Offset, date: Date) {
-  // Later bytes never get an earlier date, even if the clock has been set back.
-  at = @of_byte(cluster, branch, start).map(previous => max(previous.at, date.at)) else date.at
-  @marks.insert((cluster, branch, start), Date { ..date, at })
-  if @marks.count_under((cluster, branch)) % thinning_interval == 0 { @thin(cluster, branch, at) }
+  var mark = Mark { date, serial: 1 }
+  if @mark_of(cluster, branch, start) is some(previous) {
+    mark.serial = previous.serial + 1
+
+    // Later bytes never get an earlier date, even if the clock has been set back.
+    mark.date.at = max(previous.date.at, date.at)
+  }
+
+  @marks.insert((cluster, branch, start), mark)
+  if mark.serial % thinning_interval == 0 { @thin(cluster, branch, date.at) }
 }
 
 // The caller has to know that the branch has reached this byte, since the last mark has no end.
 pub fn Dates.of_byte(self, cluster: Name, branch: Branch, byte: Offset) -> Date? {
+  @mark_of(cluster, branch, byte)?.date
+}
+
+fn Dates.mark_of(self, cluster: Name, branch: Branch, byte: Offset) -> Mark? {
   var earlier = @marks.all().under((cluster, branch)).through((cluster, branch, byte)).reversed()
   (try earlier.next()).value()
 }
@@ -36,18 +51,19 @@ pub fn Dates.forget_cluster(edit self, cluster: Name) { _ = @marks.remove_range(
 
 // Keeps fewer marks the older they are, so their number grows with the logarithm of the branch's
 // age. A dropped mark's bytes take the date of the mark before, so no copy's lag gets smaller.
-fn Dates.thin(edit self, cluster: Name, branch: Branch, now: Moment) {
+pub fn Dates.thin(edit self, cluster: Name, branch: Branch, now: Moment) {
   marks = @marks.all().under((cluster, branch)).to_list()
-  var kept_at = marks[0].1.at
+  (_, first) = marks.first() else return
+  var kept_at = first.date.at
   for i in 1..marks.size - 1 {
-    (key, date) = marks[i]
+    (key, mark) = marks[i]
 
     // This mark may already stand for dropped ones, whose dates went up to the next mark's.
-    latest_at = marks[i + 1].1.at
+    latest_at = marks[i + 1].1.date.at
     if (latest_at - kept_at) * precision <= now - latest_at {
       @marks.remove(key)
     } else {
-      kept_at = date.at
+      kept_at = mark.date.at
     }
   }
 }

@@ -146,10 +146,16 @@ pub fn State.forget_cluster(edit self, cluster: Name) -> Bool {
 pub fn State.record(edit self, report: Report, now: Moment) fails Refusal {
   cluster = report.cluster
   @check_report(report, now)
+  branch_count = @branches.count_under(cluster)
   for promotion in report.promotions { @add_promotion(cluster, promotion, now) }
   for reached in report.progress.positions() { @extend_branch(cluster, reached, now) }
   if report.role is :primary { @advance_primary(cluster, report.progress.written) }
   if @branches.count_under(cluster) > max_branches_per_cluster { fail :full }
+
+  // A branch that has stopped growing no longer thins itself, so each new branch prompts that.
+  if @branches.count_under(cluster) > branch_count {
+    for (_, branch) in @branches.all().under(cluster).keys() { @dates.thin(cluster, branch, now) }
+  }
 
   @nodes.put((cluster, report.node), Node {
     sent_at: report.sent_at,

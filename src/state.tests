@@ -126,3 +126,11 @@ test "dates stay in order when the clock is set back" {
   state.record(report_from("a", second(21), "primary 1-a/200 1-a/0 1-a/0"), second(15))
   expect date_at(state, "1-a/200") == Date { at: second(20), is_late: true }
 }
+
+test "a later promotion thins the dates of a branch that ended long ago" {
+  var state = State()
+  for at in 1..=50 { hear(edit state, at, "a", "primary 1-a/{at} 1-a/0 1-a/0") }
+  hear(edit state, 9_000, "b", "primary 2-b/50 2-b/50 2-b/50 2-b=1-a/50")
+  expect state.dates.marks.size() == 3
+  expect date_at(state, "2-b/49")?.at == second(1) and date_at(state, "2-b/50")?.at == second(50)
+}
