@@ -19,10 +19,11 @@ report() {
 
 report a "primary 1-a/520 1-a/520 1-a/520"
 report b "primary 2-b/500 2-b/500 2-b/500 2-b=1-a/500"  # b is promoted, 20 bytes short of a.
-report c "replica 1-a/500 1-a/500 1-a/500"
 report b "primary 2-b/900 2-b/900 2-b/900 2-b=1-a/500"
-sleep 2
+report c "replica 1-a/500 1-a/500 1-a/500"
+sleep 1
 report c "replica 2-b/900 2-b/900 2-b/600 2-b=1-a/500"
+sleep 1
 
 exec 3<> /dev/tcp/127.0.0.1/7401
 printf 'auth %s\nstatus shop\n' "$TOKEN" >&3
@@ -36,7 +37,7 @@ That prints something like this:
     ok 3
     a stranded stranded_bytes=20 loss=0.000 loss_bytes=400
     b primary
-    c healthy lag=2.012 lag_bytes=300 catch_up=never loss=0.000 loss_bytes=0
+    c healthy lag=2.012 lag_bytes=300 catch_up=3.021 loss=0.000 loss_bytes=0
 
 Neither port is encrypted, so keep them on a private network.
 
