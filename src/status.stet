@@ -76,8 +76,8 @@ pub fn Survey.status_of(self, node: Node) -> Status {
     if can_be_placed(@history, node.progress, head)
         and is_on_course(@history, node.progress, head)
         and is_part_of(@history, head, node.progress.applied)
-        and node.is_reporting(@now)
-        and primary.is_reporting(@now) {
+        and 0s <= @now - node.heard_at <= 10s
+        and 0s <= @now - primary.heard_at <= 10s {
       result.health is :healthy
     }
   }
