@@ -2,7 +2,7 @@
 import codec
 import sha256
 import tasks
-import server/scenarios { checkpoint, send_sigterm, udp_connect_to, wait, write_bytes }
+import server/scenarios { checkpoint, send_sigterm, stored_rows, udp_connect_to, wait, write_bytes }
 
 with scenarios
 
@@ -65,6 +65,81 @@ test "a forged report gets no reply, and isn't recorded" {
     }
 
     expect send_datagram("a", signed(body)) == "ok"
+  })
+}
+
+// Checks the reply, and that every stored row is as it was, both at once and after a restart.
+fn expect_no_change(datagram: Str, reply: Str) {
+  before = stored_rows()
+  expect before.any(row => row.table.contains("marks"))
+  expect send_datagram("refused", datagram) == reply
+  expect stored_rows() == before
+  scenarios.kill()
+  scenarios.start([])
+  expect stored_rows() == before
+}
+
+// Each of these tells of a new branch and new bytes, which are recorded before some are refused.
+test "a refused report leaves every stored row as it was" {
+  with_server(() => {
+    overtaken = stamped("c", "replica 3-d/990 3-d/990 3-d/990 3-d=2-b/950")
+    expect report("a", "primary 1-a/500 1-a/500 1-a/500") == "ok"
+    expect report("b", "primary 2-b/900 2-b/900 2-b/900 2-b=1-a/500") == "ok"
+    repeated = signed(stamped("c", "replica 2-b/600 2-b/600 2-b/600"))
+    expect send_datagram("c", repeated) == "ok"
+
+    news = "replica 3-d/990 3-d/990 3-d/990 3-d=2-b/950"
+    (datagram, reply) = match each(0..9) {
+      0 => (signed(stamped("c", news), key: "somebody else's own key"), "")
+      1 => (signed(stamped("c", "{news} 4-e")), "error malformed")
+      2 => (signed("shop c {(Clock.now() + each(-11s, 11s)).ms()} {news}"), "error clock")
+      3 => (signed(overtaken), "error stale")
+      4 => (repeated, "error stale")
+      5 => (signed(stamped("c", "{news} 2-b=1-a/501")), "error conflict")
+      6 => (signed(stamped("new", "{news} 3-d=2-b/951")), "error conflict")
+      7 => (signed(stamped("b", "primary 2-b/899 3-d/990 2-b/899 3-d=2-b/950")), "error rewound")
+      else => {
+        for i in 3..100 { expect report("n{i}", "replica 1-a/1 1-a/1 1-a/1") == "ok" }
+        (signed(stamped("extra", news)), "error full")
+      }
+    }
+
+    expect_no_change(datagram, reply)
+    expect report("c", news) == "ok"
+  })
+}
+
+test "a report with one branch too many leaves every stored row as it was" {
+  with_server(() => {
+    for first in 2..1_000 by 499 {
+      promotions = List.filled_by(499, i => "{first + i}-a=1-a/5").join(" ")
+      expect report("c", "replica 1-a/5 1-a/5 1-a/5 {promotions}") == "ok"
+    }
+
+    last = "replica 1-a/9 1-a/9 1-a/9 1000-a=1-a/7"
+    expect_no_change(signed(stamped("c", "{last} 1001-a=1-a/8")), "error full")
+    expect report("c", last) == "ok"
+  })
+}
+
+test "after a power cut, a confirmed report can't be repeated, nor its branch point moved" {
+  with_server(() => {
+    datagram = signed(stamped("b", "primary 2-b/550 1-a/500 1-a/500 2-b=1-a/500"))
+    expect send_datagram("b", datagram) == "ok"
+    scenarios.power_loss()
+    scenarios.start([])
+    expect_no_change(datagram, "error stale")
+    expect_no_change(signed(stamped("c", "replica 2-b/9 2-b/9 2-b/9 2-b=1-a/9")), "error conflict")
+  })
+}
+
+test "what the disk has no room for is neither confirmed nor shown" {
+  with_server(() => {
+    expect report("a", "primary 1-a/400 1-a/400 1-a/400") == "ok"
+    scenarios.set_disk_fault(:full)
+    expect report("b", "primary 2-b/550 1-a/500 1-a/500 2-b=1-a/500") == "error down"
+    expect ask("forget-cluster shop") == "error down"
+    expect ask("history shop") == "ok 1\n1-a origin=- end=400 current=true"
   })
 }
 
