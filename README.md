@@ -97,7 +97,7 @@ A node's health is the first of these that fits:
 | `loss`, `loss_bytes` | What it doesn't have in any form, and promoting it would lose. `loss` is the seconds from the first such write to the last, so it's 0 for a single write. Only `loss_bytes=0` means that nothing known is lost. |
 | `stranded_bytes` | How far it went past the branch point. |
 
-A byte's date is when the collector first heard of it, so times are as fine as the reports are frequent. Old dates are thinned, which makes one earlier by at most 5% of its age. A `+` after a time, or `or earlier` after a date, means that the primary wasn't being heard when those bytes were written, so they may be much older.
+A byte's date is when the collector first heard of it, so times are as fine as the reports are frequent. Old dates are thinned, which makes one earlier by at most 5% of its age. A `+` after a time, or `or earlier` after a date, means that the primary wasn't being heard when those bytes were written, so they may be much older. Thinning never takes that away. Once bytes are over an hour old, it may give them the date of such bytes just before them, along with its `+`.
 
 ## What's proved
 These hold for any history, any head of the log and any latest report:

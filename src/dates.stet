@@ -8,6 +8,10 @@ const precision = 20
 // A branch is thinned each time that it has gained this many marks.
 const thinning_interval = 64
 
+// Thinning leaves `is_late` exact for this long. If it always did, a primary that keeps going
+// silent would add marks without end.
+const exact_lateness_period = 1h
+
 // `is_late` means that the primary wasn't reporting just before, so the bytes may be much older.
 pub data Date { at: Moment, is_late: Bool }
 
@@ -54,16 +58,22 @@ pub fn Dates.forget_cluster(edit self, cluster: Name) { _ = @marks.remove_range(
 pub fn Dates.thin(edit self, cluster: Name, branch: Branch, now: Moment) {
   marks = @marks.all().under((cluster, branch)).to_list()
   (_, first) = marks.first() else return
-  var kept_at = first.date.at
+  var kept = first.date
   for i in 1..marks.size - 1 {
     (key, mark) = marks[i]
 
     // This mark may already stand for dropped ones, whose dates went up to the next mark's.
-    latest_at = marks[i + 1].1.date.at
-    if (latest_at - kept_at) * precision <= now - latest_at {
+    if kept.can_replace(mark.date, marks[i + 1].1.date.at, now) {
       @marks.remove(key)
     } else {
-      kept_at = mark.date.at
+      kept = mark.date
     }
   }
+}
+
+// Whether this date may be given to bytes that were first reported from `later` up to `until`.
+fn Date.can_replace(self, later: Date, until: Moment, now: Moment) -> Bool {
+  age = now - until
+  (until - @at) * precision <= age
+    and (@is_late == later.is_late or (@is_late and age > exact_lateness_period))
 }
