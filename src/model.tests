@@ -1,42 +1,74 @@
 // Runs a small cluster whose nodes hold real logs, in which every byte is different. The collector
 // hears only their positions, and has to say what comparing the logs themselves says.
 import random
-import ./helpers { hear, second }
+import ./helpers { report_from, second }
 import ./position { Name }
-import ./state { State }
-import ./status { Survey }
+import ./report { Report }
+import ./state { Refusal, State }
+import ./status { Figures, Health, Survey }
 
 type Who = a | b | c
 type Amount = Int where 1 <= it <= 3
+
+// How many of its latest promotions a report tells of.
+table Telling | count: Int {
+  everything  | 1_000_000
+  the_latest  | 1
+  no_history  | 0
+}
 
 type Step =
   | write(Who, Amount)
   | stream(from: Who, to: Who, count: Amount)
   | apply(Who, Amount)
   | promote(Who)
+  | promote_rival(Who)
   | rebuild(from: Who, to: Who)
-  | report(Who)
+  | report(Who, Telling)
+  | delay_report(Who, Telling)
+  | deliver(nth_latest: Amount)  // a report that was delayed, or that has arrived before
+  | pause(Amount)
+  | forget(Who)
+  | forget_cluster
+
+data Line { generation: Int, primary: Who }
+
+fn Line.text(self) -> Text { "{@generation}-{@primary.name}" }
+
+const first_line = Line { generation: 1, primary: :a }
+
+data Fork { line: Line, parent: Line, log: List<Int> }
 
 type Machine {
   is_primary: Bool = false,
   log: List<Int> = [],
   applied: Int = 0,
-  generation: Int = 1,
-  branch: Text = "1-a",
-  promotions: Text = "",
-  inherited: List<List<Int>> = [],  // the log that each of those promotions started from
+  line: Line = first_line,
+  forks: List<Frozen<Fork>> = [],
+}
+
+// `machine` has just the forks that the report tells of.
+data Datagram { who: Who, sent_at: Int, machine: Machine }
+
+data Heard { datagram: Datagram, at: Int }
+
+// What the accepted reports have said.
+type Knowledge {
+  heard: Map<Who, Heard> = Map(),
+  parents: Map<Line, Line> = Map(),
+  logs: Map<Line, List<Int>> = Map(),          // the longest on each line
+  written: Map<Line, Int> = Map(),             // the most that each line's primary has reported
+  first_heard: Map<(Line, Int), Int> = Map(),  // the second at which a line first had a byte
 }
 
 type World {
   machines: List<Machine> = [Machine { is_primary: true }, Machine {}, Machine {}],
+  now: Int = 0,
   bytes_written: Int = 0,
-  generations: Int = 1,
-
-  // The rest is what has been reported.
-  heard: Map<Who, Machine> = Map(),
-  promotions: Set<Text> = Set(),
-  first_heard: Map<Int, Int> = Map(),  // each byte's second
-  newest: Machine = Machine {},        // the longest log of the latest generation
+  newest_lines: List<Line> = [first_line],
+  sent: List<Datagram> = [],
+  known: Knowledge = Knowledge {},
+  outcomes: Set<Text> = Set(),  // each health and refusal that has come up
 }
 
 fn common_size(a: [Int], b: [Int]) -> Int {
@@ -45,7 +77,12 @@ fn common_size(a: [Int], b: [Int]) -> Int {
   size
 }
 
-fn World.take_step(edit self, edit state: State, step: Step, now: Int) {
+fn Who.node_name(self) -> Name { Name.of(@name) else panic("it's valid") }
+
+// ## The cluster
+
+fn World.take_step(edit self, edit state: State, step: Step) {
+  @now += 1
   match step {
     :write(who, count) => {
       edit machine = @machines[Int(who)]
@@ -66,110 +103,267 @@ fn World.take_step(edit self, edit state: State, step: Step, now: Int) {
       machine.applied = min(machine.applied + count, machine.log.size)
     }
     :promote(who) => {
-      @generations += 1
-      edit machine = @machines[Int(who)]
-      branch = "{@generations}-{who.name}"
-      machine.promotions.add(" {branch}={machine.branch}/{machine.log.size}")
-      machine.inherited.push(machine.log)
-      machine.branch = branch
-      machine.generation = @generations
-      machine.is_primary = true
-      machine.applied = machine.log.size
+      generation = @newest_lines[0].generation + 1
+      @newest_lines.clear()
+      @promote(Line { generation, primary: who })
+    }
+    :promote_rival(who) => {
+      line = Line { ..@newest_lines[0], primary: who }
+      is_behind = @machines[Int(who)].line.generation < line.generation
+      if is_behind and not @newest_lines.has(line) { @promote(line) }
     }
     :rebuild(from, to) => @machines[Int(to)] = Machine { ..@machines[Int(from)], is_primary: false }
-    :report(who) => @report(edit state, who, now)
-  }
-}
-
-fn World.report(edit self, edit state: State, who: Who, now: Int) {
-  machine = @machines[Int(who)]
-  role = if machine.is_primary { "primary" } else { "replica" }
-  end = "{machine.branch}/{machine.log.size}"
-  applied = "{machine.branch}/{machine.applied}"
-  text = "{role} {applied} {end} {applied}{machine.promotions}"
-
-  // With the first branch, a thousandth promotion is one more than a cluster has room for.
-  promotions = @promotions.union(Set.of(machine.promotions.words().map(word => "{word}")))
-  if promotions.size >= 1_000 {
-    var draft = copy state
-    expect hear(edit draft, now, who.name, text) fails :full
-    return
-  }
-
-  hear(edit state, now, who.name, text)
-  @promotions = promotions
-  @heard[who] = machine
-  for log in machine.inherited + [machine.log] {
-    for byte in log { _ = @first_heard.get_or_insert(byte, now) }
-  }
-
-  for log in machine.inherited.last_items(1) + [machine.log] {
-    if (machine.generation, log.size) > (@newest.generation, @newest.log.size) {
-      @newest = Machine { ..machine, log }
+    :report(who, telling) => @deliver(edit state, @send(who, telling))
+    :delay_report(who, telling) => _ = @send(who, telling)
+    :deliver(nth_latest) => if @sent.get(@sent.size - nth_latest) is some(datagram) {
+      @deliver(edit state, datagram)
+    }
+    :pause(count) => @now += count.pow(3)
+    :forget(who) => {
+      was_known = @known.heard.swap_remove(who) is not none
+      expect state.forget_node("shop", who.node_name()) == was_known
+    }
+    :forget_cluster => {
+      expect state.forget_cluster("shop") == not @known.logs.is_empty()
+      @known = Knowledge {}
     }
   }
 }
 
-fn World.second_of(self, index: Int) -> Int {
-  @first_heard.get(@newest.log[index]) else panic("the newest log has been reported")
+fn World.promote(edit self, line: Line) {
+  @newest_lines.push(line)
+  edit machine = @machines[Int(line.primary)]
+  machine.forks.push(Frozen.of(Fork { line, parent: machine.line, log: machine.log }))
+  machine.line = line
+  machine.is_primary = true
+  machine.applied = machine.log.size
 }
 
-fn World.compare_with(self, state: State, now: Int) {
-  survey = Survey(state, "shop", second(now), 5s)
-  end = @newest.log.size
-  for who, machine in @heard {
-    name = Name.of(who.name) else panic("it's valid")
-    found = survey.status_of(state.nodes.get(("shop", name)) else panic("it has reported"))
-    figures = found.figures else panic("every report has the whole history")
+fn World.send(edit self, who: Who, telling: Telling) -> Datagram {
+  machine = @machines[Int(who)]
+  forks = copy machine.forks.last_items(telling.count)
+  datagram = Datagram { who, sent_at: @now, machine: Machine { ..machine, forks } }
+  @sent.push(datagram)
+  datagram
+}
 
-    kept = common_size(machine.log, @newest.log)
-    applied = common_size(machine.log[..machine.applied], @newest.log)
-    lag = if applied == end { 0 } else { now - @second_of(applied) }
-    loss = if kept == end { 0 } else { @second_of(end - 1) - @second_of(kept) }
-    expect figures.lag_bytes == end - applied and figures.loss_bytes == end - kept
+fn Datagram.report(self) -> Report {
+  role = if @machine.is_primary { "primary" } else { "replica" }
+  end = "{@machine.line.text()}/{@machine.log.size}"
+  applied = "{@machine.line.text()}/{@machine.applied}"
+  forks = @machine.forks.map(fork => "{fork.line.text()}={fork.parent.text()}/{fork.log.size}")
+  report_from(@who.name, second(@sent_at), "{role} {applied} {end} {applied} {forks.join(" ")}")
+}
 
-    // Thinning may move a date back by 5% of its age, so times are exact only up to 20 seconds.
-    drift = (lag / 20) * 1s
-    expect figures.lag is some(shown) and 0s <= shown.time - lag * 1s <= drift
-    expect (figures.loss.time - loss * 1s).abs() <= if kept == end { 0s } else { drift }
-
-    expect figures.stranded_bytes == machine.log.size - kept
-    expect (found.health is :stranded) == (kept < machine.log.size)
-    if found.health is :healthy { expect lag <= 5 and not machine.is_primary }
+fn World.deliver(edit self, edit state: State, datagram: Datagram) {
+  if @known.refusal(datagram, @now) is some(reason) {
+    var draft = copy state
+    expect draft.record(datagram.report(), second(@now)) fails found and found == reason
+    @outcomes.add(reason.name)
+  } else {
+    state.record(datagram.report(), second(@now))
+    @known.learn(datagram, @now)
   }
 }
 
-fn run_steps(steps: [Step]) {
+// ## What the collector should know
+
+fn Knowledge.refusal(self, datagram: Datagram, now: Int) -> Refusal? {
+  Datagram { who, sent_at, machine } = datagram
+  if now - sent_at > 10 { return :clock }
+  if @heard.get(who) is some(last) and sent_at <= last.datagram.sent_at { return :stale }
+  if machine.is_primary and machine.log.size < (@written.get(machine.line) else 0) {
+    return :rewound
+  }
+
+  var lines = Set.of(@logs.keys() + [machine.line])
+  for fork in machine.forks { lines.extend([fork.line, fork.parent]) }
+  if lines.size > 1_000 { :full } else { none }
+}
+
+fn Knowledge.learn(edit self, datagram: Datagram, now: Int) {
+  machine = datagram.machine
+  for fork in machine.forks {
+    @parents[fork.line] = fork.parent
+    for line in [fork.parent, fork.line] { @learn_log(line, fork.log, now) }
+  }
+
+  @learn_log(machine.line, machine.log, now)
+  if machine.is_primary { @written[machine.line] = machine.log.size }
+  @heard[datagram.who] = Heard { datagram, at: now }
+}
+
+fn Knowledge.learn_log(edit self, line: Line, log: [Int], now: Int) {
+  edit longest = @logs.get_or_insert(line, [])
+  for i in longest.size..log.size {
+    longest.push(log[i])
+    @first_heard[(line, log[i])] = now
+  }
+}
+
+// The line itself, and then each ancestor that's known.
+fn Knowledge.lineage(self, line: Line) -> List<Line> {
+  var lines: List<Line> = [line]
+  while @parents.get(lines[lines.size - 1]) is some(parent) { lines.push(parent) }
+  lines
+}
+
+fn Knowledge.says_it_writes(self, line: Line) -> Bool {
+  @heard.get(line.primary)?.datagram.machine is some(machine)
+    and machine.is_primary
+    and machine.line == line
+}
+
+fn Knowledge.is_heard(self, who: Who, now: Int) -> Bool {
+  @heard.get(who) is some(last) and now - last.at <= 10
+}
+
+fn Knowledge.current_line(self) -> Line? {
+  highest = try @logs.map((line, _) => line.generation).max()
+  var lines = @logs.keys().filter(line => line.generation == highest)
+  if lines.size > 1 { lines.retain(line => @says_it_writes(line)) }
+  if lines.size == 1 { lines[0] } else { none }
+}
+
+fn Knowledge.log_of(self, line: Line) -> List<Int> { @logs.get(line) else panic("it's known") }
+
+fn Knowledge.second_of(self, current: Line, index: Int) -> Int {
+  byte = @log_of(current)[index]
+  seconds = @lineage(current).filter_map(line => @first_heard.get((line, byte)))
+  seconds.min() else panic("the current line has it")
+}
+
+// ## Comparing
+
+const max_lag = 5
+
+fn World.compare_with(edit self, state: State) {
+  survey = Survey(state, "shop", second(@now), max_lag * 1s)
+  expect state.nodes.count_under("shop") == @known.heard.size
+  current = @known.current_line()
+  for who, last in @known.heard {
+    found = survey.status_of(state.nodes.get(("shop", who.node_name())) else panic("it's known"))
+    machine = last.datagram.machine
+    if current is some(line)
+        and @known.lineage(line).last() == @known.lineage(machine.line).last() {
+      figures = found.figures else panic("the known promotions connect it to the head")
+      @check_figures(machine, line, figures)
+      expect found.health == @health_of(who, machine, line, figures)
+    } else {
+      expect found.figures is none
+      expect found.health == if @known.is_heard(who, @now) { :unknown } else { :silent }
+    }
+
+    @outcomes.add(found.health.name)
+  }
+}
+
+fn World.check_figures(self, machine: Machine, current: Line, figures: Figures) {
+  log = @known.log_of(current)
+  end = log.size
+  kept = common_size(machine.log, log)
+  applied = common_size(machine.log[..machine.applied], log)
+  lag = if applied == end { 0 } else { @now - @known.second_of(current, applied) }
+  loss = if kept == end {
+    0
+  } else {
+    @known.second_of(current, end - 1) - @known.second_of(current, kept)
+  }
+
+  expect figures.lag_bytes == end - applied and figures.loss_bytes == end - kept
+  expect figures.stranded_bytes == machine.log.size - kept
+
+  // Thinning may move a date back by 5% of its age, so times are exact only up to 20 seconds.
+  drift = (lag / 20) * 1s
+  expect figures.lag is some(shown) and 0s <= shown.time - lag * 1s <= drift
+  expect (figures.loss.time - loss * 1s).abs() <= if kept == end { 0s } else { drift }
+  expect figures.loss.time >= 0s
+}
+
+// README.md's table, for a node that can be compared with the current history.
+fn World.health_of(self, who: Who, machine: Machine, current: Line, figures: Figures) -> Health {
+  log = @known.log_of(current)
+  if common_size(machine.log, log) < machine.log.size { return :stranded }
+  if not @known.is_heard(who, @now) { return :silent }
+  if machine.is_primary {
+    return if machine.line == current { :primary } else { :deposed }
+  }
+
+  if not (@known.says_it_writes(current) and @known.is_heard(current.primary, @now)) {
+    return :orphaned
+  }
+
+  if machine.applied == log.size { return :healthy }
+  if @now - @known.second_of(current, machine.applied) > max_lag { return :lagging }
+  if figures.lag?.may_be_longer == true { :unknown } else { :healthy }
+}
+
+// Returns each health and refusal that came up.
+fn run_steps(steps: [Step]) -> Set<Text> {
   var world = World {}, state = State()
-  for now, step in steps {
-    world.take_step(edit state, step, now)
-    world.compare_with(state, now)
+
+  // The clusters on either side of this one have nothing to do with it.
+  for cluster in ["sho", "shop2"] {
+    text = "{cluster} a 0 primary 2-a/9 1-a/9 1-a/9 2-a=1-a/1"
+    state.record(Report.parse(text) else panic("it's valid"), second(0))
   }
 
-  for who in Who.all { world.report(edit state, who, steps.size) }
-  world.compare_with(state, steps.size)
+  for step in steps + Who.all.map(who => Step.report(who, :everything)) {
+    world.take_step(edit state, step)
+    world.compare_with(state)
+  }
+
+  world.outcomes
 }
 
-// The steps are repeated, so that even a short list builds a deep history.
-test "every figure agrees with the logs themselves" (steps: List<Step>) {
-  run_steps(steps + steps + steps)
-}
-
-test "the same holds through long runs in which promotions are rare" (seed: u64) {
+fn draw_steps(seed: u64, size: Int) -> List<Step> {
   var rng = random.new(seed), steps = List<Step>()
-  for _ in 0..40 {
+  for _ in 0..size {
     who = Who.all[rng.below(3)]
     other = Who.all[rng.below(3)]
     count: Amount = rng.below(3) + 1
-    steps.push(match rng.below(16) {
-      0 => :promote(who)
-      1 => :rebuild(who, other)
-      2..=5 => :write(who, count)
-      6..=9 => :stream(who, other, count)
-      10..=11 => :apply(who, count)
-      else => :report(who)
+    telling = Telling.all[rng.below(3)]
+    steps.push(match rng.below(100) {
+      0..=3 => :promote(who)
+      4..=7 => :promote_rival(who)
+      8..=11 => :rebuild(who, other)
+      12..=26 => :write(who, count)
+      27..=44 => :stream(who, other, count)
+      45..=53 => :apply(who, count)
+      54..=57 => :delay_report(who, telling)
+      58..=63 => :deliver(count)
+      64..=66 => :pause(count)
+      67..=69 => :forget(who)
+      70 => :forget_cluster
+      else => :report(who, telling)
     })
   }
 
-  run_steps(steps)
+  steps
+}
+
+// The steps are repeated, so that even a short list builds a deep history.
+test "every figure and health agrees with the logs themselves" (steps: List<Step>) {
+  _ = run_steps(steps + steps + steps)
+}
+
+test "the same holds through long runs in which promotions are rare" (seed: u64) {
+  _ = run_steps(draw_steps(seed, 80))
+}
+
+test "those runs reach every health, and both ways to refuse a late report" {
+  var outcomes = Set<Text>()
+  for seed in 0..200 { outcomes.add_all(run_steps(draw_steps(u64(seed), 80))) }
+  expect outcomes == Set.of(Health.all.map(health => "{health.name}") + ["clock", "stale"])
+}
+
+test "a forgotten primary's late report doesn't take its branch back" {
+  steps: List<Step> = [
+    :delay_report(:a, :everything),
+    :write(:a, 1),
+    :report(:a, :everything),
+    :forget(:a),
+    :deliver(2),
+  ]
+  expect run_steps(steps).has("rewound")
 }
