@@ -39,6 +39,8 @@ const first_line = Line { generation: 1, primary: :a }
 
 data Fork { line: Line, parent: Line, log: List<Int> }
 
+data Write { line: Line, at: Int }
+
 type Machine {
   is_primary: Bool = false,
   log: List<Int> = [],
@@ -56,15 +58,17 @@ data Heard { datagram: Datagram, at: Int }
 type Knowledge {
   heard: Map<Who, Heard> = Map(),
   parents: Map<Line, Line> = Map(),
-  logs: Map<Line, List<Int>> = Map(),          // the longest on each line
-  written: Map<Line, Int> = Map(),             // the most that each line's primary has reported
+  logs: Map<Line, List<Int>> = Map(),  // the longest on each line
+  written: Map<Line, Int> = Map(),  // the most that each line's primary has reported
   first_heard: Map<(Line, Int), Int> = Map(),  // the second at which a line first had a byte
+  watched: Set<(Line, Int)> = Set(),  // the bytes that appeared on a line while it was watched
 }
 
 type World {
   machines: List<Machine> = [Machine { is_primary: true }, Machine {}, Machine {}],
   now: Int = 0,
-  bytes_written: Int = 0,
+  writes: List<Write> = [],      // one for each byte
+  gone_back: Set<Line> = Set(),  // lines whose primary has since reported an older generation
   newest_lines: List<Line> = [first_line],
   sent: List<Datagram> = [],
   known: Knowledge = Knowledge {},
@@ -87,9 +91,9 @@ fn World.take_step(edit self, edit state: State, step: Step) {
     :write(who, count) => {
       edit machine = @machines[Int(who)]
       if not machine.is_primary { return }
-      for i in 0..count { machine.log.push(@bytes_written + i) }
+      for i in 0..count { machine.log.push(@writes.size + i) }
       machine.applied = machine.log.size
-      @bytes_written += count
+      @writes.grow_by(count, Write { line: machine.line, at: @now })
     }
     :stream(from, to, count) => {
       source = @machines[Int(from)]
@@ -141,6 +145,12 @@ fn World.promote(edit self, line: Line) {
 
 fn World.send(edit self, who: Who, telling: Telling) -> Datagram {
   machine = @machines[Int(who)]
+  for write in @writes {
+    if write.line.primary == who and write.line.generation > machine.line.generation {
+      @gone_back.add(write.line)
+    }
+  }
+
   forks = copy machine.forks.last_items(telling.count)
   datagram = Datagram { who, sent_at: @now, machine: Machine { ..machine, forks } }
   @sent.push(datagram)
@@ -184,8 +194,8 @@ fn Knowledge.refusal(self, datagram: Datagram, now: Int) -> Refusal? {
 fn Knowledge.learn(edit self, datagram: Datagram, now: Int) {
   machine = datagram.machine
   for fork in machine.forks {
-    @parents[fork.line] = fork.parent
     for line in [fork.parent, fork.line] { @learn_log(line, fork.log, now) }
+    @parents[fork.line] = fork.parent
   }
 
   @learn_log(machine.line, machine.log, now)
@@ -194,10 +204,12 @@ fn Knowledge.learn(edit self, datagram: Datagram, now: Int) {
 }
 
 fn Knowledge.learn_log(edit self, line: Line, log: [Int], now: Int) {
+  is_watched = @is_watched(line, now)
   edit longest = @logs.get_or_insert(line, [])
   for i in longest.size..log.size {
     longest.push(log[i])
     @first_heard[(line, log[i])] = now
+    if is_watched { @watched.add((line, log[i])) }
   }
 }
 
@@ -218,6 +230,13 @@ fn Knowledge.is_heard(self, who: Who, now: Int) -> Bool {
   @heard.get(who) is some(last) and now - last.at <= 10
 }
 
+// Its primary was heard just now, either writing it, or before the promotion that started it.
+fn Knowledge.is_watched(self, line: Line, now: Int) -> Bool {
+  last = @heard.get(line.primary) else return false
+  is_before = @parents.has(line) and last.datagram.machine.line.generation < line.generation
+  @is_heard(line.primary, now) and (@says_it_writes(line) or is_before)
+}
+
 fn Knowledge.current_line(self) -> Line? {
   highest = try @logs.map((line, _) => line.generation).max()
   var lines = @logs.keys().filter(line => line.generation == highest)
@@ -231,6 +250,11 @@ fn Knowledge.second_of(self, current: Line, index: Int) -> Int {
   byte = @log_of(current)[index]
   seconds = @lineage(current).filter_map(line => @first_heard.get((line, byte)))
   seconds.min() else panic("the current line has it")
+}
+
+fn Knowledge.was_watched(self, current: Line, index: Int) -> Bool {
+  byte = @log_of(current)[index]
+  @lineage(current).any(line => @watched.has((line, byte)))
 }
 
 // ## Comparing
@@ -248,7 +272,7 @@ fn World.compare_with(edit self, state: State) {
         and @known.lineage(line).last() == @known.lineage(machine.line).last() {
       figures = found.figures else panic("the known promotions connect it to the head")
       @check_figures(machine, line, figures)
-      expect found.health == @health_of(who, machine, line, figures)
+      expect found.health == @health_of(who, machine, line)
     } else {
       expect found.figures is none
       expect found.health == if @known.is_heard(who, @now) { :unknown } else { :silent }
@@ -278,10 +302,33 @@ fn World.check_figures(self, machine: Machine, current: Line, figures: Figures) 
   expect figures.lag is some(shown) and 0s <= shown.time - lag * 1s <= drift
   expect (figures.loss.time - loss * 1s).abs() <= if kept == end { 0s } else { drift }
   expect figures.loss.time >= 0s
+
+  @check_plus(current, applied, figures.lag?.may_be_longer == true)
+  @check_plus(current, kept, figures.loss.may_be_longer)
+}
+
+// Checks whether a time that starts at this byte should have a `+`.
+fn World.check_plus(self, current: Line, index: Int, has_plus: Bool) {
+  byte = @known.log_of(current).get(index) else {
+    expect not has_plus
+    return
+  }
+
+  heard_at = @known.second_of(current, index)
+  if not @known.was_watched(current, index) {
+    expect has_plus
+  } else if @now - heard_at <= 3_600 {
+    expect not has_plus
+  }
+
+  // Without one, the date is off by at most a silence and a delay of 10 seconds each. But a primary
+  // that's rebuilt onto an older branch looks just like a copy that has yet to be promoted.
+  write = @writes[byte]
+  if not has_plus and not @gone_back.has(write.line) { expect heard_at - write.at <= 20 }
 }
 
 // README.md's table, for a node that can be compared with the current history.
-fn World.health_of(self, who: Who, machine: Machine, current: Line, figures: Figures) -> Health {
+fn World.health_of(self, who: Who, machine: Machine, current: Line) -> Health {
   log = @known.log_of(current)
   if common_size(machine.log, log) < machine.log.size { return :stranded }
   if not @known.is_heard(who, @now) { return :silent }
@@ -295,7 +342,7 @@ fn World.health_of(self, who: Who, machine: Machine, current: Line, figures: Fig
 
   if machine.applied == log.size { return :healthy }
   if @now - @known.second_of(current, machine.applied) > max_lag { return :lagging }
-  if figures.lag?.may_be_longer == true { :unknown } else { :healthy }
+  if @known.was_watched(current, machine.applied) { :healthy } else { :unknown }
 }
 
 // Returns each health and refusal that came up.

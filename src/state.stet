@@ -32,6 +32,10 @@ pub data Node {
 // A report from the future means that the clock was set back, so its age isn't known.
 pub fn Node.is_reporting(self, now: Moment) -> Bool { 0s <= now - @heard_at <= max_silence }
 
+fn Node.is_writing(self, branch: Branch) -> Bool {
+  @role is :primary and @progress.written.branch == branch
+}
+
 pub data BranchRecord {
   origin: Position? = none,
   end: Offset = 0,      // the furthest that any node has reported
@@ -109,7 +113,7 @@ pub fn State.head(self, cluster: Name) -> Position? {
 // Returns the node that started this branch, if its latest report says that it's still writing it.
 pub fn State.primary_of(self, cluster: Name, branch: Branch) -> Node? {
   node = try @nodes.get((cluster, branch.primary))
-  if node.role is :primary and node.progress.written.branch == branch { node } else { none }
+  if node.is_writing(branch) { node } else { none }
 }
 
 // Returns when the log was first known to have reached a position, on whichever branch. There's no
@@ -119,7 +123,10 @@ pub fn State.date_of(self, cluster: Name, history: History, reached: Position) -
   if reached.offset == 0 or reached.offset > record.end { return none }
   sightings = history.branches_holding(reached)
     .filter_map(branch => @dates.of_byte(cluster, branch, reached.offset - 1))
-  sightings.min_by(date => (date.at, date.is_late))
+  first = try sightings.min_by(date => date.at)
+
+  // Only the branch that wrote a byte can have been watched then, and it needn't be the first.
+  Date { at: first.at, is_late: sightings.all(date => date.is_late) }
 }
 
 // ## Forgetting
@@ -201,14 +208,28 @@ fn State.extend_branch(edit self, cluster: Name, reached: Position, now: Moment)
   known = @branches.get(key)
   record = known else BranchRecord {}
   if reached.offset > record.end {
-    was_watched = known is not none
-      and @nodes.get((cluster, reached.branch.primary)) is some(primary)
-      and primary.is_reporting(now)
+    was_watched = @is_watched(cluster, reached.branch, record, now)
     @dates.add(cluster, reached.branch, record.end, Date { at: now, is_late: not was_watched })
     @branches.put(key, BranchRecord { ..record, end: reached.offset })
   } else if known is none {
     @branches.insert(key, record)
   }
+}
+
+// Whether bytes that appear on this branch now were written since its primary's latest report.
+fn State.is_watched(
+  self,
+  cluster: Name,
+  branch: Branch,
+  record: BranchRecord,
+  now: Moment,
+) -> Bool {
+  primary = @nodes.get((cluster, branch.primary)) else return false
+
+  // Until the branch point is known, the bytes may have been inherited, and so be of any age.
+  was_just_promoted =
+    record.origin is not none and primary.progress.written.branch.generation < branch.generation
+  primary.is_reporting(now) and (primary.is_writing(branch) or was_just_promoted)
 }
 
 fn State.advance_primary(edit self, cluster: Name, written: Position) fails Refusal {

@@ -41,6 +41,33 @@ test "a copy that lacks bytes of unknown age isn't called healthy" {
   expect status_at(state, 31, "b").health == :lagging
 }
 
+test "what a primary wrote unheard has a +, even if it's back as a copy when that comes to light" {
+  var state = State()
+  hear_both(edit state, 0, 100, 100)
+  hear(edit state, 3_600, "a", "replica 1-a/100 1-a/100 1-a/100")
+  hear(edit state, 3_601, "b", "primary 2-b/500 2-b/500 2-b/500 2-b=1-a/500")
+  expect lag_at(state, 3_601, "a") == Span { time: 0s, may_be_longer: true }
+  expect status_at(state, 3_601, "a").health == :unknown
+}
+
+test "hearing a new primary says nothing about the age of what it inherited" {
+  var state = State()
+  hear_both(edit state, 0, 100, 100)
+  hear(edit state, 3_600, "b", "replica 1-a/100 1-a/100 1-a/100")
+  hear(edit state, 3_601, "c", "replica 2-b/200 2-b/200 2-b/200")
+  hear(edit state, 3_602, "b", "primary 2-b/500 2-b/500 2-b/500 2-b=1-a/500")
+  expect lag_at(state, 3_602, "c") == Span { time: 0s, may_be_longer: true }
+  expect status_at(state, 3_602, "c").health == :unknown
+}
+
+test "bytes that were written while the primary was heard have no +, whoever told of them first" {
+  var state = State()
+  hear_both(edit state, 0, 100, 100)
+  hear(edit state, 1, "c", "primary 2-c/200 2-c/200 2-c/200")
+  hear(edit state, 2, "c", "primary 2-c/200 2-c/200 2-c/200 2-c=1-a/200")
+  expect lag_at(state, 2, "b") == Span { time: 1s, may_be_longer: false }
+}
+
 test "after ten seconds a node is silent, and a silent primary's copies are orphaned" {
   var state = State()
   hear_both(edit state, 0, 100, 100)
