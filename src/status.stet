@@ -3,7 +3,7 @@ import ./dates { Date }
 import ./history { History }
 import ./pace { CatchUp }
 import ./position { Name, Offset, Position }
-import ./standing { can_be_placed, has_byte, is_on_course, is_part_of, Standing }
+import ./standing { both_have, can_be_placed, has_byte, is_on_course, is_part_of, Standing }
 import ./state { Node, State }
 
 // README.md explains each.
@@ -58,7 +58,9 @@ pub fn Survey.status_of(self, node: Node) -> Status {
 
   // Silence never looks like health.
   claim if result.health is :healthy {
-    @now - node.heard_at <= 10s and @primary is some(primary) and @now - primary.heard_at <= 10s
+    0s <= @now - node.heard_at <= 10s
+      and @primary is some(primary)
+      and 0s <= @now - primary.heard_at <= 10s
   }
 
   claim (result.figures is not none)
@@ -80,6 +82,32 @@ pub fn Survey.status_of(self, node: Node) -> Status {
         and 0s <= @now - primary.heard_at <= 10s {
       result.health is :healthy
     }
+  }
+
+  // The bytes that it's said to lag by are exactly those that it hasn't applied.
+  claim if @head is some(head) and result.figures is some(figures) {
+    figures.lag_bytes <= head.offset and every byte in 0..head.offset {
+      (byte < head.offset - figures.lag_bytes)
+        == both_have(@history, node.progress.applied, head, byte)
+    }
+  }
+
+  // Its lag is the age of the first of those, and is unknown if that would be negative.
+  claim if @head is some(head) and result.figures is some(figures) and figures.lag_bytes > 0 {
+    first = Position { ..head, offset: head.offset - figures.lag_bytes + 1 }
+    @state.date_of(@cluster, @history, first) is some(date)
+      and (figures.lag is none) == (date.at > @now)
+      and if figures.lag is some(lag) {
+        lag.time == @now - date.at and lag.may_be_longer == date.is_late
+      }
+  }
+
+  // A healthy node is a copy whose lag is known, has no `+` and is within the limit.
+  claim if result.health is :healthy {
+    node.role is :replica
+      and result.figures?.lag is some(lag)
+      and not lag.may_be_longer
+      and 0s <= lag.time <= @max_lag
   }
 
   // The bytes that a promotion is said to lose are exactly those that the node doesn't have.
