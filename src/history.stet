@@ -15,11 +15,16 @@ pub fn Promotion.parse(text: Str) -> Promotion? {
 }
 
 // A branch has no origin if it's the cluster's first, or if nobody has reported its promotion yet.
-pub type History { origins: Map<Branch, Position> }
+pub type History { pub readonly origins: Map<Branch, Position> }
   // So no branch is its own ancestor.
   claim every branch, origin in @origins { origin.branch.generation < branch.generation }
 
 pub fn History.new(promotions: [Promotion]) -> History {
+  claim every promotion in promotions { result.origins.has(promotion.branch) }
+  claim every branch, origin in result.origins {
+    any promotion in promotions { promotion.branch == branch and promotion.origin == origin }
+  }
+
   var history = History { origins: Map() }
   for promotion in promotions { history.origins[promotion.branch] = promotion.origin }
   history

@@ -70,6 +70,46 @@ pub State is saved_state.Stored {
   }
 }
 
+// ## What the rows mean
+
+pub spec fn State.origin_of(self, cluster: Name, branch: Branch) -> Position? {
+  @branches.row((cluster, branch))?.origin
+}
+
+// The history has each stored branch point of this cluster, and no others.
+pub spec fn State.has_history(self, cluster: Name, history: History) -> Bool {
+  every branch: Branch { history.origins.get(branch) == @origin_of(cluster, branch) }
+}
+
+spec fn State.is_newest(self, cluster: Name, branch: Branch) -> Bool {
+  @branches.row((cluster, branch)) is not none and every other: Branch {
+    if @branches.row((cluster, other)) is not none { other.generation <= branch.generation }
+  }
+}
+
+pub spec fn State.has_primary(self, cluster: Name, branch: Branch) -> Bool {
+  @nodes.row((cluster, branch.primary)) is some(node)
+    and node.role is :primary
+    and node.progress.written.branch == branch
+}
+
+// It's of the highest generation, and it has its primary while each rival has lost its own.
+pub spec fn State.is_current(self, cluster: Name, branch: Branch) -> Bool {
+  @is_newest(cluster, branch) and every rival: Branch {
+    if rival != branch
+        and rival.generation == branch.generation
+        and @branches.row((cluster, rival)) is not none {
+      @has_primary(cluster, branch) and not @has_primary(cluster, rival)
+    }
+  }
+}
+
+// `head` is the end of the current branch, or none if no branch is current.
+pub spec fn State.has_head(self, cluster: Name, head: Position?) -> Bool {
+  found = head else return every branch: Branch { not @is_current(cluster, branch) }
+  @is_current(cluster, found.branch) and @branches.row((cluster, found.branch))?.end == found.offset
+}
+
 // ## Reading
 
 pub fn State.has_cluster(self, cluster: Name) -> Bool { @branches.count_under(cluster) > 0 }
@@ -85,8 +125,23 @@ pub fn State.cluster_names(self) -> List<Name> {
 }
 
 pub fn State.history(self, cluster: Name) -> History {
+  claim @has_history(cluster, result)
+
   var promotions = List<Promotion>()
-  for ((_, branch), record) in @branches.all().under(cluster).to_list() {
+  rows = @branches.all().under(cluster).to_list()
+  prove every row in rows { row.0.0 == cluster and @branches.row(row.0) == row.1 }
+  prove every branch: Branch {
+    if @branches.row((cluster, branch)) is not none {
+      any row in rows { row.0.1 == branch }
+    }
+  }
+
+  for done, ((_, branch), record) in rows {
+    invariant every found in promotions { @origin_of(cluster, found.branch) == found.origin }
+    invariant every i in 0..done {
+      rows[i].1.origin is none or any found in promotions { found.branch == rows[i].0.1 }
+    }
+
     if record.origin is some(origin) { promotions.push(Promotion { branch, origin }) }
   }
 
@@ -96,11 +151,40 @@ pub fn State.history(self, cluster: Name) -> History {
 // Returns the end of the current history, which is on the branch with the highest generation. If
 // several have that, there's no head unless just one of them still has its primary.
 pub fn State.head(self, cluster: Name) -> Position? {
+  claim @has_head(cluster, result)
+
   var rivals = List<Position>()
   for row in @branches.all().under(cluster).reversed() {
+    invariant every rival in rivals {
+      @branches.row((cluster, rival.branch))?.end == rival.offset
+        and not _rest.rows_left().has((cluster, rival.branch))
+    }
+
+    invariant every rival in rivals { @is_newest(cluster, rival.branch) }
+    invariant every j in 0..rivals.size {
+      every i in 0..j { rivals[i].branch != rivals[j].branch }
+    }
+
+    invariant every other: Branch {
+      @branches.row((cluster, other)) is none
+        or _rest.rows_left().has((cluster, other))
+        or any rival in rivals { rival.branch == other }
+    }
+
     (_, branch) = row.key()
+    prove row.key().0 == cluster
+    prove every other: Branch {
+      if _rest.rows_left().has((cluster, other)) { other.generation <= branch.generation }
+    }
+
     if rivals.first() is some(newest) and branch.generation < newest.branch.generation { break }
     rivals.push(Position { branch, offset: row.value().end })
+  }
+
+  prove every other: Branch {
+    if @is_newest(cluster, other) {
+      any rival in rivals { rival.branch == other }
+    }
   }
 
   if rivals.size > 1 {
@@ -112,6 +196,9 @@ pub fn State.head(self, cluster: Name) -> Position? {
 
 // Returns the node that started this branch, if its latest report says that it's still writing it.
 pub fn State.primary_of(self, cluster: Name, branch: Branch) -> Node? {
+  claim result
+    == if @has_primary(cluster, branch) { @nodes.row((cluster, branch.primary)) } else { none }
+
   node = try @nodes.get((cluster, branch.primary))
   if node.is_writing(branch) { node } else { none }
 }

@@ -38,8 +38,20 @@ pub type Survey {
   now: Moment,
   max_lag: MaxLag,
 }
+  // So what's claimed of these three below is claimed of the stored rows.
+  claim @state.has_history(@cluster, @history)
+  claim @state.has_head(@cluster, @head)
+  claim @primary
+    == if @head is some(head) and @state.has_primary(@cluster, head.branch) {
+      @state.nodes.row((@cluster, head.branch.primary))
+    } else {
+      none
+    }
 
 pub fn Survey.new(state: State, cluster: Name, now: Moment, max_lag: MaxLag) -> Survey {
+  claim identical(result.state, state) and result.cluster == cluster
+  claim result.now == now and result.max_lag == max_lag
+
   head = state.head(cluster)
   primary = if head is some(end) { state.primary_of(cluster, end.branch) } else { none }
   Survey { state, cluster, history: state.history(cluster), head, primary, now, max_lag }
