@@ -5,6 +5,11 @@ import ./position { Branch, Offset, Position }
 pub data Promotion { branch: Branch, origin: Position }
   where origin.branch.generation < branch.generation
 
+pub spec fn Promotion.reaches(self, reached: Position) -> Bool {
+  (reached.branch == @branch or reached.branch == @origin.branch)
+    and reached.offset <= @origin.offset
+}
+
 // Reads text such as "2-bravo=1-alpha/500".
 pub fn Promotion.parse(text: Str) -> Promotion? {
   (branch_text, origin_text) = text.cut('=')

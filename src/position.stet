@@ -27,6 +27,10 @@ pub Position is Shown {
   fn text(self) -> Text { "{@branch}/{@offset}" }
 }
 
+pub spec fn Position.is_up_to(self, end: Position) -> Bool {
+  @branch == end.branch and @offset <= end.offset
+}
+
 fn is_name(text: Str) -> Bool {
   1 <= text.size <= 64
     and text.bytes.all(c => c is 'a'..='z' | 'A'..='Z' | '0'..='9' | '-' | '_' | '.')

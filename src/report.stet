@@ -1,14 +1,12 @@
 // What a node says about itself.
 import ./history { Promotion }
-import ./position { Name, Position }
+import ./position { Branch, Name, Position }
 
 pub type Role = primary | replica
 
 // These needn't be in any order. A former primary has written more than it received, and a copy
 // that's restored from an archive has applied more.
 pub data Progress { written: Position, received: Position, applied: Position }
-
-pub fn Progress.positions(self) -> List<Position> { [@written, @received, @applied] }
 
 pub data Report {
   cluster: Name,
@@ -17,6 +15,18 @@ pub data Report {
   role: Role,
   progress: Progress,
   promotions: List<Promotion>,
+}
+
+// The report shows that this position's branch has got at least that far.
+pub spec fn Report.reaches(self, reached: Position) -> Bool {
+  reached.is_up_to(@progress.written)
+    or reached.is_up_to(@progress.received)
+    or reached.is_up_to(@progress.applied)
+    or any promotion in @promotions { promotion.reaches(reached) }
+}
+
+pub spec fn Report.has_origin(self, branch: Branch, origin: Position) -> Bool {
+  any promotion in @promotions { promotion.branch == branch and promotion.origin == origin }
 }
 
 // Reads "CLUSTER NODE UNIX_MS ROLE WRITTEN RECEIVED APPLIED [PROMOTION...]".

@@ -76,6 +76,10 @@ pub spec fn State.origin_of(self, cluster: Name, branch: Branch) -> Position? {
   @branches.row((cluster, branch))?.origin
 }
 
+pub spec fn State.has_reached(self, cluster: Name, reached: Position) -> Bool {
+  @branches.row((cluster, reached.branch)) is some(record) and reached.offset <= record.end
+}
+
 // The history has each stored branch point of this cluster, and no others.
 pub spec fn State.has_history(self, cluster: Name, history: History) -> Bool {
   every branch: Branch { history.origins.get(branch) == @origin_of(cluster, branch) }
@@ -238,11 +242,57 @@ pub fn State.forget_cluster(edit self, cluster: Name) -> Bool {
 
 // If this fails, the State has to be discarded, as it is in a change to the database.
 pub fn State.record(edit self, report: Report, now: Moment) fails Refusal {
+  // The report becomes its node's latest, and no other node's changes.
+  claim if succeeds {
+    @nodes.differs_only_at((old self).nodes, (report.cluster, report.node))
+      and @nodes.row((report.cluster, report.node)) is some(node)
+      and node.sent_at == report.sent_at
+      and node.heard_at == now
+      and node.role == report.role
+      and node.progress == report.progress
+  }
+
+  // The branches, their ends and their branch points are just those that were known or reported.
+  claim if succeeds {
+    every name: Name, reached: Position {
+      @has_reached(name, reached)
+        == ((old self).has_reached(name, reached)
+          or (name == report.cluster and report.reaches(reached)))
+    }
+  }
+
+  claim if succeeds {
+    every name: Name, branch: Branch, origin: Position {
+      (@origin_of(name, branch) == origin)
+        == ((old self).origin_of(name, branch) == origin
+          or (name == report.cluster and report.has_origin(branch, origin)))
+    }
+  }
+
   cluster = report.cluster
   @check_report(report, now)
   branch_count = @branches.count_under(cluster)
-  for promotion in report.promotions { @add_promotion(cluster, promotion, now) }
-  for reached in report.progress.positions() { @extend_branch(cluster, reached, now) }
+  for done, promotion in report.promotions {
+    invariant every name: Name, reached: Position {
+      @has_reached(name, reached)
+        == ((old self).has_reached(name, reached)
+          or (name == cluster and any i in 0..done { report.promotions[i].reaches(reached) }))
+    }
+
+    invariant every name: Name, branch: Branch, origin: Position {
+      (@origin_of(name, branch) == origin)
+        == ((old self).origin_of(name, branch) == origin
+          or (name == cluster and any i in 0..done {
+            report.promotions[i].branch == branch and report.promotions[i].origin == origin
+          }))
+    }
+
+    @add_promotion(cluster, promotion, now)
+  }
+
+  @extend_branch(cluster, report.progress.written, now)
+  @extend_branch(cluster, report.progress.received, now)
+  @extend_branch(cluster, report.progress.applied, now)
   if report.role is :primary { @advance_primary(cluster, report.progress.written) }
   if @branches.count_under(cluster) > max_branches_per_cluster { fail :full }
 
@@ -277,6 +327,19 @@ fn State.check_report(self, report: Report, now: Moment) fails Refusal {
 }
 
 fn State.add_promotion(edit self, cluster: Name, promotion: Promotion, now: Moment) fails Refusal {
+  claim every name: Name, reached: Position {
+    @has_reached(name, reached)
+      == ((old self).has_reached(name, reached) or (name == cluster and promotion.reaches(reached)))
+  }
+
+  claim if succeeds {
+    every name: Name, other: Branch, point: Position {
+      (@origin_of(name, other) == point)
+        == ((old self).origin_of(name, other) == point
+          or (name == cluster and other == promotion.branch and point == promotion.origin))
+    }
+  }
+
   Promotion { branch, origin } = promotion
 
   // A branch point shows that both branches got that far, even if no other report does.
@@ -291,6 +354,15 @@ fn State.add_promotion(edit self, cluster: Name, promotion: Promotion, now: Mome
 
 // Any node's report can do this, since a primary may die before it reports what it has sent.
 fn State.extend_branch(edit self, cluster: Name, reached: Position, now: Moment) {
+  claim every name: Name, other: Position {
+    @has_reached(name, other)
+      == ((old self).has_reached(name, other) or (name == cluster and other.is_up_to(reached)))
+  }
+
+  claim every name: Name, branch: Branch {
+    @origin_of(name, branch) == (old self).origin_of(name, branch)
+  }
+
   key = (cluster, reached.branch)
   known = @branches.get(key)
   record = known else BranchRecord {}
