@@ -66,7 +66,8 @@ pub State is saved_state.Stored {
       },
     )
 
-    tx.guard_rule("no branch point moves, and no branch gets shorter", history_only_grows)
+    is_kept = tx.keeps_rule("no branch point moves, and no branch gets shorter", history_only_grows)
+    proved require is_kept
   }
 }
 
@@ -78,6 +79,10 @@ pub spec fn State.origin_of(self, cluster: Name, branch: Branch) -> Position? {
 
 pub spec fn State.has_reached(self, cluster: Name, reached: Position) -> Bool {
   @branches.row((cluster, reached.branch)) is some(record) and reached.offset <= record.end
+}
+
+spec fn State.written_on(self, cluster: Name, branch: Branch) -> Int {
+  @branches.row((cluster, branch))?.written else 0
 }
 
 // The history has each stored branch point of this cluster, and no others.
@@ -224,6 +229,13 @@ pub fn State.date_of(self, cluster: Name, history: History, reached: Position) -
 
 // The history keeps what the node reported. Returns false if there's no such node.
 pub fn State.forget_node(edit self, cluster: Name, node: Name) -> Bool {
+  claim result == ((old self).nodes.row((cluster, node)) is not none)
+  claim every key: (Name, Name) {
+    @nodes.row(key) == if key == (cluster, node) { none } else { (old self).nodes.row(key) }
+  }
+
+  claim identical(@branches, (old self).branches) and identical(@dates, (old self).dates)
+
   if not @nodes.has((cluster, node)) { return false }
   @nodes.remove((cluster, node))
   true
@@ -231,6 +243,14 @@ pub fn State.forget_node(edit self, cluster: Name, node: Name) -> Bool {
 
 // Returns false if there's no such cluster.
 pub fn State.forget_cluster(edit self, cluster: Name) -> Bool {
+  claim every key: (Name, Name) {
+    @nodes.row(key) == if result and key.0 == cluster { none } else { (old self).nodes.row(key) }
+  }
+
+  claim every key: (Name, Branch) {
+    @branches.row(key) == if key.0 == cluster { none } else { (old self).branches.row(key) }
+  }
+
   if not @has_cluster(cluster) { return false }
   _ = @nodes.remove_range(:under(cluster))
   _ = @branches.remove_range(:under(cluster))
@@ -239,6 +259,25 @@ pub fn State.forget_cluster(edit self, cluster: Name) -> Bool {
 }
 
 // ## Recording a report
+
+spec fn State.is_overtaken(self, report: Report) -> Bool {
+  @nodes.row((report.cluster, report.node)) is some(latest) and report.sent_at <= latest.sent_at
+}
+
+spec fn State.is_rewound(self, report: Report) -> Bool {
+  written = report.progress.written
+  report.role is :primary and written.offset < @written_on(report.cluster, written.branch)
+}
+
+// It gives a branch another branch point than the stored one, or than it gives elsewhere.
+spec fn State.is_in_conflict(self, report: Report) -> Bool {
+  any promotion in report.promotions {
+    (@origin_of(report.cluster, promotion.branch) is some(origin) and origin != promotion.origin)
+      or any other in report.promotions {
+        other.branch == promotion.branch and other.origin != promotion.origin
+      }
+  }
+}
 
 // If this fails, the State has to be discarded, as it is in a change to the database.
 pub fn State.record(edit self, report: Report, now: Moment) fails Refusal {
@@ -269,6 +308,48 @@ pub fn State.record(edit self, report: Report, now: Moment) fails Refusal {
     }
   }
 
+  claim if succeeds {
+    every name: Name, branch: Branch {
+      is_its_own = name == report.cluster
+        and report.role is :primary
+        and branch == report.progress.written.branch
+      @written_on(name, branch)
+        == if is_its_own {
+          report.progress.written.offset
+        } else {
+          (old self).written_on(name, branch)
+        }
+    }
+  }
+
+  // So nothing that was known is lost, which is what the store's rule asks.
+  claim if succeeds {
+    every key: (Name, Branch) {
+      if (old self).branches.row(key) is some(earlier) {
+        @has_reached(key.0, Position { branch: key.1, offset: earlier.end })
+          and (earlier.origin is none or @origin_of(key.0, key.1) == earlier.origin)
+      }
+    }
+  }
+
+  // A late or repeated report is refused, and changes nothing.
+  claim if (report.sent_at - now).abs() > 10s or (old self).is_overtaken(report) {
+    fails and identical(self, old self)
+  }
+
+  claim if (old self).is_in_conflict(report) or (old self).is_rewound(report) { fails }
+
+  // No report is refused without a reason.
+  claim if fails :clock { (report.sent_at - now).abs() > 10s }
+  claim if fails :stale { (old self).is_overtaken(report) }
+  claim if fails :conflict { (old self).is_in_conflict(report) }
+  claim if fails :rewound { (old self).is_rewound(report) }
+  claim if fails :full {
+    @branches.count_under(report.cluster) > 1_000
+      or (@nodes.row((report.cluster, report.node)) is none
+        and @nodes.count_under(report.cluster) >= 100)
+  }
+
   cluster = report.cluster
   @check_report(report, now)
   branch_count = @branches.count_under(cluster)
@@ -285,6 +366,10 @@ pub fn State.record(edit self, report: Report, now: Moment) fails Refusal {
           or (name == cluster and any i in 0..done {
             report.promotions[i].branch == branch and report.promotions[i].origin == origin
           }))
+    }
+
+    invariant every name: Name, branch: Branch {
+      @written_on(name, branch) == (old self).written_on(name, branch)
     }
 
     @add_promotion(cluster, promotion, now)
@@ -340,6 +425,14 @@ fn State.add_promotion(edit self, cluster: Name, promotion: Promotion, now: Mome
     }
   }
 
+  claim every name: Name, other: Branch {
+    @written_on(name, other) == (old self).written_on(name, other)
+  }
+
+  claim fails
+    == ((old self).origin_of(cluster, promotion.branch) is some(known)
+      and known != promotion.origin)
+
   Promotion { branch, origin } = promotion
 
   // A branch point shows that both branches got that far, even if no other report does.
@@ -361,6 +454,10 @@ fn State.extend_branch(edit self, cluster: Name, reached: Position, now: Moment)
 
   claim every name: Name, branch: Branch {
     @origin_of(name, branch) == (old self).origin_of(name, branch)
+  }
+
+  claim every name: Name, other: Branch {
+    @written_on(name, other) == (old self).written_on(name, other)
   }
 
   key = (cluster, reached.branch)
