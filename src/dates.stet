@@ -27,8 +27,22 @@ pub Dates is store.Tables
 
 pub fn Dates.new() -> Dates { Dates {} }
 
+// The last mark has no end, so one at the very start dates all of a branch's bytes.
+pub spec fn Dates.has_first_mark(self, cluster: Name, branch: Branch) -> Bool {
+  @marks.row((cluster, branch, 0)) is not none
+}
+
+pub spec fn Dates.keeps_first_marks(self, before: Dates) -> Bool {
+  every cluster: Name, branch: Branch {
+    if before.has_first_mark(cluster, branch) { @has_first_mark(cluster, branch) }
+  }
+}
+
 // Dates the bytes that have just appeared on a branch, which used to end at `start`.
 pub fn Dates.add(edit self, cluster: Name, branch: Branch, start: Offset, date: Date) {
+  claim @keeps_first_marks(old self)
+  claim if start == 0 { @has_first_mark(cluster, branch) }
+
   var mark = Mark { date, serial: 1 }
   if @mark_of(cluster, branch, start) is some(previous) {
     mark.serial = previous.serial + 1
@@ -43,11 +57,18 @@ pub fn Dates.add(edit self, cluster: Name, branch: Branch, start: Offset, date: 
 
 // The caller has to know that the branch has reached this byte, since the last mark has no end.
 pub fn Dates.of_byte(self, cluster: Name, branch: Branch, byte: Offset) -> Date? {
+  claim if @has_first_mark(cluster, branch) { result is not none }
+
   @mark_of(cluster, branch, byte)?.date
 }
 
 fn Dates.mark_of(self, cluster: Name, branch: Branch, byte: Offset) -> Mark? {
+  claim if @has_first_mark(cluster, branch) { result is not none }
+
   var earlier = @marks.all().under((cluster, branch)).through((cluster, branch, byte)).reversed()
+  proof first_mark_is_in_range(cluster, branch, byte)
+  prove if @has_first_mark(cluster, branch) { earlier.plan.rows.has((cluster, branch, 0)) }
+  prove if @has_first_mark(cluster, branch) { earlier.rows_left().has((cluster, branch, 0)) }
   (try earlier.next()).value()
 }
 
@@ -56,11 +77,22 @@ pub fn Dates.forget_cluster(edit self, cluster: Name) { _ = @marks.remove_range(
 // Keeps fewer marks the older they are, so their number grows with the logarithm of the branch's
 // age. A dropped mark's bytes take the date of the mark before, so no copy's lag gets smaller.
 pub fn Dates.thin(edit self, cluster: Name, branch: Branch, now: Moment) {
+  claim @keeps_first_marks(old self)
+
   marks = @marks.all().under((cluster, branch)).to_list()
   (_, first) = marks.first() else return
   var kept = first.date
   for i in 1..marks.size - 1 {
+    invariant @keeps_first_marks(old self)
+
     (key, mark) = marks[i]
+    proof key_is_of_branch(marks[0].0, cluster, branch)
+    proof key_is_of_branch(key, cluster, branch)
+    prove key.0 == cluster and key.1 == branch
+    prove marks[0].0.0 == cluster and marks[0].0.1 == branch
+    prove marks[0].0 != key
+    prove marks[0].0 < key
+    prove key.2 > 0
 
     // This mark may already stand for dropped ones, whose dates went up to the next mark's.
     if kept.can_replace(mark.date, marks[i + 1].1.date.at, now) {
@@ -76,4 +108,22 @@ fn Date.can_replace(self, later: Date, until: Moment, now: Moment) -> Bool {
   age = now - until
   (until - @at) * precision <= age
     and (@is_late == later.is_late or (@is_late and age > exact_lateness_period))
+}
+
+// ## Lemmas about the marks' keys
+
+type MarkKey = (Name, Branch, Offset)
+
+spec fn prefix(parts: store.Prefix<MarkKey>) -> store.Prefix<MarkKey> { parts }
+
+proof fn first_mark_is_in_range(cluster: Name, branch: Branch, byte: Offset) {
+  claim prefix((cluster, branch)).covers((cluster, branch, 0))
+  claim if byte == 0 { prefix((cluster, branch, byte)).covers((cluster, branch, 0)) }
+  claim if byte > 0 {
+    prefix((cluster, branch, byte)).follows((cluster, branch, 0))
+  }
+}
+
+proof fn key_is_of_branch(key: MarkKey, cluster: Name, branch: Branch) {
+  claim if prefix((cluster, branch)).covers(key) { key.0 == cluster and key.1 == branch }
 }

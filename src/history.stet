@@ -79,6 +79,8 @@ pub fn History.shared_bytes(self, a: Position, b: Position) -> Offset? {
 
 // Returns the position's own branch, and each ancestor that has all of the position too.
 pub fn History.branches_holding(self, held: Position) -> List<Branch> {
+  claim result.first() == held.branch
+
   var branches: List<Branch> = [held.branch], branch = held.branch
   while @origins.get(branch) is some(origin) and held.offset <= origin.offset {
     branch = origin.branch

@@ -14,7 +14,7 @@ pub data Pace { baseline: Sample, next_baseline: Sample, latest: Sample }
 pub type CatchUp = after(Duration) | not_gaining | unknown
 
 // A sample as counts of bytes in the current history.
-data Reading { applied: Offset, backlog: Int }
+data Reading { applied: Offset, backlog: Offset }
 
 pub fn Pace.new(first: Sample) -> Pace {
   Pace { baseline: first, next_baseline: first, latest: first }
@@ -44,9 +44,10 @@ pub fn Pace.catch_up(self, history: History, head: Position, backlog: Offset) ->
   :after(Duration.from_ms(ms))
 }
 
-// Returns none if the sample is from a history that has since been abandoned.
+// Returns none if the sample is from a history that has since been abandoned, or if the copy was
+// stranded then.
 fn Sample.reading(self, history: History, current: Position) -> Reading? {
   if history.shared_bytes(@applied, current) != @applied.offset { return none }
   if history.shared_bytes(@head, current) != @head.offset { return none }
-  Reading { applied: @applied.offset, backlog: @head.offset - @applied.offset }
+  Reading { applied: @applied.offset, backlog: try Offset.of(@head.offset - @applied.offset) }
 }

@@ -68,6 +68,10 @@ pub State is saved_state.Stored {
 
     is_kept = tx.keeps_rule("no branch point moves, and no branch gets shorter", history_only_grows)
     proved require is_kept
+
+    if not tx.skips_proof {
+      proved require if before.is_valid() { after.is_valid() }
+    }
   }
 }
 
@@ -84,6 +88,20 @@ pub spec fn State.has_reached(self, cluster: Name, reached: Position) -> Bool {
 spec fn State.written_on(self, cluster: Name, branch: Branch) -> Int {
   @branches.row((cluster, branch))?.written else 0
 }
+
+// Each branch reaches its own branch point, which is on an older one, and has dates for its bytes.
+pub spec fn State.is_valid(self) -> Bool {
+  every cluster: Name, branch: Branch {
+    if @branches.row((cluster, branch)) is some(record) {
+      (record.end == 0 or @dates.has_first_mark(cluster, branch))
+        and if record.origin is some(origin) {
+          origin.offset <= record.end and origin.branch.generation < branch.generation
+        }
+    }
+  }
+}
+
+pub proof fn new_state_is_valid() { claim State().is_valid() }
 
 // The history has each stored branch point of this cluster, and no others.
 pub spec fn State.has_history(self, cluster: Name, history: History) -> Bool {
@@ -133,7 +151,7 @@ pub fn State.cluster_names(self) -> List<Name> {
   names
 }
 
-pub fn State.history(self, cluster: Name) -> History {
+pub inline fn State.history(self, cluster: Name) -> History {
   claim @has_history(cluster, result)
 
   var promotions = List<Promotion>()
@@ -151,6 +169,7 @@ pub fn State.history(self, cluster: Name) -> History {
       rows[i].1.origin is none or any found in promotions { found.branch == rows[i].0.1 }
     }
 
+    prove @branches.row((cluster, branch)) == record
     if record.origin is some(origin) { promotions.push(Promotion { branch, origin }) }
   }
 
@@ -215,6 +234,10 @@ pub fn State.primary_of(self, cluster: Name, branch: Branch) -> Node? {
 // Returns when the log was first known to have reached a position, on whichever branch. There's no
 // date for the empty log, or for a position that nobody has reached.
 pub fn State.date_of(self, cluster: Name, history: History, reached: Position) -> Date? {
+  claim if @is_valid() {
+    (result is not none) == (reached.offset > 0 and @has_reached(cluster, reached))
+  }
+
   record = try @branches.get((cluster, reached.branch))
   if reached.offset == 0 or reached.offset > record.end { return none }
   sightings = history.branches_holding(reached)
@@ -250,6 +273,8 @@ pub fn State.forget_cluster(edit self, cluster: Name) -> Bool {
   claim every key: (Name, Branch) {
     @branches.row(key) == if key.0 == cluster { none } else { (old self).branches.row(key) }
   }
+
+  claim if (old self).is_valid() { @is_valid() }
 
   if not @has_cluster(cluster) { return false }
   _ = @nodes.remove_range(:under(cluster))
@@ -332,6 +357,8 @@ pub fn State.record(edit self, report: Report, now: Moment) fails Refusal {
     }
   }
 
+  claim if succeeds and (old self).is_valid() { @is_valid() }
+
   // A late or repeated report is refused, and changes nothing.
   claim if (report.sent_at - now).abs() > 10s or (old self).is_overtaken(report) {
     fails and identical(self, old self)
@@ -371,6 +398,8 @@ pub fn State.record(edit self, report: Report, now: Moment) fails Refusal {
     invariant every name: Name, branch: Branch {
       @written_on(name, branch) == (old self).written_on(name, branch)
     }
+
+    invariant if (old self).is_valid() { @is_valid() }
 
     @add_promotion(cluster, promotion, now)
   }
@@ -433,6 +462,8 @@ fn State.add_promotion(edit self, cluster: Name, promotion: Promotion, now: Mome
     == ((old self).origin_of(cluster, promotion.branch) is some(known)
       and known != promotion.origin)
 
+  claim if (old self).is_valid() { @is_valid() }
+
   Promotion { branch, origin } = promotion
 
   // A branch point shows that both branches got that far, even if no other report does.
@@ -459,6 +490,8 @@ fn State.extend_branch(edit self, cluster: Name, reached: Position, now: Moment)
   claim every name: Name, other: Branch {
     @written_on(name, other) == (old self).written_on(name, other)
   }
+
+  claim if (old self).is_valid() { @is_valid() }
 
   key = (cluster, reached.branch)
   known = @branches.get(key)

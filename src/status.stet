@@ -1,4 +1,5 @@
 // What operators are told about each node: its health, its lag, and what promoting it would lose.
+import server/store
 import ./dates { Date }
 import ./history { History }
 import ./pace { CatchUp }
@@ -48,7 +49,7 @@ pub type Survey {
       none
     }
 
-pub fn Survey.new(state: State, cluster: Name, now: Moment, max_lag: MaxLag) -> Survey {
+pub inline fn Survey.new(state: State, cluster: Name, now: Moment, max_lag: MaxLag) -> Survey {
   claim identical(result.state, state) and result.cluster == cluster
   claim result.now == now and result.max_lag == max_lag
 
@@ -57,7 +58,7 @@ pub fn Survey.new(state: State, cluster: Name, now: Moment, max_lag: MaxLag) -> 
   Survey { state, cluster, history: state.history(cluster), head, primary, now, max_lag }
 }
 
-pub fn Survey.status_of(self, node: Node) -> Status {
+pub inline fn Survey.status_of(self, node: Node) -> Status {
   // Every byte that a healthy copy has is in the current history, from the same writer.
   claim if result.health is :healthy {
     @head is some(head) and is_on_course(@history, node.progress, head)
@@ -133,7 +134,20 @@ pub fn Survey.status_of(self, node: Node) -> Status {
   Status { health: @health_of(node, figures), figures }
 }
 
-fn Survey.figures_of(self, node: Node) -> Figures? {
+// Nothing calls this. It's here for its claim, which covers every state that the store can hold.
+pub fn status_never_panics(state: State, cluster: Name, now: Moment, max_lag: MaxLag, node: Node) {
+  proved require state.is_valid()
+  claim never panics except [
+    "deep recursion",
+    store.panic_too_many_rows,
+    store.panic_key_has_wrong_type,
+    store.panic_missing_row,
+  ]
+
+  _ = Survey(state, cluster, now, max_lag).status_of(node)
+}
+
+inline fn Survey.figures_of(self, node: Node) -> Figures? {
   head = try @head
   found = try Standing.measure(@history, node.progress, head)
   Figures {
@@ -161,14 +175,14 @@ fn Survey.health_of(self, node: Node, measured: Figures?) -> Health {
 
 // How long the oldest byte that hasn't been applied has waited. The age of the last one that has
 // been applied would be wrong, since that grows while the primary is idle.
-fn Survey.lag_after(self, head: Position, applied: Offset) -> Span? {
+inline fn Survey.lag_after(self, head: Position, applied: Offset) -> Span? {
   if applied == head.offset { return no_time }
   oldest = @date_of(Position { ..head, offset: applied + 1 })
   if oldest.at > @now { return none }
   Span { time: @now - oldest.at, may_be_longer: oldest.is_late }
 }
 
-fn Survey.catch_up(self, node: Node, head: Position, found: Standing) -> CatchUp {
+inline fn Survey.catch_up(self, node: Node, head: Position, found: Standing) -> CatchUp {
   if found.abandoned > 0 { return :not_gaining }
   if found.applied == head.offset { return :after(0s) }
   if not node.is_reporting(@now) { return :unknown }
@@ -177,12 +191,12 @@ fn Survey.catch_up(self, node: Node, head: Position, found: Standing) -> CatchUp
 }
 
 // The time from the first write that isn't kept to the last. It stops growing once a primary dies.
-fn Survey.writes_after(self, head: Position, kept: Offset) -> Span {
+inline fn Survey.writes_after(self, head: Position, kept: Offset) -> Span {
   if kept == head.offset { return no_time }
   first = @date_of(Position { ..head, offset: kept + 1 })
   Span { time: @date_of(head).at - first.at, may_be_longer: first.is_late }
 }
 
-fn Survey.date_of(self, reached: Position) -> Date {
+inline fn Survey.date_of(self, reached: Position) -> Date {
   @state.date_of(@cluster, @history, reached) else panic("every byte up to the head has a date")
 }

@@ -157,3 +157,13 @@ test "the largest backlog doesn't overflow" {
   for at in 0..2 { hear_both(edit state, at, Int.max_value(), at) }
   expect catch_up_at(state, 1) == :not_gaining
 }
+
+test "there's no estimate from a time when the copy was past the head" {
+  var state = State()
+  end = each(Int.max_value(), 5_000)
+  hear_both(edit state, 0, end, 0)
+  hear(edit state, 1, "c", "primary 2-c/0 2-c/0 2-c/0 2-c=1-a/0")
+  hear(edit state, 2, "b", "replica 1-a/{end - 1} 1-a/{end - 1} 1-a/{end - 1}")
+  hear(edit state, 3, "a", "primary 3-a/{end} 3-a/{end} 3-a/{end} 3-a=1-a/{end}")
+  expect catch_up_at(state, 3) == :unknown
+}
