@@ -54,6 +54,25 @@ pub spec fn History.root(self, branch: Branch) -> Branch {
   @root(origin.branch)
 }
 
+pub spec fn History.descends_from(self, branch: Branch, ancestor: Branch) -> Bool {
+  decreases branch.generation
+  claim if result { ancestor.generation <= branch.generation }
+
+  if branch == ancestor { return true }
+  origin = @origins.get(branch) else return false
+  @descends_from(origin.branch, ancestor)
+}
+
+// From a branch point on, no descendant has a byte that the old branch has.
+pub proof fn History.parts_at_origin(self, branch: Branch, ancestor: Branch) {
+  decreases branch.generation
+  claim if @descends_from(branch, ancestor) and @origins.get(ancestor) is some(origin) {
+    @writer(branch, origin.offset).generation >= ancestor.generation
+  }
+
+  if @origins.get(branch) is some(origin) { @parts_at_origin(origin.branch, ancestor) }
+}
+
 // Returns how many bytes two positions have in common, or none if no known promotions connect them.
 pub fn History.shared_bytes(self, a: Position, b: Position) -> Offset? {
   claim terminates

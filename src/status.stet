@@ -3,7 +3,7 @@ import server/store
 import ./dates { Date }
 import ./history { History }
 import ./pace { CatchUp }
-import ./position { Name, Offset, Position }
+import ./position { Branch, Name, Offset, Position }
 import ./standing { both_have, can_be_placed, has_byte, is_on_course, is_part_of, Standing }
 import ./state { Node, State }
 
@@ -132,6 +132,44 @@ pub inline fn Survey.status_of(self, node: Node) -> Status {
 
   figures = @figures_of(node)
   Status { health: @health_of(node, figures), figures }
+}
+
+// Rule 3 in the spec's own words, for each stored branch point on the way to the current branch.
+pub proof fn past_a_branch_point_is_not_healthy(
+  survey: Survey,
+  node: Node,
+  promoted: Branch,
+  past: Position,
+) {
+  require past == node.progress.written
+    or past == node.progress.received
+    or past == node.progress.applied
+  require survey.state.origin_of(survey.cluster, promoted) is some(origin)
+    and past.branch == origin.branch
+    and past.offset > origin.offset
+  require survey.head is some(head) and survey.history.descends_from(head.branch, promoted)
+  claim if survey.status_of(node) returns found { found.health is not :healthy }
+
+  if survey.head is some(head) and survey.history.origins.get(promoted) is some(origin) {
+    survey.history.parts_at_origin(head.branch, promoted)
+    prove not both_have(survey.history, past, head, origin.offset)
+  }
+}
+
+// Rule 4, for each byte of the current history that anyone has reported, on whichever branch.
+pub proof fn no_loss_means_nothing_is_lacking(
+  survey: Survey,
+  node: Node,
+  known: Position,
+  byte: Offset,
+) {
+  require survey.state.is_valid()
+  require survey.state.has_reached(survey.cluster, known) and byte < known.offset
+  claim if survey.status_of(node).figures?.loss_bytes == 0 and survey.head is some(head) {
+    if survey.history.writer(known.branch, byte) == survey.history.writer(head.branch, byte) {
+      has_byte(survey.history, node.progress, head, byte)
+    }
+  }
 }
 
 // Nothing calls this. It's here for its claim, which covers every state that the store can hold.
