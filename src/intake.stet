@@ -5,6 +5,7 @@ import keys
 import net
 import tasks
 import server/rules
+import server/saved_state
 import ./report { Report }
 import ./state { database, Refusal }
 
@@ -36,6 +37,9 @@ fn handle_datagram(socket: net.Socket, key: keys.Key, datagram: Datagram) {
   // Nothing is read as a report unless those very bytes were signed with the key.
   claim before respond(signed) { keys.verify(key, signed, _) returned some(_) }
 
+  // So a stranger learns nothing of the key or of any cluster.
+  claim before Udp.reply(_, _, _) { keys.verify(key, _, _) returned some(_) }
+
   (signature_hex, rest) = datagram.bytes.cut(' ')
   body = rest else return
   signature = codec.from_hex(signature_hex) else return
@@ -50,6 +54,8 @@ fn handle_datagram(socket: net.Socket, key: keys.Key, datagram: Datagram) {
 }
 
 fn respond(body: [u8]) -> Text {
+  claim if result == "ok" { saved_state.Database.change returned _ }
+
   report = Report.parse(body) else return "error malformed"
   database.change(rules.no_caller(), (state, tx) => state.record(report, tx.now)) catch e {
     match e {

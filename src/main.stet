@@ -9,10 +9,17 @@ import tasks
 import server/config
 import server/listener
 import server/saved_state
+import ./commands
 import ./intake
 import ./state { database }
 import ./status { MaxLag }
 import ./talk
+
+// These are the only ways to the stored rows, so none skips the check of a signature or a token.
+claim never uses saved_state.Database.change except [intake.respond, commands.Command.run]
+claim never uses saved_state.Database.state except [commands.Command.run]
+claim never uses intake.respond except [intake.handle_datagram]
+claim never uses commands.Command.run except [talk.handle_connection]
 
 data Options is cli.Cli {
   reports: net.Address,   // where nodes send their reports, over UDP

@@ -155,6 +155,21 @@ test "an operator sees each cluster once" {
   })
 }
 
+test "a stranger can't tell a near guess from a wild one, or whether a cluster exists" {
+  with_server(() => {
+    if each(false, true) { expect report("a", "primary 1-a/5 1-a/5 1-a/5") == "ok" }
+    guess = each(test_token[..31], "{test_token}0", "f".repeat(32), test_key)
+    reply = write_bytes("stranger", "auth {guess}\nstatus shop\n", 1s)
+    expect reply.bytes() == "error denied\n" and reply.is_closed()
+
+    body = stamped("a", "primary 1-a/4 1-a/4 1-a/4")
+    (signature, _) = signed(body).cut(' ')
+    for forged in [signature, "{signature[..62]} {body}", "{signature}00 {body}"] {
+      expect send_datagram("forger", forged) == ""
+    }
+  })
+}
+
 test "without a token, no command is run" {
   with_server(() => {
     reply = write_bytes("stranger", "{each("clusters", "auth ", "auth guess")}\nclusters\n", 1s)
