@@ -37,3 +37,28 @@ test "after a primary dies, each copy shows what promoting it would lose" {
     "c primary",
   ]
 }
+
+test "each figure is printed under its own name, and a node that can't be placed has none" {
+  var state = State()
+  for at in 0..=4 {
+    hear(edit state, at, "a", "primary 1-a/{at + 1}00 1-a/0 1-a/0")
+    hear(edit state, at, "b", "replica 1-a/0 1-a/{75 * at} 1-a/0")
+  }
+
+  hear(edit state, 5, "b", "replica 1-a/0 1-a/300 1-a/150")
+  hear(edit state, 5, "c", "replica 1-a/500 1-a/500 1-z/1")
+  expect status_lines(state, "shop", second(6), 30s) == [
+    "a primary",
+    "b healthy lag=5.000 lag_bytes=350 catch_up=never loss=1.000 loss_bytes=200",
+    "c unknown",
+  ]
+
+  hear(edit state, 10, "a", "primary 1-a/500 1-a/0 1-a/0")
+  hear(edit state, 10, "b", "replica 1-a/0 1-a/500 1-a/400")
+  expect status_lines(state, "shop", second(10), 30s)[1]
+    == "b healthy lag=6.000 lag_bytes=100 catch_up=2.000 loss=0.000 loss_bytes=0"
+
+  // The clock has been set back to before the lag began.
+  expect status_lines(state, "shop", second(3), 30s)[1]
+    == "b silent lag=unknown lag_bytes=100 catch_up=unknown loss=0.000 loss_bytes=0"
+}
