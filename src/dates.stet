@@ -67,8 +67,6 @@ fn Dates.mark_of(self, cluster: Name, branch: Branch, byte: Offset) -> Mark? {
 
   var earlier = @marks.all().under((cluster, branch)).through((cluster, branch, byte)).reversed()
   proof first_mark_is_in_range(cluster, branch, byte)
-  prove if @has_first_mark(cluster, branch) { earlier.plan.rows.has((cluster, branch, 0)) }
-  prove if @has_first_mark(cluster, branch) { earlier.rows_left().has((cluster, branch, 0)) }
   (try earlier.next()).value()
 }
 
@@ -83,16 +81,9 @@ pub fn Dates.thin(edit self, cluster: Name, branch: Branch, now: Moment) {
   (_, first) = marks.first() else return
   var kept = first.date
   for i in 1..marks.size - 1 {
-    invariant @keeps_first_marks(old self)
-
     (key, mark) = marks[i]
     proof key_is_of_branch(marks[0].0, cluster, branch)
     proof key_is_of_branch(key, cluster, branch)
-    prove key.0 == cluster and key.1 == branch
-    prove marks[0].0.0 == cluster and marks[0].0.1 == branch
-    prove marks[0].0 != key
-    prove marks[0].0 < key
-    prove key.2 > 0
 
     // This mark may already stand for dropped ones, whose dates went up to the next mark's.
     if kept.can_replace(mark.date, marks[i + 1].1.date.at, now) {

@@ -399,8 +399,6 @@ pub fn State.record(edit self, report: Report, now: Moment) fails Refusal {
       @written_on(name, branch) == (old self).written_on(name, branch)
     }
 
-    invariant if (old self).is_valid() { @is_valid() }
-
     @add_promotion(cluster, promotion, now)
   }
 

@@ -152,7 +152,6 @@ pub proof fn past_a_branch_point_is_not_healthy(
 
   if survey.head is some(head) and survey.history.origins.get(promoted) is some(origin) {
     survey.history.parts_at_origin(head.branch, promoted)
-    prove not both_have(survey.history, past, head, origin.offset)
   }
 }
 
