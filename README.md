@@ -100,15 +100,33 @@ A node's health is the first of these that fits:
 A byte's date is when the collector first heard of it, so times are as fine as the reports are frequent. Old dates are thinned, which makes one earlier by at most 5% of its age. A `+` after a time, or `or earlier` after a date, means that the primary wasn't being heard when those bytes were written, so they may be much older. Thinning never takes that away. Once bytes are over an hour old, it may give them the date of such bytes just before them, along with its `+`.
 
 ## What's proved
-These hold for any history, any head of the log and any latest report:
+**What's stored**, for any report:
+- An accepted report becomes its node's latest. The branches, their ends and their branch points are then exactly those that were known before or that it told of. No other node's report changes.
+- A report is refused, and changes nothing, if its stamp is over 10 seconds from the collector's clock or isn't later than that of its node's stored report. One that gives a branch another branch point, or takes a primary back, is refused too.
+- Each of `clock`, `stale`, `conflict`, `rewound` and `full` is raised only for the reason in the table above.
+- No report or command moves a branch point, shortens a branch, or removes one without the rest of its cluster's. That's also checked on every change.
+
+**What a node's status says**, for any stored rows:
+- It's judged by the stored branch points. The head is the stored end of the branch with the highest generation, or among rivals, of the only one whose primary still says that it's writing it. Otherwise there's no head.
 - Two positions are counted as sharing exactly the bytes that the same primary wrote. If no known promotions connect them, they aren't compared.
-- A copy that has any byte outside the current history is never called healthy. If its positions can be compared with the head, it's called stranded, and no other copy is.
+- A copy that has any byte outside the current history is never called healthy, and so nor is one that went past a stored branch point on the way to the current branch. If its positions can be compared with the head, it's called stranded, and no other copy is.
 - A copy that has applied everything gets no lag, however long the primary has been idle. It's healthy if it has nothing else, its positions can be compared, and both it and the primary are reporting.
-- `loss_bytes` counts exactly the bytes of the current history that a copy doesn't have.
-- No copy is healthy if it or the primary hasn't been heard for over 10 seconds.
+- `lag_bytes` counts exactly the bytes of the current history that a copy hasn't applied, and `loss_bytes` those that it doesn't have.
+- `lag` is the age of the date that's found for the first byte that it hasn't applied. Whether that date and its `+` are right is only tested.
+- A healthy copy's lag is known, has no `+` and is within `--max-lag`, and both it and the primary have been heard in the last 10 seconds.
 
-It's also proved that no report is read unless its signature was verified, and no command runs unless the connection gave a valid token.
+**Two more** depend on each branch reaching its own branch point, which is on an older one, and having dates for its bytes. That's proved of an empty store and of every change, but isn't checked of the rows that are read at startup.
+- With `loss_bytes=0`, a copy has every byte of the current history that's stored as reached, on whichever branch.
+- Judging a node never panics. That leaves out the store's own checks on its rows, and running out of stack, which is tested at 1,000 branches.
 
-That no branch point moves and no branch gets shorter is checked on every change, and nothing is saved if it's broken.
+**Who gets in:** no report is read, and no datagram is answered, unless its signature was verified. No command runs unless the connection gave a valid token. Nothing else in this program changes the stored rows, and `ok` is the reply to a report only if the store said that its change was saved.
 
-The rest is only tested. That includes building the history from reports and choosing its head and primary, dates and all other figures in seconds, refusing late reports, reading and writing the protocol's text, and that a confirmed report survives a crash. Lag, loss and stranding are also compared with a model whose nodes hold real logs.
+The proofs start from a report that has been read, and end at a status that has yet to be printed. They take the store's word for its tables, and for saving a change whole or not at all.
+
+## What's only tested
+- Reading and writing the protocol's text, passing each node and the time to be judged, and what a stranger is told on TCP.
+- Dates, each `+`, thinning, `loss` in seconds, `catch_up` and `stranded_bytes`, and the choice among the healths other than `healthy` and `stranded`.
+- That `conflict`, `rewound` and `full` change nothing. They can be raised partway through a report, and the store undoes the rest. A test compares every stored row before and after each refusal.
+- That a cluster is held to 100 nodes and 1,000 branches, and that a confirmed report survives a crash or a power cut.
+
+Every health, `+` and figure but `catch_up` is compared with a model whose nodes hold real logs. It draws late branch points, rival primaries, late and repeated reports, silences, and forgotten nodes and clusters.
