@@ -60,6 +60,20 @@ test "hearing a new primary says nothing about the age of what it inherited" {
   expect status_at(state, 3_602, "c").health == :unknown
 }
 
+test "what a primary wrote unheard has a +, even if it's since been rebuilt onto an older branch" {
+  var state = State()
+  hear_both(edit state, 0, 500, 500)
+  promotion_was_heard = each(true, false)
+  if promotion_was_heard {
+    hear(edit state, 1, "b", "primary 2-b/500 2-b/500 2-b/500 2-b=1-a/500")
+  }
+
+  hear(edit state, 3_600, "b", "replica 1-a/500 1-a/500 1-a/500")
+  hear(edit state, 3_601, "c", "primary 3-c/900 3-c/900 3-c/900 2-b=1-a/500 3-c=2-b/900")
+  expect lag_at(state, 3_601, "b") == Span { time: 0s, may_be_longer: true }
+  expect status_at(state, 3_601, "b").health == :unknown
+}
+
 test "bytes that were written while the primary was heard have no +, whoever told of them first" {
   var state = State()
   hear_both(edit state, 0, 100, 100)
