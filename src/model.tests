@@ -39,8 +39,6 @@ const first_line = Line { generation: 1, primary: :a }
 
 data Fork { line: Line, parent: Line, log: List<Int> }
 
-data Write { line: Line, at: Int }
-
 type Machine {
   is_primary: Bool = false,
   log: List<Int> = [],
@@ -67,8 +65,7 @@ type Knowledge {
 type World {
   machines: List<Machine> = [Machine { is_primary: true }, Machine {}, Machine {}],
   now: Int = 0,
-  writes: List<Write> = [],      // one for each byte
-  gone_back: Set<Line> = Set(),  // lines whose primary has since reported an older generation
+  written_at: List<Int> = [],  // the second at which each byte was really written
   newest_lines: List<Line> = [first_line],
   sent: List<Datagram> = [],
   known: Knowledge = Knowledge {},
@@ -91,9 +88,9 @@ fn World.take_step(edit self, edit state: State, step: Step) {
     :write(who, count) => {
       edit machine = @machines[Int(who)]
       if not machine.is_primary { return }
-      for i in 0..count { machine.log.push(@writes.size + i) }
+      for i in 0..count { machine.log.push(@written_at.size + i) }
       machine.applied = machine.log.size
-      @writes.grow_by(count, Write { line: machine.line, at: @now })
+      @written_at.grow_by(count, @now)
     }
     :stream(from, to, count) => {
       source = @machines[Int(from)]
@@ -145,12 +142,6 @@ fn World.promote(edit self, line: Line) {
 
 fn World.send(edit self, who: Who, telling: Telling) -> Datagram {
   machine = @machines[Int(who)]
-  for write in @writes {
-    if write.line.primary == who and write.line.generation > machine.line.generation {
-      @gone_back.add(write.line)
-    }
-  }
-
   forks = copy machine.forks.last_items(telling.count)
   datagram = Datagram { who, sent_at: @now, machine: Machine { ..machine, forks } }
   @sent.push(datagram)
@@ -321,10 +312,8 @@ fn World.check_plus(self, current: Line, index: Int, has_plus: Bool) {
     expect not has_plus
   }
 
-  // Without one, the date is off by at most a silence and a delay of 10 seconds each. But a primary
-  // that's rebuilt onto an older branch looks just like a copy that has yet to be promoted.
-  write = @writes[byte]
-  if not has_plus and not @gone_back.has(write.line) { expect heard_at - write.at <= 20 }
+  // Without one, the date is off by at most a silence and a delay of 10 seconds each.
+  if not has_plus { expect heard_at - @written_at[byte] <= 20 }
 }
 
 // README.md's table, for a node that can be compared with the current history.
@@ -389,6 +378,25 @@ fn draw_steps(seed: u64, size: Int) -> List<Step> {
   steps
 }
 
+// The collector hears nothing while roles change, and then hears each node, in any order.
+fn draw_outages(seed: u64, count: Int) -> List<Step> {
+  var rng = random.new(seed), steps = List<Step>()
+  for _ in 0..count {
+    var nodes = copy Who.all[..]
+    for _ in 0..rng.below(5) {
+      rng.shuffle(edit nodes)
+      if rng.below(2) == 0 { steps.push(:promote(nodes[0])) }
+      steps.extend([:write(nodes[0], 1), :rebuild(nodes[0], nodes[1])])
+    }
+
+    steps.push(:pause(3))
+    rng.shuffle(edit nodes)
+    for who in nodes { steps.push(:report(who, Telling.all[rng.below(3)])) }
+  }
+
+  steps
+}
+
 // The steps are repeated, so that even a short list builds a deep history.
 test "every figure and health agrees with the logs themselves" (steps: List<Step>) {
   _ = run_steps(steps + steps + steps)
@@ -402,6 +410,10 @@ test "those runs reach every health, and both ways to refuse a late report" {
   var outcomes = Set<Text>()
   for seed in 0..200 { outcomes.add_all(run_steps(draw_steps(u64(seed), 80))) }
   expect outcomes == Set.of(Health.all.map(health => "{health.name}") + ["clock", "stale"])
+}
+
+test "no byte looks younger than it is after nodes are promoted and rebuilt unheard" (seed: u64) {
+  _ = run_steps(draw_outages(seed, 8))
 }
 
 test "a forgotten primary's late report doesn't take its branch back" {
