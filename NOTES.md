@@ -5,7 +5,6 @@
 - **Which history is current if two copies are promoted at once?** We don't guess. Nobody is healthy until just one of them still says that it's the primary, or a later promotion outranks both.
 - **Can a stranded copy recover?** Yes. It's judged by its latest report, so we believe one that says it has been rewound or rebuilt.
 - **Can a primary lose the end of its log without a promotion?** We take it that it can't. Its reports are refused while they're short of what it said before. Once it has written past that again, positions alone can't show which copies hold the lost bytes.
-- **Was a node just promoted, or long ago?** If it's promoted, writes and is rebuilt onto an older branch, all unheard, it looks like a copy that has yet to be promoted. Bytes that come to light on its branch then get no `+`, however old they are.
 - **Are all nodes trusted alike?** We take it that they are, since the service runs them, so they share one key. Whoever has it can report for any cluster.
 
 ## Rules that must always hold
@@ -21,7 +20,7 @@
 - A branch ends at the furthest position that any node has reported on it, even if its primary never reported that far. A position that's wrongly too high stays until a promotion leaves it behind, or the cluster is forgotten.
 - What a deposed primary writes isn't in the current history, so it counts toward nobody's loss.
 - A refused report teaches nothing, even if it tells of a promotion. Until some node's report of that is accepted, the old history is still current.
-- For a `+`, a branch's primary counts as heard only if its latest report says that it's writing that branch, or if that report is from an older generation and the branch point is known.
+- For a `+`, a branch's primary counts as heard only if its latest report says that it's writing that branch. So does one that was just heard on an older generation, if the branch point is known and it tells of the bytes itself, as their primary. If a copy tells of them first, they get a `+`.
 - A rival primary that goes silent still contests its generation, until an operator forgets it.
 - A forgotten node or cluster comes back with its next report, even one that was sent up to 10 seconds before it was forgotten.
 - `catch_up` is `unknown` if the pace that it would go by starts or ends at a time when the copy was past the head.

@@ -185,17 +185,17 @@ fn Knowledge.refusal(self, datagram: Datagram, now: Int) -> Refusal? {
 fn Knowledge.learn(edit self, datagram: Datagram, now: Int) {
   machine = datagram.machine
   for fork in machine.forks {
-    for line in [fork.parent, fork.line] { @learn_log(line, fork.log, now) }
+    for line in [fork.parent, fork.line] { @learn_log(line, fork.log, now, from_primary: false) }
     @parents[fork.line] = fork.parent
   }
 
-  @learn_log(machine.line, machine.log, now)
+  @learn_log(machine.line, machine.log, now, from_primary: machine.is_primary)
   if machine.is_primary { @written[machine.line] = machine.log.size }
   @heard[datagram.who] = Heard { datagram, at: now }
 }
 
-fn Knowledge.learn_log(edit self, line: Line, log: [Int], now: Int) {
-  is_watched = @is_watched(line, now)
+fn Knowledge.learn_log(edit self, line: Line, log: [Int], now: Int, from_primary: Bool) {
+  is_watched = @is_watched(line, now, from_primary)
   edit longest = @logs.get_or_insert(line, [])
   for i in longest.size..log.size {
     longest.push(log[i])
@@ -221,11 +221,11 @@ fn Knowledge.is_heard(self, who: Who, now: Int) -> Bool {
   @heard.get(who) is some(last) and now - last.at <= 10
 }
 
-// Its primary was heard just now, either writing it, or before the promotion that started it.
-fn Knowledge.is_watched(self, line: Line, now: Int) -> Bool {
+// Its primary was heard just now, either writing it, or before a promotion that it now tells of.
+fn Knowledge.is_watched(self, line: Line, now: Int, from_primary: Bool) -> Bool {
   last = @heard.get(line.primary) else return false
   is_before = @parents.has(line) and last.datagram.machine.line.generation < line.generation
-  @is_heard(line.primary, now) and (@says_it_writes(line) or is_before)
+  @is_heard(line.primary, now) and (@says_it_writes(line) or (from_primary and is_before))
 }
 
 fn Knowledge.current_line(self) -> Line? {

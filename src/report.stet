@@ -17,6 +17,11 @@ pub data Report {
   promotions: List<Promotion>,
 }
 
+// The branch that the node says that it's writing, which is none for a copy.
+pub fn Report.own_branch(self) -> Branch? {
+  if @role is :primary { @progress.written.branch } else { none }
+}
+
 // The report shows that this position's branch has got at least that far.
 pub spec fn Report.reaches(self, reached: Position) -> Bool {
   reached.is_up_to(@progress.written)

@@ -402,9 +402,10 @@ pub fn State.record(edit self, report: Report, now: Moment) fails Refusal {
     @add_promotion(cluster, promotion, now)
   }
 
-  @extend_branch(cluster, report.progress.written, now)
-  @extend_branch(cluster, report.progress.received, now)
-  @extend_branch(cluster, report.progress.applied, now)
+  own_branch = report.own_branch()
+  @extend_branch(cluster, report.progress.written, now, own_branch)
+  @extend_branch(cluster, report.progress.received, now, own_branch)
+  @extend_branch(cluster, report.progress.applied, now, own_branch)
   if report.role is :primary { @advance_primary(cluster, report.progress.written) }
   if @branches.count_under(cluster) > max_branches_per_cluster { fail :full }
 
@@ -475,7 +476,14 @@ fn State.add_promotion(edit self, cluster: Name, promotion: Promotion, now: Mome
 }
 
 // Any node's report can do this, since a primary may die before it reports what it has sent.
-fn State.extend_branch(edit self, cluster: Name, reached: Position, now: Moment) {
+// `own_branch` is the branch that the report's node says that it's writing.
+fn State.extend_branch(
+  edit self,
+  cluster: Name,
+  reached: Position,
+  now: Moment,
+  own_branch: Branch? = none,
+) {
   claim every name: Name, other: Position {
     @has_reached(name, other)
       == ((old self).has_reached(name, other) or (name == cluster and other.is_up_to(reached)))
@@ -495,7 +503,7 @@ fn State.extend_branch(edit self, cluster: Name, reached: Position, now: Moment)
   known = @branches.get(key)
   record = known else BranchRecord {}
   if reached.offset > record.end {
-    was_watched = @is_watched(cluster, reached.branch, record, now)
+    was_watched = @is_watched(cluster, reached.branch, record, now, own_branch)
     @dates.add(cluster, reached.branch, record.end, Date { at: now, is_late: not was_watched })
     @branches.put(key, BranchRecord { ..record, end: reached.offset })
   } else if known is none {
@@ -510,12 +518,15 @@ fn State.is_watched(
   branch: Branch,
   record: BranchRecord,
   now: Moment,
+  own_branch: Branch?,
 ) -> Bool {
   primary = @nodes.get((cluster, branch.primary)) else return false
 
-  // Until the branch point is known, the bytes may have been inherited, and so be of any age.
-  was_just_promoted =
-    record.origin is not none and primary.progress.written.branch.generation < branch.generation
+  // A node on an older branch may have been rebuilt long after it wrote this one, so it takes the
+  // node's own word. And until the branch point is known, the bytes may be inherited ones.
+  was_just_promoted = own_branch == branch
+    and record.origin is not none
+    and primary.progress.written.branch.generation < branch.generation
   primary.is_reporting(now) and (primary.is_writing(branch) or was_just_promoted)
 }
 

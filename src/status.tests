@@ -74,6 +74,14 @@ test "what a primary wrote unheard has a +, even if it's since been rebuilt onto
   expect status_at(state, 3_601, "b").health == :unknown
 }
 
+test "a new primary's first writes have a + only if another node tells of them first" {
+  var state = State()
+  hear_both(edit state, 0, 500, 500)
+  (node, role) = each(("b", "primary"), ("c", "replica"))
+  hear(edit state, 1, node, "{role} 2-b/600 2-b/600 2-b/600 2-b=1-a/500")
+  expect lag_at(state, 2, "a") == Span { time: 1s, may_be_longer: node == "c" }
+}
+
 test "bytes that were written while the primary was heard have no +, whoever told of them first" {
   var state = State()
   hear_both(edit state, 0, 100, 100)
