@@ -158,6 +158,30 @@ test "a copy that keeps level only has to apply the latest writes" {
   expect catch_up_at(state, 10) == :after(500ms)
 }
 
+test "a copy that's back from a silence isn't judged by how far it got meanwhile" {
+  var state = State()
+  hear_both(edit state, 0, 100_000, 0)
+  hear_both(edit state, 35, 100_000, 90_000)
+  expect catch_up_at(state, 35) == :unknown
+  hear_both(edit state, 36, 100_000, 90_000)
+  expect catch_up_at(state, 36) == :not_gaining
+}
+
+test "what a primary wrote during a silence doesn't count as its pace" {
+  var state = State()
+  hear_both(edit state, 0, 5_000, 0)
+  for at in 1..60 {
+    hear(edit state, at, "b", "replica 1-a/{20 * at} 1-a/{20 * at} 1-a/{20 * at}")
+  }
+
+  for at in 60..=70 {
+    hear_both(edit state, at, 5_000 + 10 * at, 20 * at)
+    if at == 60 { expect catch_up_at(state, at) == :unknown }
+  }
+
+  expect catch_up_at(state, 70) == :after(430s)
+}
+
 test "there's no estimate from one report, or across a rebuild" {
   var state = State()
   hear_both(edit state, 0, 5_000, 4_000)
