@@ -182,6 +182,48 @@ test "what a primary wrote during a silence doesn't count as its pace" {
   expect catch_up_at(state, 70) == :after(430s)
 }
 
+type Second = Int where 0 <= it <= 40
+type Interval = Int where 1 <= it <= 12
+
+// Bytes a second, for the first 30 seconds and for the last 10.
+data Speeds { earlier: u8, recent: u8 }
+
+fn Speeds.bytes_by(self, at: Int) -> Int {
+  Int(@earlier) * min(at, 30) + Int(@recent) * max(at - 30, 0)
+}
+
+test "the time to catch up goes by the last ten seconds alone, whatever wasn't heard" (
+  writes: Speeds,
+  applies: Speeds,
+  interval: Interval,
+  copy_leaves: Second,
+  copy_returns: Second,
+  primary_returns: Second,
+) {
+  var state = State(), has_pace = false
+  for at in 0..=40 {
+    if not (primary_returns - 20 <= at < primary_returns) {
+      hear(edit state, at, "a", "primary 1-a/{20_000 + writes.bytes_by(at)} 1-a/0 1-a/0")
+    }
+
+    if (40 - at) % interval == 0 and not (copy_leaves <= at < copy_returns) {
+      hear(edit state, at, "b", "replica 1-a/0 1-a/0 1-a/{applies.bytes_by(at)}")
+      if 30 <= at < 40 and primary_returns <= 30 { has_pace = true }
+    }
+  }
+
+  backlog = 20_000 + writes.bytes_by(40) - applies.bytes_by(40)
+  gain = Int(applies.recent) - Int(writes.recent)
+  actual: CatchUp = if gain > 0 {
+    :after((1_000 * backlog).ceil_div(gain) * 1ms)
+  } else {
+    :not_gaining
+  }
+
+  shown = catch_up_at(state, 40)
+  if has_pace or shown != :unknown { expect shown == actual }
+}
+
 test "there's no estimate from one report, or across a rebuild" {
   var state = State()
   hear_both(edit state, 0, 5_000, 4_000)
