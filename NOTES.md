@@ -23,6 +23,6 @@
 - For a `+`, a branch's primary counts as heard only if its latest report says that it's writing that branch. So does one that was just heard on an older generation, if the branch point is known and it tells of the bytes itself, as their primary. If a copy tells of them first, they get a `+`.
 - A rival primary that goes silent still contests its generation, until an operator forgets it.
 - A forgotten node or cluster comes back with its next report, even one that was sent up to 10 seconds before it was forgotten.
-- `catch_up` is `unknown` if the pace that it would go by starts or ends at a time when the copy was past the head.
+- `catch_up` is `unknown` if the pace that it would go by starts or ends at a time when the copy was past the head, or if the first bytes to appear since that pace began have a `+`.
 - If the collector's clock is set back, a node that was heard "in the future" is silent, and a lag that began there is `unknown`.
 - An operator's connection closes after 10 idle minutes, or a line of over 1,024 bytes.

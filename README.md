@@ -93,7 +93,7 @@ A node's health is the first of these that fits:
 | Figure | Meaning |
 |-|-|
 | `lag`, `lag_bytes` | The age in seconds of the oldest byte that it hasn't applied, and how many there are. |
-| `catch_up` | The seconds until it's level, if it and the primary keep their pace of the last 5 to 10 seconds. It's `never` if it isn't gaining, and `unknown` if there's no pace to go by. |
+| `catch_up` | The seconds until it's level, if it and the primary keep their pace, measured over at most the 10 seconds before its latest report. It's `never` if it isn't gaining, and `unknown` if there's no pace to go by, as just after either has been silent. |
 | `loss`, `loss_bytes` | What it doesn't have in any form, and promoting it would lose. `loss` is the seconds from the first such write to the last, so it's 0 for a single write. Only `loss_bytes=0` means that nothing known is lost. |
 | `stranded_bytes` | How far it went past the branch point. |
 

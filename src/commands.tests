@@ -21,7 +21,7 @@ test "after a primary dies, each copy shows what promoting it would lose" {
   }
 
   hear(edit state, 6, "b", "replica 1-a/520 1-a/550 1-a/400")
-  hear(edit state, 20, "b", "replica 1-a/550 1-a/550 1-a/400")
+  for at in [15, 20] { hear(edit state, at, "b", "replica 1-a/550 1-a/550 1-a/400") }
   hear(edit state, 20, "c", "replica 1-a/200 1-a/200 1-a/50")
   expect status_lines(state, "shop", second(20), 30s) == [
     "a silent lag=14.000 lag_bytes=50 catch_up=unknown loss=0.000 loss_bytes=50",

@@ -2,7 +2,7 @@
 import ./history { History }
 import ./position { Offset, Position }
 
-// The pace is measured over one to two of these.
+// The pace is measured over one to two of these, or over less if reports are missing.
 const window = 5s
 
 // What a copy had applied when one of its reports arrived, and where the head was then.
@@ -21,8 +21,15 @@ pub fn Pace.new(first: Sample) -> Pace {
 }
 
 pub fn Pace.with_sample(self, latest: Sample) -> Pace {
-  if latest.at - @next_baseline.at < window { return Pace { ..self, latest } }
-  Pace { baseline: @next_baseline, next_baseline: latest, latest }
+  var pace = Pace { ..self, latest }
+  if latest.at - @next_baseline.at >= window {
+    pace = Pace { baseline: @next_baseline, next_baseline: latest, latest }
+  }
+
+  // How far the copy got over a longer time says nothing about how fast it's going now.
+  samples = [pace.baseline, @next_baseline, @latest]
+  pace.baseline = samples.first_where(sample => latest.at - sample.at <= window * 2) else latest
+  pace
 }
 
 // Estimates how long the copy needs to clear `backlog` bytes while the primary goes on writing.

@@ -224,6 +224,13 @@ inline fn Survey.catch_up(self, node: Node, head: Position, found: Standing) -> 
   if found.applied == head.offset { return :after(0s) }
   if not node.is_reporting(@now) { return :unknown }
   recent = node.pace else return :unknown
+
+  // Bytes that came to light late may be from before the pace began, so the primary's isn't known.
+  start = @history.shared_bytes(recent.baseline.head, head) else return :unknown
+  if start < head.offset and @date_of(Position { ..head, offset: start + 1 }).is_late {
+    return :unknown
+  }
+
   recent.catch_up(@history, head, head.offset - found.applied)
 }
 
