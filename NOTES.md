@@ -1,10 +1,13 @@
 # Notes
 
 ## Open questions
+- **Should a refused report's promotion count?** We take it that it shouldn't, by rule 6. But if a new primary's clock is 11 seconds off, or its cluster is full, the old primary's copies stay `healthy` past the branch point until some other report of it is accepted. That's against rule 3, and only the node is told of the refusal. The alternative is to learn promotions from any signed report, or to call nobody healthy after such a refusal.
 - **What does promoting a copy keep?** We take it that a copy replays all that it has before it takes over. So lag is measured from what it has applied, and loss from the furthest of its three positions.
-- **Which history is current if two copies are promoted at once?** We don't guess. Nobody is healthy until just one of them still says that it's the primary, or a later promotion outranks both.
+- **Which history is current if two copies are promoted at once?** We don't guess. Nobody is healthy until just one of them still says that it's the primary, or a later promotion outranks both. The winner isn't remembered. So if it later steps down or is forgotten, nobody has a `loss` to choose its successor by, and if the loser then says that it's the primary, its branch becomes current. A rival that only its copies tell of contests nothing. The alternative is to store the winner, or to have an operator name it.
 - **Can a stranded copy recover?** Yes. It's judged by its latest report, so we believe one that says it has been rewound or rebuilt.
-- **Can a primary lose the end of its log without a promotion?** We take it that it can't. Its reports are refused while they're short of what it said before. Once it has written past that again, positions alone can't show which copies hold the lost bytes.
+- **Can a primary lose the end of its log without a promotion?** We take it that it can't. Its reports are refused while they're short of what it said before. Once it has written that far again, it's accepted, and a copy that holds the lost bytes is `healthy` with `loss_bytes=0`. The alternative is to refuse it until it starts a new branch, which would mean storing a refusal.
+- **Can the collector's clock be set back?** We take it that it's only ever by a little. After a step back of two minutes, everyone is `silent` for two minutes, and then a dead copy is `healthy` for 10 seconds, against rule 5. A lag that spans the step is two minutes short. The alternative is to measure by a steady clock, which doesn't last through a restart.
+- **Should forgetting keep out recent reports?** We take it that it needn't. A report that's late or repeated by up to 10 seconds brings a forgotten node or cluster back, against rule 6, and its old generation can outrank a new cluster of the same name. So stop the nodes 20 seconds before forgetting them. The alternative is to keep their last stamps, but dropping those is the only quick cure for `stale` once every clock has been set back.
 - **Are all nodes trusted alike?** We take it that they are, since the service runs them, so they share one key. Whoever has it can report for any cluster.
 
 ## Rules that must always hold
@@ -17,12 +20,11 @@
 7. Once a branch point is confirmed, it's never moved, and no crash loses it.
 
 ## Other rules
-- A branch ends at the furthest position that any node has reported on it, even if its primary never reported that far. A position that's wrongly too high stays until a promotion leaves it behind, or the cluster is forgotten.
+- A branch ends at the furthest position that any node has reported on it, even if its primary never reported that far. A position that's wrongly too high makes every other copy lag, until the primary passes it, a promotion leaves it behind, or the cluster is forgotten.
 - What a deposed primary writes isn't in the current history, so it counts toward nobody's loss.
-- A refused report teaches nothing, even if it tells of a promotion. Until some node's report of that is accepted, the old history is still current.
 - For a `+`, a branch's primary counts as heard only if its latest report says that it's writing that branch. So does one that was just heard on an older generation, if the branch point is known and it tells of the bytes itself, as their primary. If a copy tells of them first, they get a `+`.
 - A rival primary that goes silent still contests its generation, until an operator forgets it.
-- A forgotten node or cluster comes back with its next report, even one that was sent up to 10 seconds before it was forgotten.
+- A forgotten node or cluster comes back with its next report.
 - `catch_up` is `unknown` if the pace that it would go by starts or ends at a time when the copy was past the head, or if the first bytes to appear since that pace began have a `+`.
 - If the collector's clock is set back, a node that was heard "in the future" is silent, and a lag that began there is `unknown`.
 - An operator's connection closes after 10 idle minutes, or a line of over 1,024 bytes.

@@ -82,7 +82,7 @@ A node's health is the first of these that fits:
 |-|-|
 | `stranded` | It has written, received or applied past a branch point, on an abandoned history. |
 | `silent` | It hasn't been heard for over 10 seconds. |
-| `unknown` | A branch point hasn't been reported yet, or two primaries share the highest generation. It has no figures. |
+| `unknown` | A branch point hasn't been reported yet, or several branches share the highest generation, and not exactly one of them has its primary. It has no figures. |
 | `primary` | It's writing the current history. |
 | `deposed` | It says that it's the primary, but of an older branch. |
 | `orphaned` | The current primary is silent or has stepped down, and may have written more than anyone has reported. |
@@ -97,7 +97,7 @@ A node's health is the first of these that fits:
 | `loss`, `loss_bytes` | What it doesn't have in any form, and promoting it would lose. `loss` is the seconds from the first such write to the last, so it's 0 for a single write. Only `loss_bytes=0` means that nothing known is lost. |
 | `stranded_bytes` | How far it went past the branch point. |
 
-A byte's date is when the collector first heard of it, so times are as fine as the reports are frequent. Old dates are thinned, which makes one earlier by at most 5% of its age. A `+` after a time, or `or earlier` after a date, means that the primary wasn't being heard when those bytes were written, so they may be much older. Thinning never takes that away. Once bytes are over an hour old, it may give them the date of such bytes just before them, along with its `+`.
+A byte's date is when the collector first heard of it, so times are as fine as the reports are frequent. Old dates are thinned, which makes one earlier by at most 5% of its age. A `+` after a time, or `or earlier` after a date, means that the node that wrote those bytes may not have been heard at the time, so they may be much older. Thinning never takes that away. Once bytes are over an hour old, it may give them the date of such bytes just before them, along with its `+`.
 
 ## What's proved
 **What's stored**, for any report:
@@ -121,7 +121,10 @@ A byte's date is when the collector first heard of it, so times are as fine as t
 
 **Who gets in:** no report is read, and no datagram is answered, unless its signature was verified. No command runs unless the connection gave a valid token. Nothing else in this program changes the stored rows, and `ok` is the reply to a report only if the store said that its change was saved.
 
-The proofs start from a report that has been read, and end at a status that has yet to be printed. They take the store's word for its tables, and for saving a change whole or not at all.
+The proofs start from a report that has been read, and end at a status that has yet to be printed. They take the store's word for its tables, and for saving a change whole or not at all. They also take three things on trust, and where one fails, a copy can wrongly be called healthy:
+- **The accepted reports tell the whole story.** A promotion that only refused reports tell of isn't known, so it strands nobody.
+- **A primary never loses bytes and writes others in their place** without starting a new branch.
+- **The collector's clock measures time.** If it's set back, every silence and lag that spans the change looks that much shorter.
 
 ## What's only tested
 - Reading and writing the protocol's text, passing each node and the time to be judged, and what a stranger is told on TCP.
@@ -129,4 +132,4 @@ The proofs start from a report that has been read, and end at a status that has 
 - That `conflict`, `rewound` and `full` change nothing. They can be raised partway through a report, and the store undoes the rest. A test compares every stored row before and after each refusal.
 - That a cluster is held to 100 nodes and 1,000 branches, and that a confirmed report survives a crash or a power cut.
 
-Every health, `+` and figure but `catch_up` is compared with a model whose nodes hold real logs. It draws late branch points, rival primaries, late and repeated reports, silences, and forgotten nodes and clusters.
+Every health, `+` and figure but `catch_up` is compared with a model whose nodes hold real logs. It draws late branch points, rival primaries, late and repeated reports, silences, nodes that are promoted and rebuilt unheard, and forgotten nodes and clusters. `catch_up` is compared with drawn speeds, through silences of the copy and of the primary.
