@@ -47,6 +47,23 @@ fn ask(command: Str) -> Text {
   (reply.strip_prefix("ok 0\n") else panic("the token was refused")).trim_end()
 }
 
+// A report's role and all that follows it, with one position for all three.
+fn primary(at: Str, promotions: Str = "") -> Text { "primary {at} {at} {at} {promotions}" }
+
+fn replica(at: Str, promotions: Str = "") -> Text { "replica {at} {at} {at} {promotions}" }
+
+// The status lines, without the figures that are in seconds.
+fn status_in_bytes() -> List<Text> {
+  ask("status shop").lines()[1..].map(line => {
+    line.words().filter(word => word.cut('=').0 is not "lag" | "catch_up" | "loss").join(" ")
+  })
+}
+
+fn cut_power() {
+  scenarios.power_loss()
+  scenarios.start([])
+}
+
 test "a report is confirmed once" {
   with_server(() => {
     datagram = signed(stamped("a", "primary 1-a/5 1-a/5 1-a/5"))
@@ -262,5 +279,30 @@ test "a forgotten cluster starts afresh, and others are left alone" {
 
     expect report("a", "primary 1-a/7 1-a/7 1-a/7") == "ok"
     expect ask("history shop") == "ok 1\n1-a origin=- end=7 current=true"
+  })
+}
+
+test "a repeated datagram doesn't bring a forgotten cluster's generation into a new one" {
+  with_server(() => {
+    datagram = signed(stamped("z", primary("5-z/900")))
+    expect send_datagram("z", datagram) == "ok"
+    expect ask("forget-cluster shop") == "ok 0"
+    expect report("a", primary("1-a/10")) == "ok"
+    cut_power()
+    expect_no_change(datagram, "error stale")
+    expect ask("status shop") == "ok 1\na primary"
+  })
+}
+
+test "a forgotten node comes back with a new report, but not with a repeated one" {
+  with_server(() => {
+    expect report("a", primary("1-a/600")) == "ok"
+    datagram = signed(stamped("c", replica("1-a/600")))
+    expect send_datagram("c", datagram) == "ok"
+    expect ask("forget-node shop c") == "ok 0"
+    expect_no_change(datagram, "error stale")
+    expect ask("status shop") == "ok 1\na primary"
+    expect report("c", replica("1-a/600")) == "ok"
+    expect status_in_bytes() == ["a primary", "c healthy lag_bytes=0 loss_bytes=0"]
   })
 }
