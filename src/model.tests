@@ -55,6 +55,7 @@ data Heard { datagram: Datagram, at: Int }
 // What the accepted reports have said.
 type Knowledge {
   heard: Map<Who, Heard> = Map(),
+  stamps: Map<Who, Int> = Map(),  // each node's latest, which no forgetting removes
   parents: Map<Line, Line> = Map(),
   logs: Map<Line, List<Int>> = Map(),  // the longest on each line
   written: Map<Line, Int> = Map(),  // the most that each line's primary has reported
@@ -126,7 +127,7 @@ fn World.take_step(edit self, edit state: State, step: Step) {
     }
     :forget_cluster => {
       expect state.forget_cluster("shop") == not @known.logs.is_empty()
-      @known = Knowledge {}
+      @known = Knowledge { stamps: @known.stamps }
     }
   }
 }
@@ -172,7 +173,7 @@ fn World.deliver(edit self, edit state: State, datagram: Datagram) {
 fn Knowledge.refusal(self, datagram: Datagram, now: Int) -> Refusal? {
   Datagram { who, sent_at, machine } = datagram
   if now - sent_at > 10 { return :clock }
-  if @heard.get(who) is some(last) and sent_at <= last.datagram.sent_at { return :stale }
+  if @stamps.get(who) is some(stamp) and sent_at <= stamp { return :stale }
   if machine.is_primary and machine.log.size < (@written.get(machine.line) else 0) {
     return :rewound
   }
@@ -192,6 +193,7 @@ fn Knowledge.learn(edit self, datagram: Datagram, now: Int) {
   @learn_log(machine.line, machine.log, now, from_primary: machine.is_primary)
   if machine.is_primary { @written[machine.line] = machine.log.size }
   @heard[datagram.who] = Heard { datagram, at: now }
+  @stamps[datagram.who] = datagram.sent_at
 }
 
 fn Knowledge.learn_log(edit self, line: Line, log: [Int], now: Int, from_primary: Bool) {
@@ -424,5 +426,5 @@ test "a forgotten primary's late report doesn't take its branch back" {
     :forget(:a),
     :deliver(2),
   ]
-  expect run_steps(steps).has("rewound")
+  expect run_steps(steps).has("stale")
 }

@@ -66,6 +66,7 @@ test "a primary can't go back on its branch, though a copy can" {
   var state = State()
   hear(edit state, 1, "a", "primary 1-a/100 1-a/0 1-a/0")
   hear(edit state, 2, "a", "replica 1-a/50 1-a/50 1-a/50")
+  if each(false, true) { expect state.forget_node("shop", "a") }
   expect hear(edit state, 3, "a", "primary 1-a/99 1-a/0 1-a/0") fails :rewound
 }
 
