@@ -7,7 +7,6 @@
 - **Can a stranded copy recover?** Yes. It's judged by its latest report, so we believe one that says it has been rewound or rebuilt.
 - **Can a primary lose the end of its log without a promotion?** We take it that it can't. Its reports are refused while they're short of what it said before. Once it has written that far again, it's accepted, and a copy that holds the lost bytes is `healthy` with `loss_bytes=0`. The alternative is to refuse it until it starts a new branch, which would mean storing a refusal.
 - **Can the collector's clock be set back?** We take it that it's only ever by a little. After a step back of two minutes, everyone is `silent` for two minutes, and then a dead copy is `healthy` for 10 seconds, against rule 5. A lag that spans the step is two minutes short. The alternative is to measure by a steady clock, which doesn't last through a restart.
-- **Should forgetting keep out recent reports?** We take it that it needn't. A report that's late or repeated by up to 10 seconds brings a forgotten node or cluster back, against rule 6, and its old generation can outrank a new cluster of the same name. So stop the nodes 20 seconds before forgetting them. The alternative is to keep their last stamps, but dropping those is the only quick cure for `stale` once every clock has been set back.
 - **Are all nodes trusted alike?** We take it that they are, since the service runs them, so they share one key. Whoever has it can report for any cluster.
 
 ## Rules that must always hold
@@ -24,7 +23,7 @@
 - What a deposed primary writes isn't in the current history, so it counts toward nobody's loss.
 - For a `+`, a branch's primary counts as heard only if its latest report says that it's writing that branch. So does one that was just heard on an older generation, if the branch point is known and it tells of the bytes itself, as their primary. If a copy tells of them first, they get a `+`.
 - A rival primary that goes silent still contests its generation, until an operator forgets it.
-- A forgotten node or cluster comes back with its next report.
+- A forgotten node or cluster comes back with its next report. The node's last accepted stamp still counts for `stale`, but only while it's within 10 seconds of the collector's clock. It stays on disk until a later forget finds it too old.
 - `catch_up` is `unknown` if the pace that it would go by starts or ends at a time when the copy was past the head, or if the first bytes to appear since that pace began have a `+`.
 - If the collector's clock is set back, a node that was heard "in the future" is silent, and a lag that began there is `unknown`.
 - An operator's connection closes after 10 idle minutes, or a line of over 1,024 bytes.

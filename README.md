@@ -58,7 +58,7 @@ The reply is `ok` once the report is on disk. A node needn't wait for it. Otherw
 |-|-|
 | `malformed` | It isn't a report as described above. |
 | `clock` | UNIX_MS is over 10 seconds from the collector's clock. |
-| `stale` | UNIX_MS isn't later than in this node's last report. |
+| `stale` | UNIX_MS isn't later than in this node's last accepted report. If the node or its cluster has been forgotten, that stamp counts only while it's within 10 seconds of the collector's clock. |
 | `conflict` | It gives a branch a different branch point than before. |
 | `rewound` | A primary has written less than it said before. It has to start a new branch. |
 | `full` | The cluster would have over 100 nodes or 1,000 branches. |

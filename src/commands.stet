@@ -35,7 +35,7 @@ pub fn Command.run(self, operator: Str, max_lag: MaxLag) -> List<Text> {
     :date(cluster, reached) => [date_line(database.state(), cluster, reached)]
     :forget_node(cluster, node) => {
       database.change(rules.no_caller(), (state, tx) => {
-        if not state.forget_node(cluster, node) { fail Missing {} }
+        if not state.forget_node(cluster, node, tx.now) { fail Missing {} }
         tx.log_after_commit("{operator} removed the node {node} from {cluster}")
       })
 
@@ -43,7 +43,7 @@ pub fn Command.run(self, operator: Str, max_lag: MaxLag) -> List<Text> {
     }
     :forget_cluster(cluster) => {
       database.change(rules.no_caller(), (state, tx) => {
-        if not state.forget_cluster(cluster) { fail Missing {} }
+        if not state.forget_cluster(cluster, tx.now) { fail Missing {} }
         tx.log_after_commit("{operator} removed the cluster {cluster}")
       })
 

@@ -123,10 +123,10 @@ fn World.take_step(edit self, edit state: State, step: Step) {
     :pause(count) => @now += count.pow(3)
     :forget(who) => {
       was_known = @known.heard.swap_remove(who) is not none
-      expect state.forget_node("shop", who.node_name()) == was_known
+      expect state.forget_node("shop", who.node_name(), second(@now)) == was_known
     }
     :forget_cluster => {
-      expect state.forget_cluster("shop") == not @known.logs.is_empty()
+      expect state.forget_cluster("shop", second(@now)) == not @known.logs.is_empty()
       @known = Knowledge { stamps: @known.stamps }
     }
   }

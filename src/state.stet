@@ -14,6 +14,8 @@ const max_branches_per_cluster = 1_000
 // future can make its node's later reports look stale.
 const max_clock_difference = 10s
 
+fn is_timely(stamp: Moment, now: Moment) -> Bool { (stamp - now).abs() <= max_clock_difference }
+
 // A node that hasn't been heard for longer than this is silent.
 const max_silence = 10s
 
@@ -42,11 +44,21 @@ pub data BranchRecord {
   written: Offset = 0,  // the furthest that its own primary has reported
 }
 
+// What's left of a forgotten node, so that a late or repeated report doesn't bring it back.
+data Forgotten { sent_at: Moment }
+
+data ForgottenIndexes { sent_at: store.Index<Moment> }
+
+ForgottenIndexes is store.Indexes<(Name, Name), Forgotten> {
+  fn add_keys(edit self, _key: (Name, Name), row: Forgotten) { @sent_at.add(row.sent_at) }
+}
+
 // Every key begins with the cluster's name.
 pub type State {
   pub readonly nodes: store.Table<(Name, Name), Node> = store.Table(),
   pub readonly branches: store.Table<(Name, Branch), BranchRecord> = store.Table(),
   dates: Dates = Dates(),
+  forgotten: store.Table<(Name, Name), Forgotten, store.InMemory, ForgottenIndexes> = store.Table(),
 }
 
 pub State is store.Tables
@@ -251,21 +263,26 @@ pub fn State.date_of(self, cluster: Name, history: History, reached: Position) -
 // ## Forgetting
 
 // The history keeps what the node reported. Returns false if there's no such node.
-pub fn State.forget_node(edit self, cluster: Name, node: Name) -> Bool {
+pub fn State.forget_node(edit self, cluster: Name, node: Name, now: Moment) -> Bool {
   claim result == ((old self).nodes.row((cluster, node)) is not none)
   claim every key: (Name, Name) {
     @nodes.row(key) == if key == (cluster, node) { none } else { (old self).nodes.row(key) }
   }
 
   claim identical(@branches, (old self).branches) and identical(@dates, (old self).dates)
+  claim if (old self).nodes.row((cluster, node)) is some(latest) {
+    @forgotten.row((cluster, node))?.sent_at == latest.sent_at
+  }
 
-  if not @nodes.has((cluster, node)) { return false }
+  latest = @nodes.get((cluster, node)) else return false
   @nodes.remove((cluster, node))
+  @drop_old_stamps(now)
+  @forgotten.put((cluster, node), Forgotten { sent_at: latest.sent_at })
   true
 }
 
 // Returns false if there's no such cluster.
-pub fn State.forget_cluster(edit self, cluster: Name) -> Bool {
+pub fn State.forget_cluster(edit self, cluster: Name, now: Moment) -> Bool {
   claim every key: (Name, Name) {
     @nodes.row(key) == if result and key.0 == cluster { none } else { (old self).nodes.row(key) }
   }
@@ -274,19 +291,39 @@ pub fn State.forget_cluster(edit self, cluster: Name) -> Bool {
     @branches.row(key) == if key.0 == cluster { none } else { (old self).branches.row(key) }
   }
 
+  claim every node: Name {
+    if result and (old self).nodes.row((cluster, node)) is some(latest) {
+      @forgotten.row((cluster, node))?.sent_at == latest.sent_at
+    }
+  }
+
   claim if (old self).is_valid() { @is_valid() }
 
   if not @has_cluster(cluster) { return false }
+  @drop_old_stamps(now)
+  for (key, latest) in @nodes.all().under(cluster).to_list() {
+    @forgotten.put(key, Forgotten { sent_at: latest.sent_at })
+  }
+
   _ = @nodes.remove_range(:under(cluster))
   _ = @branches.remove_range(:under(cluster))
   @dates.forget_cluster(cluster)
   true
 }
 
+// Any report that these could make stale is now refused for its clock.
+fn State.drop_old_stamps(edit self, now: Moment) {
+  _ = @forgotten.remove_range_by(it => it.sent_at, :before(now - max_clock_difference))
+}
+
 // ## Recording a report
 
-spec fn State.is_overtaken(self, report: Report) -> Bool {
-  @nodes.row((report.cluster, report.node)) is some(latest) and report.sent_at <= latest.sent_at
+spec fn State.is_overtaken(self, report: Report, now: Moment) -> Bool {
+  key = (report.cluster, report.node)
+  if @nodes.row(key) is some(latest) { return report.sent_at <= latest.sent_at }
+  @forgotten.row(key) is some(last)
+    and report.sent_at <= last.sent_at
+    and (last.sent_at - now).abs() <= 10s
 }
 
 spec fn State.is_rewound(self, report: Report) -> Bool {
@@ -360,7 +397,7 @@ pub fn State.record(edit self, report: Report, now: Moment) fails Refusal {
   claim if succeeds and (old self).is_valid() { @is_valid() }
 
   // A late or repeated report is refused, and changes nothing.
-  claim if (report.sent_at - now).abs() > 10s or (old self).is_overtaken(report) {
+  claim if (report.sent_at - now).abs() > 10s or (old self).is_overtaken(report, now) {
     fails and identical(self, old self)
   }
 
@@ -368,7 +405,7 @@ pub fn State.record(edit self, report: Report, now: Moment) fails Refusal {
 
   // No report is refused without a reason.
   claim if fails :clock { (report.sent_at - now).abs() > 10s }
-  claim if fails :stale { (old self).is_overtaken(report) }
+  claim if fails :stale { (old self).is_overtaken(report, now) }
   claim if fails :conflict { (old self).is_in_conflict(report) }
   claim if fails :rewound { (old self).is_rewound(report) }
   claim if fails :full {
@@ -431,12 +468,19 @@ fn State.pace_after(self, report: Report, now: Moment) -> Pace? {
 }
 
 fn State.check_report(self, report: Report, now: Moment) fails Refusal {
-  if (report.sent_at - now).abs() > max_clock_difference { fail :clock }
-  if @nodes.get((report.cluster, report.node)) is some(previous) {
+  if not is_timely(report.sent_at, now) { fail :clock }
+  key = (report.cluster, report.node)
+  if @nodes.get(key) is some(previous) {
     if report.sent_at <= previous.sent_at { fail :stale }
-  } else if @nodes.count_under(report.cluster) >= max_nodes_per_cluster {
-    fail :full
+    return
   }
+
+  // A stamp far in the future doesn't count, so forgetting cures a node whose clock was set back.
+  if @forgotten.get(key) is some(last) and is_timely(last.sent_at, now) {
+    if report.sent_at <= last.sent_at { fail :stale }
+  }
+
+  if @nodes.count_under(report.cluster) >= max_nodes_per_cluster { fail :full }
 }
 
 fn State.add_promotion(edit self, cluster: Name, promotion: Promotion, now: Moment) fails Refusal {

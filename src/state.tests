@@ -17,6 +17,33 @@ test "a report from a wrong clock is refused, and doesn't block the next one" {
   state.record(report_from("b", second(each(90, 110)), "replica 1-a/1 1-a/1 1-a/1"), second(100))
 }
 
+fn forget_either_way(edit state: State, at: Int, node: Name) {
+  if each(true, false) {
+    expect state.forget_node("shop", node, second(at))
+  } else {
+    expect state.forget_cluster("shop", second(at))
+  }
+}
+
+test "a forgotten node's stamp counts only within ten seconds of the collector's clock" {
+  var state = State()
+  hear(edit state, 100, "b", "replica 1-a/9 1-a/9 1-a/9")
+  forget_either_way(edit state, 100, "b")
+  expect hear(edit state, each(90, 100), "b", "replica 1-a/9 1-a/9 1-a/9") fails :stale
+  for at in [89, 90] { hear(edit state, at, "b", "replica 1-a/9 1-a/9 1-a/9") }
+}
+
+test "forgetting drops just the stamps that are too old to count" {
+  var state = State()
+  nodes: List<(Int, Name)> = [(0, "b"), (1, "c"), (11, "d")]
+  for (at, node) in nodes {
+    hear(edit state, at, node, "replica 1-a/9 1-a/9 1-a/9")
+    forget_either_way(edit state, at, node)
+  }
+
+  expect state.forgotten.all().map(row => row.value().sent_at) == [second(1), second(11)]
+}
+
 test "a full cluster takes no new node, and still hears its own" {
   var state = State()
   for i in 0..100 { hear(edit state, 1, "n{i}", "replica 1-a/1 1-a/1 1-a/1") }
@@ -66,7 +93,7 @@ test "a primary can't go back on its branch, though a copy can" {
   var state = State()
   hear(edit state, 1, "a", "primary 1-a/100 1-a/0 1-a/0")
   hear(edit state, 2, "a", "replica 1-a/50 1-a/50 1-a/50")
-  if each(false, true) { expect state.forget_node("shop", "a") }
+  if each(false, true) { expect state.forget_node("shop", "a", second(2)) }
   expect hear(edit state, 3, "a", "primary 1-a/99 1-a/0 1-a/0") fails :rewound
 }
 
