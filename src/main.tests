@@ -306,3 +306,22 @@ test "a forgotten node comes back with a new report, but not with a repeated one
     expect status_in_bytes() == ["a primary", "c healthy lag_bytes=0 loss_bytes=0"]
   })
 }
+
+test "the loser of two rival promotions doesn't take over when the winner steps down" {
+  with_server(() => {
+    expect report("b", primary("2-b/600", "2-b=1-a/500")) == "ok"
+    expect report("c", primary("2-c/520", "2-c=1-a/500")) == "ok"
+    expect report("d", replica("2-b/550", "2-b=1-a/500")) == "ok"
+    expect status_in_bytes() == ["b unknown", "c unknown", "d unknown"]
+
+    expect report("c", replica("2-c/520")) == "ok"
+    cut_power()
+    expect report("b", replica("2-b/600")) == "ok"
+    b = "b orphaned lag_bytes=0 loss_bytes=0"
+    d = "d orphaned lag_bytes=50 loss_bytes=50"
+    expect status_in_bytes() == [b, "c stranded stranded_bytes=20 loss_bytes=100", d]
+
+    expect report("c", primary("2-c/530")) == "ok"
+    expect status_in_bytes() == [b, "c stranded stranded_bytes=30 loss_bytes=100", d]
+  })
+}
