@@ -25,6 +25,7 @@ type Step =
   | promote_rival(Who)
   | rebuild(from: Who, to: Who)
   | report(Who, Telling)
+  | report_as_copy(Who)  // a primary steps down for just this report
   | delay_report(Who, Telling)
   | deliver(nth_latest: Amount)  // a report that was delayed, or that has arrived before
   | pause(Amount)
@@ -58,7 +59,8 @@ type Knowledge {
   stamps: Map<Who, Int> = Map(),  // each node's latest, which no forgetting removes
   parents: Map<Line, Line> = Map(),
   logs: Map<Line, List<Int>> = Map(),  // the longest on each line
-  written: Map<Line, Int> = Map(),  // the most that each line's primary has reported
+  written: Map<Line, Int> = Map(),     // the most that each line's primary has reported
+  lost: Set<Line> = Set(),
   first_heard: Map<(Line, Int), Int> = Map(),  // the second at which a line first had a byte
   watched: Set<(Line, Int)> = Set(),  // the bytes that appeared on a line while it was watched
 }
@@ -116,6 +118,11 @@ fn World.take_step(edit self, edit state: State, step: Step) {
     }
     :rebuild(from, to) => @machines[Int(to)] = Machine { ..@machines[Int(from)], is_primary: false }
     :report(who, telling) => @deliver(edit state, @send(who, telling))
+    :report_as_copy(who) => {
+      was_primary = replace(edit @machines[Int(who)].is_primary, false)
+      @deliver(edit state, @send(who, :everything))
+      @machines[Int(who)].is_primary = was_primary
+    }
     :delay_report(who, telling) => _ = @send(who, telling)
     :deliver(nth_latest) => if @sent.get(@sent.size - nth_latest) is some(datagram) {
       @deliver(edit state, datagram)
@@ -124,6 +131,7 @@ fn World.take_step(edit self, edit state: State, step: Step) {
     :forget(who) => {
       was_known = @known.heard.swap_remove(who) is not none
       expect state.forget_node("shop", who.node_name(), second(@now)) == was_known
+      if was_known { @known.give_way(who) }
     }
     :forget_cluster => {
       expect state.forget_cluster("shop", second(@now)) == not @known.logs.is_empty()
@@ -194,6 +202,15 @@ fn Knowledge.learn(edit self, datagram: Datagram, now: Int) {
   if machine.is_primary { @written[machine.line] = machine.log.size }
   @heard[datagram.who] = Heard { datagram, at: now }
   @stamps[datagram.who] = datagram.sent_at
+  if not machine.is_primary { @give_way(datagram.who) }
+}
+
+// The node has reported as a copy, or has been forgotten.
+fn Knowledge.give_way(edit self, who: Who) {
+  rivals = @rivals()
+  if rivals.any(line => line.primary != who and @says_it_writes(line)) {
+    @lost.extend(rivals.filter(line => line.primary == who))
+  }
 }
 
 fn Knowledge.learn_log(edit self, line: Line, log: [Int], now: Int, from_primary: Bool) {
@@ -230,9 +247,15 @@ fn Knowledge.is_watched(self, line: Line, now: Int, from_primary: Bool) -> Bool 
   @is_heard(line.primary, now) and (@says_it_writes(line) or (from_primary and is_before))
 }
 
+fn Knowledge.generation(self) -> Int? { @logs.map((line, _) => line.generation).max() }
+
+fn Knowledge.rivals(self) -> List<Line> {
+  highest = @generation()
+  @logs.keys().filter(line => line.generation == highest and not @lost.has(line))
+}
+
 fn Knowledge.current_line(self) -> Line? {
-  highest = try @logs.map((line, _) => line.generation).max()
-  var lines = @logs.keys().filter(line => line.generation == highest)
+  var lines = @rivals()
   if lines.size > 1 { lines.retain(line => @says_it_writes(line)) }
   if lines.size == 1 { lines[0] } else { none }
 }
@@ -258,6 +281,7 @@ fn World.compare_with(edit self, state: State) {
   survey = Survey(state, "shop", second(@now), max_lag * 1s)
   expect state.nodes.count_under("shop") == @known.heard.size
   current = @known.current_line()
+  expect state.head("shop").map(head => "{head.branch}") == current.map(line => line.text())
   for who, last in @known.heard {
     found = survey.status_of(state.nodes.get(("shop", who.node_name())) else panic("it's known"))
     machine = last.datagram.machine
@@ -399,6 +423,25 @@ fn draw_outages(seed: u64, count: Int) -> List<Step> {
   steps
 }
 
+// The nodes contest one generation, and no later promotion settles it.
+fn draw_contest(seed: u64, size: Int) -> List<Step> {
+  var rng = random.new(seed)
+  var steps: List<Step> = [:promote(:a)]
+  for _ in 0..size {
+    who = Who.all[rng.below(3)]
+    steps.push(match rng.below(20) {
+      0..=4 => :promote_rival(who)
+      5..=6 => :rebuild(Who.all[rng.below(3)], who)
+      7..=9 => :report_as_copy(who)
+      10 => :forget(who)
+      11 => :write(who, 1)
+      else => :report(who, :everything)
+    })
+  }
+
+  steps
+}
+
 // The steps are repeated, so that even a short list builds a deep history.
 test "every figure and health agrees with the logs themselves" (steps: List<Step>) {
   _ = run_steps(steps + steps + steps)
@@ -416,6 +459,10 @@ test "those runs reach every health, and both ways to refuse a late report" {
 
 test "no byte looks younger than it is after nodes are promoted and rebuilt unheard" (seed: u64) {
   _ = run_steps(draw_outages(seed, 8))
+}
+
+test "a rival that has lost is never current, whatever the rivals do next" (seed: u64) {
+  _ = run_steps(draw_contest(seed, 40))
 }
 
 test "a forgotten primary's late report doesn't take its branch back" {
