@@ -82,7 +82,7 @@ A node's health is the first of these that fits:
 |-|-|
 | `stranded` | It has written, received or applied past a branch point, on an abandoned history. |
 | `silent` | It hasn't been heard for over 10 seconds. |
-| `unknown` | A branch point hasn't been reported yet, or several branches share the highest generation, and not exactly one of them has its primary. It has no figures. |
+| `unknown` | A branch point hasn't been reported yet, or no branch is current. It has no figures. |
 | `primary` | It's writing the current history. |
 | `deposed` | It says that it's the primary, but of an older branch. |
 | `orphaned` | The current primary is silent or has stepped down, and may have written more than anyone has reported. |
@@ -98,6 +98,9 @@ A node's health is the first of these that fits:
 | `stranded_bytes` | How far it went past the branch point. |
 
 A byte's date is when the collector first heard of it, so times are as fine as the reports are frequent. Old dates are thinned, which makes one earlier by at most 5% of its age. A `+` after a time, or `or earlier` after a date, means that the node that wrote those bytes may not have been heard at the time, so they may be much older. Thinning never takes that away. Once bytes are over an hour old, it may give them the date of such bytes just before them, along with its `+`.
+
+## After a failover
+**Rival promotions.** Branches that share the highest generation are rivals. Among several, one is current only if it alone still has its primary. A rival loses for good when its primary reports as a copy or is forgotten, while another still has its own. It's then no longer a rival, and is never current. The last rival left is current, with or without its primary.
 
 ## What's proved
 **What's stored**, for any report:

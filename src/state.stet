@@ -40,8 +40,9 @@ fn Node.is_writing(self, branch: Branch) -> Bool {
 
 pub data BranchRecord {
   origin: Position? = none,
-  end: Offset = 0,      // the furthest that any node has reported
-  written: Offset = 0,  // the furthest that its own primary has reported
+  end: Offset = 0,         // the furthest that any node has reported
+  written: Offset = 0,     // the furthest that its own primary has reported
+  has_lost: Bool = false,  // its primary gave way to a rival's
 }
 
 // What's left of a forgotten node, so that a late or repeated report doesn't bring it back.
@@ -74,11 +75,16 @@ pub State is saved_state.Stored {
       ((cluster, _), old_row, new_row) => {
         earlier = old_row else return true
         later = new_row else return not after.has_cluster(cluster)
-        later.end >= earlier.end and (earlier.origin is none or later.origin == earlier.origin)
+        later.end >= earlier.end
+          and (earlier.origin is none or later.origin == earlier.origin)
+          and (later.has_lost or not earlier.has_lost)
       },
     )
 
-    is_kept = tx.keeps_rule("no branch point moves, and no branch gets shorter", history_only_grows)
+    is_kept = tx.keeps_rule(
+      "no branch point moves, no branch gets shorter, and no lost rival returns",
+      history_only_grows,
+    )
     proved require is_kept
 
     if not tx.skips_proof {
@@ -99,6 +105,15 @@ pub spec fn State.has_reached(self, cluster: Name, reached: Position) -> Bool {
 
 spec fn State.written_on(self, cluster: Name, branch: Branch) -> Int {
   @branches.row((cluster, branch))?.written else 0
+}
+
+// No branch, end, branch point or date differs, nor how far any primary has said that it wrote.
+spec fn State.has_same_log(self, before: State) -> Bool {
+  identical(@dates, before.dates) and every key: (Name, Branch) {
+    @branches.row(key)?.end == before.branches.row(key)?.end
+      and @branches.row(key)?.origin == before.branches.row(key)?.origin
+      and @branches.row(key)?.written == before.branches.row(key)?.written
+  }
 }
 
 // Each branch reaches its own branch point, which is on an older one, and has dates for its bytes.
@@ -126,18 +141,24 @@ spec fn State.is_newest(self, cluster: Name, branch: Branch) -> Bool {
   }
 }
 
+spec fn State.has_lost(self, cluster: Name, branch: Branch) -> Bool {
+  @branches.row((cluster, branch))?.has_lost == true
+}
+
+spec fn State.is_rival(self, cluster: Name, branch: Branch) -> Bool {
+  @is_newest(cluster, branch) and not @has_lost(cluster, branch)
+}
+
 pub spec fn State.has_primary(self, cluster: Name, branch: Branch) -> Bool {
   @nodes.row((cluster, branch.primary)) is some(node)
     and node.role is :primary
     and node.progress.written.branch == branch
 }
 
-// It's of the highest generation, and it has its primary while each rival has lost its own.
+// It's the only rival left, or the only one that has its primary.
 pub spec fn State.is_current(self, cluster: Name, branch: Branch) -> Bool {
-  @is_newest(cluster, branch) and every rival: Branch {
-    if rival != branch
-        and rival.generation == branch.generation
-        and @branches.row((cluster, rival)) is not none {
+  @is_rival(cluster, branch) and every rival: Branch {
+    if rival != branch and @is_rival(cluster, rival) {
       @has_primary(cluster, branch) and not @has_primary(cluster, rival)
     }
   }
@@ -188,19 +209,43 @@ pub inline fn State.history(self, cluster: Name) -> History {
   History(promotions)
 }
 
-// Returns the end of the current history, which is on the branch with the highest generation. If
-// several have that, there's no head unless just one of them still has its primary.
+// Returns the end of the current history. Among several rivals, there's no head unless just one of
+// them still has its primary.
 pub fn State.head(self, cluster: Name) -> Position? {
   claim @has_head(cluster, result)
 
-  var rivals = List<Position>()
+  var rivals = @rivals(cluster)
+  if rivals.size > 1 {
+    rivals.retain(rival => @primary_of(cluster, rival.branch) is not none)
+  }
+
+  if rivals.size == 1 { rivals[0] } else { none }
+}
+
+// Returns the end of each branch that has the highest generation and hasn't lost.
+fn State.rivals(self, cluster: Name) -> List<Position> {
+  claim every rival in result {
+    @is_rival(cluster, rival.branch) and @branches.row((cluster, rival.branch))?.end == rival.offset
+  }
+
+  claim every branch: Branch {
+    if @is_rival(cluster, branch) {
+      any rival in result { rival.branch == branch }
+    }
+  }
+
+  claim every j in 0..result.size {
+    every i in 0..j { result[i].branch != result[j].branch }
+  }
+
+  var rivals = List<Position>(), highest = 0
   for row in @branches.all().under(cluster).reversed() {
     invariant every rival in rivals {
       @branches.row((cluster, rival.branch))?.end == rival.offset
         and not _rest.rows_left().has((cluster, rival.branch))
     }
 
-    invariant every rival in rivals { @is_newest(cluster, rival.branch) }
+    invariant every rival in rivals { @is_rival(cluster, rival.branch) }
     invariant every j in 0..rivals.size {
       every i in 0..j { rivals[i].branch != rivals[j].branch }
     }
@@ -208,8 +253,12 @@ pub fn State.head(self, cluster: Name) -> Position? {
     invariant every other: Branch {
       @branches.row((cluster, other)) is none
         or _rest.rows_left().has((cluster, other))
-        or any rival in rivals { rival.branch == other }
+        or (other.generation == highest
+          and (@has_lost(cluster, other) or any rival in rivals { rival.branch == other }))
     }
+
+    invariant highest == 0
+      or any newest: Branch { @is_newest(cluster, newest) and newest.generation == highest }
 
     (_, branch) = row.key()
     prove row.key().0 == cluster
@@ -217,21 +266,13 @@ pub fn State.head(self, cluster: Name) -> Position? {
       if _rest.rows_left().has((cluster, other)) { other.generation <= branch.generation }
     }
 
-    if rivals.first() is some(newest) and branch.generation < newest.branch.generation { break }
-    rivals.push(Position { branch, offset: row.value().end })
+    if branch.generation < highest { break }
+    highest = branch.generation
+    record = row.value()
+    if not record.has_lost { rivals.push(Position { branch, offset: record.end }) }
   }
 
-  prove every other: Branch {
-    if @is_newest(cluster, other) {
-      any rival in rivals { rival.branch == other }
-    }
-  }
-
-  if rivals.size > 1 {
-    rivals.retain(rival => @primary_of(cluster, rival.branch) is not none)
-  }
-
-  if rivals.size == 1 { rivals[0] } else { none }
+  rivals
 }
 
 // Returns the node that started this branch, if its latest report says that it's still writing it.
@@ -260,6 +301,31 @@ pub fn State.date_of(self, cluster: Name, history: History, reached: Position) -
   Date { at: first.at, is_late: sightings.all(date => date.is_late) }
 }
 
+// ## Settling a contest
+
+spec fn State.is_outdone(self, cluster: Name, branch: Branch) -> Bool {
+  @is_rival(cluster, branch) and any other: Branch {
+    other != branch and @is_rival(cluster, other) and @has_primary(cluster, other)
+  }
+}
+
+// The node has reported as a copy or been forgotten. If its branch is a rival, that loses for good,
+// as long as another still has its primary.
+fn State.give_way(edit self, cluster: Name, node: Name) {
+  claim every name: Name, branch: Branch {
+    @branches.row((name, branch)) == (old self).branches.row((name, branch)).map(record => {
+      loses = name == cluster and branch.primary == node and (old self).is_outdone(cluster, branch)
+      BranchRecord { ..record, has_lost: record.has_lost or loses }
+    })
+  }
+
+  rivals = @rivals(cluster)
+  own = rivals.first_where(rival => rival.branch.primary == node)?.branch else return
+  if rivals.any(rival => rival.branch != own and @primary_of(cluster, rival.branch) is not none) {
+    _ = @branches.update((cluster, own), record => { record.has_lost = true })
+  }
+}
+
 // ## Forgetting
 
 // The history keeps what the node reported. Returns false if there's no such node.
@@ -269,7 +335,7 @@ pub fn State.forget_node(edit self, cluster: Name, node: Name, now: Moment) -> B
     @nodes.row(key) == if key == (cluster, node) { none } else { (old self).nodes.row(key) }
   }
 
-  claim identical(@branches, (old self).branches) and identical(@dates, (old self).dates)
+  claim @has_same_log(old self)
   claim if (old self).nodes.row((cluster, node)) is some(latest) {
     @forgotten.row((cluster, node))?.sent_at == latest.sent_at
   }
@@ -278,6 +344,7 @@ pub fn State.forget_node(edit self, cluster: Name, node: Name, now: Moment) -> B
   @nodes.remove((cluster, node))
   @drop_old_stamps(now)
   @forgotten.put((cluster, node), Forgotten { sent_at: latest.sent_at })
+  @give_way(cluster, node)
   true
 }
 
@@ -458,6 +525,8 @@ pub fn State.record(edit self, report: Report, now: Moment) fails Refusal {
     progress: report.progress,
     pace: @pace_after(report, now),
   })
+
+  if report.role is :replica { @give_way(cluster, report.node) }
 }
 
 fn State.pace_after(self, report: Report, now: Moment) -> Pace? {

@@ -78,6 +78,27 @@ test "two promotions to one generation leave no head until one primary steps dow
   expect head_text(state) == "2-b/510"
 }
 
+test "a rival loses only while another has its primary, and a new rival still contests the last" {
+  var state = State()
+  for node in ["b", "c"] { hear(edit state, 1, node, "primary 2-{node}/9 1-a/5 1-a/5") }
+  hear(edit state, 2, "d", "replica 2-e/9 1-a/5 1-a/5")
+  expect state.forget_node("shop", "c", second(3))
+  expect head_text(state) == "2-b/9"
+
+  hear(edit state, 4, "b", "replica 2-b/9 1-a/5 1-a/5")
+  hear(edit state, 4, "c", "primary 2-c/9 1-a/5 1-a/5")
+  expect head_text(state) == "contested"
+  hear(edit state, 5, "b", "replica 2-b/9 1-a/5 1-a/5")
+  hear(edit state, 6, "b", "primary 2-b/9 1-a/5 1-a/5")
+  expect head_text(state) == "2-b/9"
+
+  hear(edit state, 7, "e", "replica 2-b/9 1-a/5 1-a/5")
+  expect state.forget_node("shop", "b", second(8))
+  expect head_text(state) == "2-b/9"
+  hear(edit state, 9, "f", "primary 2-f/9 1-a/5 1-a/5")
+  expect head_text(state) == "2-f/9"
+}
+
 test "a branch point can come late or twice, but can't be changed" {
   var state = State()
   hear(edit state, 1, "c", "replica 2-b/510 2-b/510 2-b/510")
@@ -103,15 +124,17 @@ test "a cluster has room for a thousand branches" {
   expect hear(edit state, 1_001, "a", "primary 1001-a/1 1-a/1 1-a/1") fails :full
 }
 
-test "the store's own rule refuses to move a branch point, or to shorten or drop a branch" {
+test "the store's own rule refuses to move a branch point, or to shorten, revive or drop a branch" {
   var before = State()
-  hear(edit before, 1, "b", "primary 2-b/510 1-a/500 1-a/500 2-b=1-a/500")
+  hear(edit before, 1, "c", "primary 2-c/520 1-a/500 1-a/500")
+  hear(edit before, 1, "b", "replica 2-b/510 1-a/500 1-a/500 2-b=1-a/500")
   key: (Name, Branch) = ("shop", Branch { generation: 2, primary: "b" })
 
   var after = copy before, tx = saved_state.fake_tx("", Moment.epoch())
-  match each("move", "shorten", "drop") {
+  match each("move", "shorten", "revive", "drop") {
     "move" => _ = after.branches.update(key, record => { record.origin = Position.parse("1-a/7") })
     "shorten" => _ = after.branches.update(key, record => { record.end = 509 })
+    "revive" => _ = after.branches.update(key, record => { record.has_lost = false })
     else => after.branches.remove(key)
   }
 
