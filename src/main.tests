@@ -96,7 +96,7 @@ fn expect_no_change(datagram: Str, reply: Str) {
   expect stored_rows() == before
 }
 
-// Each of these tells of a new branch and new bytes, which are recorded before some are refused.
+// Each of these tells of a new branch and new bytes.
 test "a refused report leaves every stored row as it was" {
   with_server(() => {
     overtaken = stamped("c", "replica 3-d/990 3-d/990 3-d/990 3-d=2-b/950")

@@ -167,8 +167,7 @@ fn Datagram.report(self) -> Report {
 
 fn World.deliver(edit self, edit state: State, datagram: Datagram) {
   if @known.refusal(datagram, @now) is some(reason) {
-    var draft = copy state
-    expect draft.record(datagram.report(), second(@now)) fails found and found == reason
+    expect state.record(datagram.report(), second(@now)) fails found and found == reason
     @outcomes.add(reason.name)
   } else {
     state.record(datagram.report(), second(@now))

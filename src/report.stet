@@ -30,6 +30,18 @@ pub spec fn Report.reaches(self, reached: Position) -> Bool {
     or any promotion in @promotions { promotion.reaches(reached) }
 }
 
+pub spec fn Report.names(self, branch: Branch) -> Bool { @reaches(Position { branch, offset: 0 }) }
+
+// The branch of each position and promotion, so one may come more than once.
+pub fn Report.branches(self) -> List<Branch> {
+  claim every branch: Branch { result.has(branch) == @names(branch) }
+
+  Progress { written, received, applied } = @progress
+  var branches: List<Branch> = [written.branch, received.branch, applied.branch]
+  for promotion in @promotions { branches.extend([promotion.branch, promotion.origin.branch]) }
+  branches
+}
+
 pub spec fn Report.has_origin(self, branch: Branch, origin: Position) -> Bool {
   any promotion in @promotions { promotion.branch == branch and promotion.origin == origin }
 }

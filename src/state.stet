@@ -408,7 +408,6 @@ spec fn State.is_in_conflict(self, report: Report) -> Bool {
   }
 }
 
-// If this fails, the State has to be discarded, as it is in a change to the database.
 pub fn State.record(edit self, report: Report, now: Moment) fails Refusal {
   // The report becomes its node's latest, and no other node's changes.
   claim if succeeds {
@@ -463,12 +462,10 @@ pub fn State.record(edit self, report: Report, now: Moment) fails Refusal {
 
   claim if succeeds and (old self).is_valid() { @is_valid() }
 
-  // A late or repeated report is refused, and changes nothing.
-  claim if (report.sent_at - now).abs() > 10s or (old self).is_overtaken(report, now) {
-    fails and identical(self, old self)
-  }
-
+  // A late, repeated or contradictory report is refused, and no part of it is recorded.
+  claim if (report.sent_at - now).abs() > 10s or (old self).is_overtaken(report, now) { fails }
   claim if (old self).is_in_conflict(report) or (old self).is_rewound(report) { fails }
+  claim if fails { identical(self, old self) }
 
   // No report is refused without a reason.
   claim if fails :clock { (report.sent_at - now).abs() > 10s }
@@ -476,7 +473,7 @@ pub fn State.record(edit self, report: Report, now: Moment) fails Refusal {
   claim if fails :conflict { (old self).is_in_conflict(report) }
   claim if fails :rewound { (old self).is_rewound(report) }
   claim if fails :full {
-    @branches.count_under(report.cluster) > 1_000
+    @branches.count_under(report.cluster) + @new_branches(report).size > 1_000
       or (@nodes.row((report.cluster, report.node)) is none
         and @nodes.count_under(report.cluster) >= 100)
   }
@@ -511,7 +508,6 @@ pub fn State.record(edit self, report: Report, now: Moment) fails Refusal {
   @extend_branch(cluster, report.progress.received, now, own_branch)
   @extend_branch(cluster, report.progress.applied, now, own_branch)
   if report.role is :primary { @advance_primary(cluster, report.progress.written) }
-  if @branches.count_under(cluster) > max_branches_per_cluster { fail :full }
 
   // A branch that has stopped growing no longer thins itself, so each new branch prompts that.
   if @branches.count_under(cluster) > branch_count {
@@ -537,6 +533,37 @@ fn State.pace_after(self, report: Report, now: Moment) -> Pace? {
 }
 
 fn State.check_report(self, report: Report, now: Moment) fails Refusal {
+  @check_sender(report, now)
+  if @has_conflict(report) { fail :conflict }
+
+  written = report.progress.written
+  own = if report.role is :primary { @branches.get((report.cluster, written.branch)) } else { none }
+  if own is some(record) and written.offset < record.written { fail :rewound }
+
+  branch_count = @branches.count_under(report.cluster) + @new_branches(report).size
+  if branch_count > max_branches_per_cluster { fail :full }
+}
+
+fn State.has_conflict(self, report: Report) -> Bool {
+  claim result == @is_in_conflict(report)
+
+  told = History(report.promotions)  // This keeps just one origin for each branch.
+  report.promotions.any(promotion => {
+    stored = @branches.get((report.cluster, promotion.branch))?.origin
+    (stored is some(origin) and origin != promotion.origin)
+      or told.origins.get(promotion.branch) != promotion.origin
+  })
+}
+
+fn State.new_branches(self, report: Report) -> Set<Branch> {
+  claim every branch: Branch {
+    result.has(branch) == (report.names(branch) and @branches.row((report.cluster, branch)) is none)
+  }
+
+  Set.of(report.branches().filter(branch => not @branches.has((report.cluster, branch))))
+}
+
+fn State.check_sender(self, report: Report, now: Moment) fails Refusal {
   if not is_timely(report.sent_at, now) { fail :clock }
   key = (report.cluster, report.node)
   if @nodes.get(key) is some(previous) {
@@ -552,27 +579,25 @@ fn State.check_report(self, report: Report, now: Moment) fails Refusal {
   if @nodes.count_under(report.cluster) >= max_nodes_per_cluster { fail :full }
 }
 
-fn State.add_promotion(edit self, cluster: Name, promotion: Promotion, now: Moment) fails Refusal {
+fn State.add_promotion(edit self, cluster: Name, promotion: Promotion, now: Moment) {
+  proved require if @origin_of(cluster, promotion.branch) is some(known) {
+    known == promotion.origin
+  }
+
   claim every name: Name, reached: Position {
     @has_reached(name, reached)
       == ((old self).has_reached(name, reached) or (name == cluster and promotion.reaches(reached)))
   }
 
-  claim if succeeds {
-    every name: Name, other: Branch, point: Position {
-      (@origin_of(name, other) == point)
-        == ((old self).origin_of(name, other) == point
-          or (name == cluster and other == promotion.branch and point == promotion.origin))
-    }
+  claim every name: Name, other: Branch, point: Position {
+    (@origin_of(name, other) == point)
+      == ((old self).origin_of(name, other) == point
+        or (name == cluster and other == promotion.branch and point == promotion.origin))
   }
 
   claim every name: Name, other: Branch {
     @written_on(name, other) == (old self).written_on(name, other)
   }
-
-  claim fails
-    == ((old self).origin_of(cluster, promotion.branch) is some(known)
-      and known != promotion.origin)
 
   claim if (old self).is_valid() { @is_valid() }
 
@@ -583,9 +608,9 @@ fn State.add_promotion(edit self, cluster: Name, promotion: Promotion, now: Mome
   @extend_branch(cluster, Position { branch, offset: origin.offset }, now)
 
   record = @branches.get((cluster, branch)) else panic("the branch has just been added")
-  if record.origin == origin { return }
-  if record.origin is not none { fail :conflict }
-  @branches.put((cluster, branch), BranchRecord { ..record, origin })
+  if record.origin is none {
+    @branches.put((cluster, branch), BranchRecord { ..record, origin })
+  }
 }
 
 // Any node's report can do this, since a primary may die before it reports what it has sent.
@@ -643,10 +668,9 @@ fn State.is_watched(
   primary.is_reporting(now) and (primary.is_writing(branch) or was_just_promoted)
 }
 
-fn State.advance_primary(edit self, cluster: Name, written: Position) fails Refusal {
+fn State.advance_primary(edit self, cluster: Name, written: Position) {
   key = (cluster, written.branch)
   record = @branches.get(key) else panic("the report's branches have been added")
-  if written.offset < record.written { fail :rewound }
   if written.offset > record.written {
     @branches.put(key, BranchRecord { ..record, written: written.offset })
   }
