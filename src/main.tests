@@ -32,13 +32,17 @@ fn send_datagram(sender: Str, datagram: Str) -> Text {
   write_bytes(sender, datagram, 2s).bytes().utf8_lossy().trim_end()
 }
 
-fn stamped(node: Str, rest: Str) -> Text { "shop {node} {Clock.now().ms()} {rest}" }
+fn stamped(node: Str, rest: Str, skew: Duration = 0s) -> Text {
+  "shop {node} {(Clock.now() + skew).ms()} {rest}"
+}
 
 fn signed(body: Str, key: Str = test_key) -> Text {
   "{codec.hex(sha256.hmac(key, body).to_send())} {body}"
 }
 
-fn report(node: Str, rest: Str) -> Text { send_datagram(node, signed(stamped(node, rest))) }
+fn report(node: Str, rest: Str, skew: Duration = 0s) -> Text {
+  send_datagram(node, signed(stamped(node, rest, skew)))
+}
 
 // Signs in on a new connection, and returns the reply to one command.
 fn ask(command: Str) -> Text {
@@ -323,5 +327,47 @@ test "the loser of two rival promotions doesn't take over when the winner steps 
 
     expect report("c", primary("2-c/530")) == "ok"
     expect status_in_bytes() == [b, "c stranded stranded_bytes=30 loss_bytes=100", d]
+  })
+}
+
+test "a refused promotion leaves its cluster in doubt until it's accepted" {
+  with_server(() => {
+    expect report("a", primary("1-a/600")) == "ok"
+    expect report("c", replica("1-a/600")) == "ok"
+    promotion = primary("2-b/510", "2-b=1-a/500")
+    expect report("b", promotion, skew: 15s) == "error clock"
+    in_doubt = "ok 2\na unknown refused=b:clock\nc unknown refused=b:clock"
+    expect ask("status shop") == in_doubt
+    cut_power()
+    expect ask("status shop") == in_doubt
+    expect ask("history shop") == "ok 1\n1-a origin=- end=600 current=false"
+
+    expect report("b", promotion) == "ok"
+    stranded = "stranded stranded_bytes=100 loss_bytes=10"
+    expect status_in_bytes() == ["a {stranded}", "b primary", "c {stranded}"]
+  })
+}
+
+test "forgetting the refused node ends a doubt, and a known generation raises none" {
+  with_server(() => {
+    expect report("a", primary("1-a/600")) == "ok"
+    expect report("c", replica("1-a/600")) == "ok"
+    expect report("b", primary("2-b/510", "2-b=1-a/500"), skew: -15s) == "error clock"
+    expect status_in_bytes() == ["a unknown refused=b:clock", "c unknown refused=b:clock"]
+
+    expect ask("forget-node shop b") == "ok 0"
+    settled: List<Text> = ["a primary", "c healthy lag_bytes=0 loss_bytes=0"]
+    expect status_in_bytes() == settled
+    expect_no_change(signed(stamped("b", replica("1-a/700"), skew: 15s)), "error clock")
+    expect status_in_bytes() == settled
+  })
+}
+
+test "a promotion that's refused for a conflict raises a doubt too" {
+  with_server(() => {
+    expect report("a", primary("2-a/600", "2-a=1-z/100")) == "ok"
+    expect report("c", replica("2-a/600")) == "ok"
+    expect report("b", primary("3-b/510", "2-a=1-z/101 3-b=2-a/500")) == "error conflict"
+    expect status_in_bytes() == ["a unknown refused=b:conflict", "c unknown refused=b:conflict"]
   })
 }
