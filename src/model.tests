@@ -17,6 +17,8 @@ table Telling | count: Int {
   no_history  | 0
 }
 
+type Mistake = fast_clock | slow_clock | two_branch_points
+
 type Step =
   | write(Who, Amount)
   | stream(from: Who, to: Who, count: Amount)
@@ -26,6 +28,7 @@ type Step =
   | rebuild(from: Who, to: Who)
   | report(Who, Telling)
   | report_as_copy(Who)  // a primary steps down for just this report
+  | misreport(Who, Telling, Mistake)
   | delay_report(Who, Telling)
   | deliver(nth_latest: Amount)  // a report that was delayed, or that has arrived before
   | pause(Amount)
@@ -49,11 +52,13 @@ type Machine {
 }
 
 // `machine` has just the forks that the report tells of.
-data Datagram { who: Who, sent_at: Int, machine: Machine }
+data Datagram { who: Who, sent_at: Int, machine: Machine, has_conflict: Bool = false }
 
 data Heard { datagram: Datagram, at: Int }
 
-// What the accepted reports have said.
+data Refused { who: Who, reason: Refusal, generation: Int }
+
+// What the reports have said.
 type Knowledge {
   heard: Map<Who, Heard> = Map(),
   stamps: Map<Who, Int> = Map(),  // each node's latest, which no forgetting removes
@@ -61,6 +66,7 @@ type Knowledge {
   logs: Map<Line, List<Int>> = Map(),  // the longest on each line
   written: Map<Line, Int> = Map(),     // the most that each line's primary has reported
   lost: Set<Line> = Set(),
+  doubt: Refused? = none,
   first_heard: Map<(Line, Int), Int> = Map(),  // the second at which a line first had a byte
   watched: Set<(Line, Int)> = Set(),  // the bytes that appeared on a line while it was watched
 }
@@ -123,15 +129,17 @@ fn World.take_step(edit self, edit state: State, step: Step) {
       @deliver(edit state, @send(who, :everything))
       @machines[Int(who)].is_primary = was_primary
     }
+    :misreport(who, telling, mistake) => {
+      @deliver(edit state, @datagram(who, telling).with_mistake(mistake))
+    }
     :delay_report(who, telling) => _ = @send(who, telling)
     :deliver(nth_latest) => if @sent.get(@sent.size - nth_latest) is some(datagram) {
       @deliver(edit state, datagram)
     }
     :pause(count) => @now += count.pow(3)
     :forget(who) => {
-      was_known = @known.heard.swap_remove(who) is not none
+      was_known = @known.forget(who)
       expect state.forget_node("shop", who.node_name(), second(@now)) == was_known
-      if was_known { @known.give_way(who) }
     }
     :forget_cluster => {
       expect state.forget_cluster("shop", second(@now)) == not @known.logs.is_empty()
@@ -149,25 +157,42 @@ fn World.promote(edit self, line: Line) {
   machine.applied = machine.log.size
 }
 
-fn World.send(edit self, who: Who, telling: Telling) -> Datagram {
+fn World.datagram(self, who: Who, telling: Telling) -> Datagram {
   machine = @machines[Int(who)]
   forks = copy machine.forks.last_items(telling.count)
-  datagram = Datagram { who, sent_at: @now, machine: Machine { ..machine, forks } }
+  Datagram { who, sent_at: @now, machine: Machine { ..machine, forks } }
+}
+
+fn World.send(edit self, who: Who, telling: Telling) -> Datagram {
+  datagram = @datagram(who, telling)
   @sent.push(datagram)
   datagram
+}
+
+fn Datagram.with_mistake(self, mistake: Mistake) -> Datagram {
+  match mistake {
+    :fast_clock => Datagram { ..self, sent_at: @sent_at + 11 }
+    :slow_clock => Datagram { ..self, sent_at: @sent_at - 11 }
+    :two_branch_points => Datagram { ..self, has_conflict: @machine.line != first_line }
+  }
 }
 
 fn Datagram.report(self) -> Report {
   role = if @machine.is_primary { "primary" } else { "replica" }
   end = "{@machine.line.text()}/{@machine.log.size}"
   applied = "{@machine.line.text()}/{@machine.applied}"
-  forks = @machine.forks.map(fork => "{fork.line.text()}={fork.parent.text()}/{fork.log.size}")
+  var forks = @machine.forks.map(fork => "{fork.line.text()}={fork.parent.text()}/{fork.log.size}")
+  if @has_conflict {
+    forks += [0, 1].map(point => "{@machine.line.text()}=1-a/{point}")
+  }
+
   report_from(@who.name, second(@sent_at), "{role} {applied} {end} {applied} {forks.join(" ")}")
 }
 
 fn World.deliver(edit self, edit state: State, datagram: Datagram) {
   if @known.refusal(datagram, @now) is some(reason) {
     expect state.record(datagram.report(), second(@now)) fails found and found == reason
+    @known.learn_refusal(datagram, reason)
     @outcomes.add(reason.name)
   } else {
     state.record(datagram.report(), second(@now))
@@ -178,9 +203,10 @@ fn World.deliver(edit self, edit state: State, datagram: Datagram) {
 // ## What the collector should know
 
 fn Knowledge.refusal(self, datagram: Datagram, now: Int) -> Refusal? {
-  Datagram { who, sent_at, machine } = datagram
-  if now - sent_at > 10 { return :clock }
+  Datagram { who, sent_at, machine, has_conflict } = datagram
+  if (now - sent_at).abs() > 10 { return :clock }
   if @stamps.get(who) is some(stamp) and sent_at <= stamp { return :stale }
+  if has_conflict { return :conflict }
   if machine.is_primary and machine.log.size < (@written.get(machine.line) else 0) {
     return :rewound
   }
@@ -202,6 +228,24 @@ fn Knowledge.learn(edit self, datagram: Datagram, now: Int) {
   @heard[datagram.who] = Heard { datagram, at: now }
   @stamps[datagram.who] = datagram.sent_at
   if not machine.is_primary { @give_way(datagram.who) }
+  if @doubt is some(doubt) and machine.line.generation >= doubt.generation { @doubt = none }
+}
+
+fn Knowledge.learn_refusal(edit self, datagram: Datagram, reason: Refusal) {
+  if reason is :stale { return }
+  generation = datagram.machine.line.generation
+  if (@doubt?.generation else @generation()) is some(highest) and generation > highest {
+    @doubt = Refused { who: datagram.who, reason, generation }
+  }
+}
+
+// Returns whether there was anything to forget.
+fn Knowledge.forget(edit self, who: Who) -> Bool {
+  if not @heard.has(who) and @doubt?.who != who { return false }
+  _ = @heard.swap_remove(who)
+  if @doubt?.who == who { @doubt = none }
+  @give_way(who)
+  true
 }
 
 // The node has reported as a copy, or has been forgotten.
@@ -254,6 +298,7 @@ fn Knowledge.rivals(self) -> List<Line> {
 }
 
 fn Knowledge.current_line(self) -> Line? {
+  if @doubt is not none { return none }
   var lines = @rivals()
   if lines.size > 1 { lines.retain(line => @says_it_writes(line)) }
   if lines.size == 1 { lines[0] } else { none }
@@ -384,7 +429,7 @@ fn draw_steps(seed: u64, size: Int) -> List<Step> {
     other = Who.all[rng.below(3)]
     count: Amount = rng.below(3) + 1
     telling = Telling.all[rng.below(3)]
-    steps.push(match rng.below(100) {
+    steps.push(match rng.below(108) {
       0..=3 => :promote(who)
       4..=7 => :promote_rival(who)
       8..=11 => :rebuild(who, other)
@@ -396,6 +441,7 @@ fn draw_steps(seed: u64, size: Int) -> List<Step> {
       64..=66 => :pause(count)
       67..=69 => :forget(who)
       70 => :forget_cluster
+      100..=107 => :misreport(who, telling, Mistake.all[rng.below(Mistake.all.size)])
       else => :report(who, telling)
     })
   }
@@ -450,10 +496,11 @@ test "the same holds through long runs in which promotions are rare" (seed: u64)
   _ = run_steps(draw_steps(seed, 80))
 }
 
-test "those runs reach every health, and both ways to refuse a late report" {
+test "those runs reach every health, and each way to refuse a late or mistaken report" {
   var outcomes = Set<Text>()
   for seed in 0..200 { outcomes.add_all(run_steps(draw_steps(u64(seed), 80))) }
-  expect outcomes == Set.of(Health.all.map(health => "{health.name}") + ["clock", "stale"])
+  expect outcomes
+    == Set.of(Health.all.map(health => "{health.name}") + ["clock", "stale", "conflict"])
 }
 
 test "no byte looks younger than it is after nodes are promoted and rebuilt unheard" (seed: u64) {
