@@ -52,7 +52,7 @@ Each node sends one datagram about every second, even when it's idle:
 - A **position** is a branch and a count of bytes from the very start of the log, as in `2-b/900`. A primary's WRITTEN is what's safely on its disk, on its own branch. It should repeat that for the other two.
 - A **promotion** is a branch and its branch point, as in `2-b=1-a/500`. Datagrams get lost, so every node should repeat the latest few that it knows in every report.
 
-The reply is `ok` once the report is on disk. A node needn't wait for it. Otherwise it's `error` and one of these, and only after `down` can anything have changed.
+The reply is `ok` once the report is on disk. A node needn't wait for it. Otherwise it's `error` and one of these. After `down`, the report may have been saved. After the others it hasn't, though what [a refusal leaves behind](#after-a-failover) is on disk.
 
 | Error | Meaning |
 |-|-|
@@ -100,6 +100,8 @@ A node's health is the first of these that fits:
 A byte's date is when the collector first heard of it, so times are as fine as the reports are frequent. Old dates are thinned, which makes one earlier by at most 5% of its age. A `+` after a time, or `or earlier` after a date, means that the node that wrote those bytes may not have been heard at the time, so they may be much older. Thinning never takes that away. Once bytes are over an hour old, it may give them the date of such bytes just before them, along with its `+`.
 
 ## After a failover
+**A refused promotion.** A report that's refused as `clock`, `conflict`, `rewound` or `full`, and names a higher generation than any that its cluster knows, puts the cluster in doubt. No branch is then current, and every `status` line ends with `refused=NODE:ERROR`, from the first such report with the highest generation. The doubt ends when an accepted report tells of that generation or a higher one, or when that node or the cluster is forgotten. `forget-node` works even if the node isn't listed. A very old replay can't be told from a slow clock, so it may raise a doubt too.
+
 **Rival promotions.** Branches that share the highest generation are rivals. Among several, one is current only if it alone still has its primary. A rival loses for good when its primary reports as a copy or is forgotten, while another still has its own. It's then no longer a rival, and is never current. The last rival left is current, with or without its primary.
 
 ## What's proved

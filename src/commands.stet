@@ -55,6 +55,7 @@ pub fn Command.run(self, operator: Str, max_lag: MaxLag) -> List<Text> {
 fn status_lines(state: State, cluster: Name, now: Moment, max_lag: MaxLag) -> List<Text> {
   if not state.has_cluster(cluster) { fail Missing {} }
   survey = Survey(state, cluster, now, max_lag)
+  doubt = state.doubts.get(cluster)
   state.nodes.all().under(cluster).map(row => {
     (_, name) = row.key()
     found = survey.status_of(row.value())
@@ -63,6 +64,7 @@ fn status_lines(state: State, cluster: Name, now: Moment, max_lag: MaxLag) -> Li
       line.add(" {figures_text(figures)}")
     }
 
+    if doubt is some(refused) { line.add(" refused={refused.node}:{refused.reason.name}") }
     line
   })
 }

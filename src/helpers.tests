@@ -10,5 +10,5 @@ pub fn report_from(node: Str, sent_at: Moment, rest: Str) -> Report {
 
 // Records a report that's sent, and arrives, at this second.
 pub fn hear(edit state: State, at: Int, node: Str, rest: Str) {
-  state.record(report_from(node, second(at), rest), second(at))
+  if state.receive(report_from(node, second(at), rest), second(at)) is some(reason) { fail reason }
 }

@@ -1,13 +1,12 @@
 // Receives the nodes' reports over UDP. A report is confirmed only once it's on disk.
 import codec
-import error
 import keys
 import net
 import tasks
 import server/rules
 import server/saved_state
 import ./report { Report }
-import ./state { database, Refusal }
+import ./state { database, Refusal, State }
 
 const max_datagram_size = 8_192
 
@@ -54,18 +53,16 @@ fn handle_datagram(socket: net.Socket, key: keys.Key, datagram: Datagram) {
 }
 
 fn respond(body: [u8]) -> Text {
-  claim if result == "ok" { saved_state.Database.change returned _ }
+  claim if result == "ok" { saved_state.Database<State>.change<Refusal?> returned none }
 
   report = Report.parse(body) else return "error malformed"
-  database.change(rules.no_caller(), (state, tx) => state.record(report, tx.now)) catch e {
-    match e {
-      Refusal(reason) => return "error {reason.name}"
-      error.Error(failure) => {
-        Log.line("can't save a report: {failure}")
-        return "error down"
-      }
-    }
+  refusal = database.change(
+    rules.no_caller(),
+    (state, tx) => state.receive(report, tx.now),
+  ) catch e {
+    Log.line("can't save a report: {e}")
+    return "error down"
   }
 
-  "ok"
+  if refusal is some(reason) { "error {reason.name}" } else { "ok" }
 }

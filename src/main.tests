@@ -89,19 +89,30 @@ test "a forged report gets no reply, and isn't recorded" {
   })
 }
 
-// Checks the reply, and that every stored row is as it was, both at once and after a restart.
-fn expect_no_change(datagram: Str, reply: Str) {
+// Checks the reply, and that no stored row is removed, or changed by a restart. Returns the table
+// of each row that the datagram added or changed.
+fn tables_changed_by(datagram: Str, reply: Str) -> List<Text> {
   before = stored_rows()
   expect before.any(row => row.table.contains("marks"))
   expect send_datagram("refused", datagram) == reply
-  expect stored_rows() == before
+  after = stored_rows()
   scenarios.kill()
   scenarios.start([])
-  expect stored_rows() == before
+  expect stored_rows() == after
+
+  var earlier = Map.of(before, row => ((row.table, row.key), row.value)), changed = List<Text>()
+  for row in after {
+    if earlier.swap_remove((row.table, row.key)) != row.value { changed.push(row.table) }
+  }
+
+  expect earlier.is_empty()
+  changed
 }
 
+fn expect_no_change(datagram: Str, reply: Str) { expect tables_changed_by(datagram, reply) == [] }
+
 // Each of these tells of a new branch and new bytes.
-test "a refused report leaves every stored row as it was" {
+test "a refused report stores nothing but a doubt, and a forged, malformed or stale one not that" {
   with_server(() => {
     overtaken = stamped("c", "replica 3-d/990 3-d/990 3-d/990 3-d=2-b/950")
     expect report("a", "primary 1-a/500 1-a/500 1-a/500") == "ok"
@@ -125,12 +136,17 @@ test "a refused report leaves every stored row as it was" {
       }
     }
 
-    expect_no_change(datagram, reply)
+    if reply is "" | "error malformed" | "error stale" {
+      expect_no_change(datagram, reply)
+    } else {
+      expect tables_changed_by(datagram, reply) == ["doubts"]
+    }
+
     expect report("c", news) == "ok"
   })
 }
 
-test "a report with one branch too many leaves every stored row as it was" {
+test "a report with one branch too many stores nothing but a doubt" {
   with_server(() => {
     for first in 2..1_000 by 499 {
       promotions = List.filled_by(499, i => "{first + i}-a=1-a/5").join(" ")
@@ -138,8 +154,10 @@ test "a report with one branch too many leaves every stored row as it was" {
     }
 
     last = "replica 1-a/9 1-a/9 1-a/9 1000-a=1-a/7"
-    expect_no_change(signed(stamped("c", "{last} 1001-a=1-a/8")), "error full")
+    datagram = signed(stamped("c", "{last} 1001-a=1-a/8"))
+    expect tables_changed_by(datagram, "error full") == ["doubts"]
     expect report("c", last) == "ok"
+    expect status_in_bytes() == ["c unknown refused=c:full"]
   })
 }
 
@@ -159,6 +177,9 @@ test "what the disk has no room for is neither confirmed nor shown" {
     expect report("a", "primary 1-a/400 1-a/400 1-a/400") == "ok"
     scenarios.set_disk_fault(:full)
     expect report("b", "primary 2-b/550 1-a/500 1-a/500 2-b=1-a/500") == "error down"
+    expect report("b", primary("2-b/550"), skew: 15s) == "error down"
+    expect report("b", replica("1-a/400"), skew: 15s) == "error clock"
+    expect report("a", primary("1-a/400"), skew: -5s) == "error stale"
     expect ask("forget-cluster shop") == "error down"
     expect ask("history shop") == "ok 1\n1-a origin=- end=400 current=true"
   })

@@ -4,7 +4,7 @@ import random
 import ./helpers { report_from, second }
 import ./position { Name }
 import ./report { Report }
-import ./state { Refusal, State }
+import ./state { Doubt, Refusal, State }
 import ./status { Figures, Health, Survey }
 
 type Who = a | b | c
@@ -56,8 +56,6 @@ data Datagram { who: Who, sent_at: Int, machine: Machine, has_conflict: Bool = f
 
 data Heard { datagram: Datagram, at: Int }
 
-data Refused { who: Who, reason: Refusal, generation: Int }
-
 // What the reports have said.
 type Knowledge {
   heard: Map<Who, Heard> = Map(),
@@ -66,7 +64,7 @@ type Knowledge {
   logs: Map<Line, List<Int>> = Map(),  // the longest on each line
   written: Map<Line, Int> = Map(),     // the most that each line's primary has reported
   lost: Set<Line> = Set(),
-  doubt: Refused? = none,
+  doubt: Doubt? = none,
   first_heard: Map<(Line, Int), Int> = Map(),  // the second at which a line first had a byte
   watched: Set<(Line, Int)> = Set(),  // the bytes that appeared on a line while it was watched
 }
@@ -190,12 +188,12 @@ fn Datagram.report(self) -> Report {
 }
 
 fn World.deliver(edit self, edit state: State, datagram: Datagram) {
-  if @known.refusal(datagram, @now) is some(reason) {
-    expect state.record(datagram.report(), second(@now)) fails found and found == reason
+  refusal = @known.refusal(datagram, @now)
+  expect state.receive(datagram.report(), second(@now)) == refusal
+  if refusal is some(reason) {
     @known.learn_refusal(datagram, reason)
     @outcomes.add(reason.name)
   } else {
-    state.record(datagram.report(), second(@now))
     @known.learn(datagram, @now)
   }
 }
@@ -235,15 +233,15 @@ fn Knowledge.learn_refusal(edit self, datagram: Datagram, reason: Refusal) {
   if reason is :stale { return }
   generation = datagram.machine.line.generation
   if (@doubt?.generation else @generation()) is some(highest) and generation > highest {
-    @doubt = Refused { who: datagram.who, reason, generation }
+    @doubt = Doubt { node: datagram.who.node_name(), reason, generation }
   }
 }
 
 // Returns whether there was anything to forget.
 fn Knowledge.forget(edit self, who: Who) -> Bool {
-  if not @heard.has(who) and @doubt?.who != who { return false }
+  if not @heard.has(who) and @doubt?.node != who.node_name() { return false }
   _ = @heard.swap_remove(who)
-  if @doubt?.who == who { @doubt = none }
+  if @doubt?.node == who.node_name() { @doubt = none }
   @give_way(who)
   true
 }
@@ -324,6 +322,7 @@ const max_lag = 5
 fn World.compare_with(edit self, state: State) {
   survey = Survey(state, "shop", second(@now), max_lag * 1s)
   expect state.nodes.count_under("shop") == @known.heard.size
+  expect state.doubts.get("shop") == @known.doubt
   current = @known.current_line()
   expect state.head("shop").map(head => "{head.branch}") == current.map(line => line.text())
   for who, last in @known.heard {
@@ -411,7 +410,7 @@ fn run_steps(steps: [Step]) -> Set<Text> {
   // The clusters on either side of this one have nothing to do with it.
   for cluster in ["sho", "shop2"] {
     text = "{cluster} a 0 primary 2-a/9 1-a/9 1-a/9 2-a=1-a/1"
-    state.record(Report.parse(text) else panic("it's valid"), second(0))
+    expect state.receive(Report.parse(text) else panic("it's valid"), second(0)) is none
   }
 
   for step in steps + Who.all.map(who => Step.report(who, :everything)) {

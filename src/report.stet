@@ -1,6 +1,6 @@
 // What a node says about itself.
 import ./history { Promotion }
-import ./position { Branch, Name, Position }
+import ./position { Branch, Generation, Name, Position }
 
 pub type Role = primary | replica
 
@@ -40,6 +40,16 @@ pub fn Report.branches(self) -> List<Branch> {
   var branches: List<Branch> = [written.branch, received.branch, applied.branch]
   for promotion in @promotions { branches.extend([promotion.branch, promotion.origin.branch]) }
   branches
+}
+
+// The highest that the report names.
+pub fn Report.generation(self) -> Generation {
+  claim any branch: Branch { @names(branch) and branch.generation == result }
+  claim every branch: Branch {
+    if @names(branch) { branch.generation <= result }
+  }
+
+  @branches().map(branch => branch.generation).max() else panic("a report has three positions")
 }
 
 pub spec fn Report.has_origin(self, branch: Branch, origin: Position) -> Bool {

@@ -4,7 +4,7 @@ import server/store
 import ./dates { Date, Dates }
 import ./history { History, Promotion }
 import ./pace { Pace, Sample }
-import ./position { Branch, Name, Offset, Position }
+import ./position { Branch, Generation, Name, Offset, Position }
 import ./report { Progress, Report, Role }
 
 const max_nodes_per_cluster = 100
@@ -45,6 +45,9 @@ pub data BranchRecord {
   has_lost: Bool = false,  // its primary gave way to a rival's
 }
 
+// A refused report that named a higher generation than its cluster knows.
+pub data Doubt { node: Name, reason: Refusal, generation: Generation }
+
 // What's left of a forgotten node, so that a late or repeated report doesn't bring it back.
 data Forgotten { sent_at: Moment }
 
@@ -58,6 +61,7 @@ ForgottenIndexes is store.Indexes<(Name, Name), Forgotten> {
 pub type State {
   pub readonly nodes: store.Table<(Name, Name), Node> = store.Table(),
   pub readonly branches: store.Table<(Name, Branch), BranchRecord> = store.Table(),
+  pub readonly doubts: store.Table<Name, Doubt> = store.Table(),
   dates: Dates = Dates(),
   forgotten: store.Table<(Name, Name), Forgotten, store.InMemory, ForgottenIndexes> = store.Table(),
 }
@@ -155,9 +159,9 @@ pub spec fn State.has_primary(self, cluster: Name, branch: Branch) -> Bool {
     and node.progress.written.branch == branch
 }
 
-// It's the only rival left, or the only one that has its primary.
+// There's no doubt, and it's the only rival left, or the only one that has its primary.
 pub spec fn State.is_current(self, cluster: Name, branch: Branch) -> Bool {
-  @is_rival(cluster, branch) and every rival: Branch {
+  @doubts.row(cluster) is none and @is_rival(cluster, branch) and every rival: Branch {
     if rival != branch and @is_rival(cluster, rival) {
       @has_primary(cluster, branch) and not @has_primary(cluster, rival)
     }
@@ -209,11 +213,12 @@ pub inline fn State.history(self, cluster: Name) -> History {
   History(promotions)
 }
 
-// Returns the end of the current history. Among several rivals, there's no head unless just one of
-// them still has its primary.
+// Returns the end of the current history. There's none while the cluster is in doubt, nor among
+// several rivals unless just one of them still has its primary.
 pub fn State.head(self, cluster: Name) -> Position? {
   claim @has_head(cluster, result)
 
+  if @doubts.has(cluster) { return none }
   var rivals = @rivals(cluster)
   if rivals.size > 1 {
     rivals.retain(rival => @primary_of(cluster, rival.branch) is not none)
@@ -328,11 +333,18 @@ fn State.give_way(edit self, cluster: Name, node: Name) {
 
 // ## Forgetting
 
-// The history keeps what the node reported. Returns false if there's no such node.
+// The history keeps what the node reported. Returns false if there's nothing to forget.
 pub fn State.forget_node(edit self, cluster: Name, node: Name, now: Moment) -> Bool {
-  claim result == ((old self).nodes.row((cluster, node)) is not none)
+  claim result
+    == ((old self).nodes.row((cluster, node)) is not none
+      or (old self).doubts.row(cluster)?.node == node)
   claim every key: (Name, Name) {
     @nodes.row(key) == if key == (cluster, node) { none } else { (old self).nodes.row(key) }
+  }
+
+  claim every name: Name {
+    doubt = (old self).doubts.row(name)
+    @doubts.row(name) == if name == cluster and doubt?.node == node { none } else { doubt }
   }
 
   claim @has_same_log(old self)
@@ -340,10 +352,16 @@ pub fn State.forget_node(edit self, cluster: Name, node: Name, now: Moment) -> B
     @forgotten.row((cluster, node))?.sent_at == latest.sent_at
   }
 
-  latest = @nodes.get((cluster, node)) else return false
-  @nodes.remove((cluster, node))
-  @drop_old_stamps(now)
-  @forgotten.put((cluster, node), Forgotten { sent_at: latest.sent_at })
+  has_raised_doubt = @doubts.get(cluster)?.node == node
+  if not (@nodes.has((cluster, node)) or has_raised_doubt) { return false }
+
+  if @nodes.get((cluster, node)) is some(latest) {
+    @nodes.remove((cluster, node))
+    @drop_old_stamps(now)
+    @forgotten.put((cluster, node), Forgotten { sent_at: latest.sent_at })
+  }
+
+  if has_raised_doubt { @doubts.remove(cluster) }
   @give_way(cluster, node)
   true
 }
@@ -374,6 +392,7 @@ pub fn State.forget_cluster(edit self, cluster: Name, now: Moment) -> Bool {
 
   _ = @nodes.remove_range(:under(cluster))
   _ = @branches.remove_range(:under(cluster))
+  @doubts.remove(cluster)
   @dates.forget_cluster(cluster)
   true
 }
@@ -408,7 +427,42 @@ spec fn State.is_in_conflict(self, report: Report) -> Bool {
   }
 }
 
-pub fn State.record(edit self, report: Report, now: Moment) fails Refusal {
+// It names a higher generation than any that its cluster has, or is in doubt over.
+spec fn State.is_outranked_by(self, report: Report) -> Bool {
+  (any newest: Branch {
+    @is_newest(report.cluster, newest) and newest.generation < report.generation()
+  }) and if @doubts.row(report.cluster) is some(doubt) { doubt.generation < report.generation() }
+}
+
+// Returns why the report was refused, or none if it was recorded. A refusal isn't a failure, since
+// the store would then discard what it leaves behind.
+pub fn State.receive(edit self, report: Report, now: Moment) -> Refusal? {
+  @record(report, now) catch reason {
+    if reason is not :stale { @raise_doubt(report, reason) }
+    return reason
+  }
+
+  none
+}
+
+fn State.raise_doubt(edit self, report: Report, reason: Refusal) {
+  claim @doubts.differs_only_at((old self).doubts, report.cluster)
+  claim @doubts.row(report.cluster)
+    == if (old self).is_outranked_by(report) {
+      Doubt { node: report.node, reason, generation: report.generation() }
+    } else {
+      (old self).doubts.row(report.cluster)
+    }
+
+  var newest_first = @branches.all().under(report.cluster).reversed()
+  (_, newest) = (newest_first.next() else return).key()
+  generation = report.generation()
+  if generation <= newest.generation { return }
+  if @doubts.get(report.cluster) is some(earlier) and generation <= earlier.generation { return }
+  @doubts.put(report.cluster, Doubt { node: report.node, reason, generation })
+}
+
+fn State.record(edit self, report: Report, now: Moment) fails Refusal {
   // The report becomes its node's latest, and no other node's changes.
   claim if succeeds {
     @nodes.differs_only_at((old self).nodes, (report.cluster, report.node))
@@ -512,6 +566,10 @@ pub fn State.record(edit self, report: Report, now: Moment) fails Refusal {
   // A branch that has stopped growing no longer thins itself, so each new branch prompts that.
   if @branches.count_under(cluster) > branch_count {
     for (_, branch) in @branches.all().under(cluster).keys() { @dates.thin(cluster, branch, now) }
+  }
+
+  if @doubts.get(cluster) is some(doubt) and report.generation() >= doubt.generation {
+    @doubts.remove(cluster)
   }
 
   @nodes.put((cluster, report.node), Node {

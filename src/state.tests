@@ -99,6 +99,27 @@ test "a rival loses only while another has its primary, and a new rival still co
   expect head_text(state) == "2-f/9"
 }
 
+test "a refused report raises a doubt wherever it names the generation, but not in a new cluster" {
+  var state = State()
+  named = each(
+    "3-b/9 1-a/1 1-a/1",
+    "1-a/1 3-b/9 1-a/1",
+    "1-a/1 1-a/1 3-b/9",
+    "1-a/1 1-a/1 1-a/1 3-b=2-z/5 2-z=1-a/5",
+  )
+  refused = report_from("c", second(99), "replica {named}")
+  expect state.receive(refused, second(1)) == :clock and state.cluster_names() == []
+  hear(edit state, 2, "a", "primary 1-a/9 1-a/9 1-a/9")
+  expect head_text(state) == "1-a/9"
+  expect state.receive(refused, second(3)) == :clock
+  expect state.doubts.get("shop") == Doubt { node: "c", reason: :clock, generation: 3 }
+
+  hear(edit state, 4, "z", "primary 2-z/9 2-z/9 2-z/9")
+  expect state.head("shop") is none
+  hear(edit state, 5, "d", "replica {named}")
+  expect head_text(state).starts_with("3-b/")
+}
+
 test "a branch point can come late or twice, but can't be changed" {
   var state = State()
   hear(edit state, 1, "c", "replica 2-b/510 2-b/510 2-b/510")

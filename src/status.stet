@@ -69,6 +69,11 @@ pub inline fn Survey.status_of(self, node: Node) -> Status {
       and can_be_placed(@history, node.progress, head)
       and not is_on_course(@history, node.progress, head))
 
+  // While the cluster is in doubt, nobody is healthy.
+  claim if @state.doubts.row(@cluster) is not none {
+    result.health is not :healthy and result.figures is none
+  }
+
   // Silence never looks like health.
   claim if result.health is :healthy {
     0s <= @now - node.heard_at <= 10s
