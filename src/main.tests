@@ -392,3 +392,31 @@ test "a promotion that's refused for a conflict raises a doubt too" {
     expect status_in_bytes() == ["a unknown refused=b:conflict", "c unknown refused=b:conflict"]
   })
 }
+
+fn rewind_primary() {
+  expect report("a", primary("1-a/200")) == "ok"
+  expect report("b", replica("1-a/200")) == "ok"
+  expect report("a", primary("1-a/150")) == "error rewound"
+}
+
+test "a primary that lost its log's end is refused until it starts a new branch" {
+  with_server(() => {
+    rewind_primary()
+    cut_power()
+    expect_no_change(signed(stamped("a", primary("1-a/250"))), "error rewound")
+    expect status_in_bytes() == ["a rewound", "b orphaned lag_bytes=0 loss_bytes=0"]
+    expect report("a", primary("2-a/250", "2-a=1-a/150")) == "ok"
+    expect status_in_bytes() == ["a primary", "b stranded stranded_bytes=50 loss_bytes=100"]
+  })
+}
+
+test "forgetting a rewound primary takes it back, and a stale report doesn't rewind it" {
+  with_server(() => {
+    rewind_primary()
+    expect ask("forget-node shop a") == "ok 0"
+    expect report("a", primary("1-a/250")) == "ok"
+    expect report("b", replica("1-a/250")) == "ok"
+    expect report("a", primary("1-a/150"), skew: -5s) == "error stale"
+    expect status_in_bytes() == ["a primary", "b healthy lag_bytes=0 loss_bytes=0"]
+  })
+}
