@@ -17,7 +17,7 @@ table Telling | count: Int {
   no_history  | 0
 }
 
-type Mistake = fast_clock | slow_clock | two_branch_points
+type Mistake = fast_clock | slow_clock | two_branch_points | short_log
 
 type Step =
   | write(Who, Amount)
@@ -54,7 +54,7 @@ type Machine {
 // `machine` has just the forks that the report tells of.
 data Datagram { who: Who, sent_at: Int, machine: Machine, has_conflict: Bool = false }
 
-data Heard { datagram: Datagram, at: Int }
+data Heard { datagram: Datagram, at: Int, has_rewound_since: Bool = false }
 
 // What the reports have said.
 type Knowledge {
@@ -64,6 +64,7 @@ type Knowledge {
   logs: Map<Line, List<Int>> = Map(),  // the longest on each line
   written: Map<Line, Int> = Map(),     // the most that each line's primary has reported
   lost: Set<Line> = Set(),
+  rewound: Set<Line> = Set(),
   doubt: Doubt? = none,
   first_heard: Map<(Line, Int), Int> = Map(),  // the second at which a line first had a byte
   watched: Set<(Line, Int)> = Set(),  // the bytes that appeared on a line while it was watched
@@ -127,9 +128,7 @@ fn World.take_step(edit self, edit state: State, step: Step) {
       @deliver(edit state, @send(who, :everything))
       @machines[Int(who)].is_primary = was_primary
     }
-    :misreport(who, telling, mistake) => {
-      @deliver(edit state, @datagram(who, telling).with_mistake(mistake))
-    }
+    :misreport(who, telling, mistake) => @deliver(edit state, @mistaken(who, telling, mistake))
     :delay_report(who, telling) => _ = @send(who, telling)
     :deliver(nth_latest) => if @sent.get(@sent.size - nth_latest) is some(datagram) {
       @deliver(edit state, datagram)
@@ -167,12 +166,23 @@ fn World.send(edit self, who: Who, telling: Telling) -> Datagram {
   datagram
 }
 
-fn Datagram.with_mistake(self, mistake: Mistake) -> Datagram {
+// Returns a true report if this node can't make that mistake now.
+fn World.mistaken(self, who: Who, telling: Telling, mistake: Mistake) -> Datagram {
+  var datagram = @datagram(who, telling)
+  machine = @machines[Int(who)]
   match mistake {
-    :fast_clock => Datagram { ..self, sent_at: @sent_at + 11 }
-    :slow_clock => Datagram { ..self, sent_at: @sent_at - 11 }
-    :two_branch_points => Datagram { ..self, has_conflict: @machine.line != first_line }
+    :fast_clock => datagram.sent_at += 11
+    :slow_clock => datagram.sent_at -= 11
+    :two_branch_points => datagram.has_conflict = machine.line != first_line
+    :short_log => {
+      if machine.is_primary and @known.written.get(machine.line) is some(size) and size > 0 {
+        datagram.machine.log.truncate(size - 1)
+        datagram.machine.applied = size - 1
+      }
+    }
   }
+
+  datagram
 }
 
 fn Datagram.report(self) -> Report {
@@ -211,7 +221,8 @@ fn Knowledge.refusal(self, datagram: Datagram, now: Int) -> Refusal? {
 
   var lines = Set.of(@logs.keys() + [machine.line])
   for fork in machine.forks { lines.extend([fork.line, fork.parent]) }
-  if lines.size > 1_000 { :full } else { none }
+  if lines.size > 1_000 { return :full }
+  if machine.is_primary and @rewound.has(machine.line) { :rewound } else { none }
 }
 
 fn Knowledge.learn(edit self, datagram: Datagram, now: Int) {
@@ -231,6 +242,11 @@ fn Knowledge.learn(edit self, datagram: Datagram, now: Int) {
 
 fn Knowledge.learn_refusal(edit self, datagram: Datagram, reason: Refusal) {
   if reason is :stale { return }
+  if reason is :rewound {
+    @rewound.add(datagram.machine.line)
+    if edit @heard.get(datagram.who) is some(last) { last.has_rewound_since = true }
+  }
+
   generation = datagram.machine.line.generation
   if (@doubt?.generation else @generation()) is some(highest) and generation > highest {
     @doubt = Doubt { node: datagram.who.node_name(), reason, generation }
@@ -239,8 +255,10 @@ fn Knowledge.learn_refusal(edit self, datagram: Datagram, reason: Refusal) {
 
 // Returns whether there was anything to forget.
 fn Knowledge.forget(edit self, who: Who) -> Bool {
-  if not @heard.has(who) and @doubt?.node != who.node_name() { return false }
+  was_refused = @doubt?.node == who.node_name() or @rewound.any(line => line.primary == who)
+  if not (@heard.has(who) or was_refused) { return false }
   _ = @heard.swap_remove(who)
+  @rewound.retain(line => line.primary != who)
   if @doubt?.node == who.node_name() { @doubt = none }
   @give_way(who)
   true
@@ -275,6 +293,7 @@ fn Knowledge.says_it_writes(self, line: Line) -> Bool {
   @heard.get(line.primary)?.datagram.machine is some(machine)
     and machine.is_primary
     and machine.line == line
+    and not @rewound.has(line)
 }
 
 fn Knowledge.is_heard(self, who: Who, now: Int) -> Bool {
@@ -328,7 +347,9 @@ fn World.compare_with(edit self, state: State) {
   for who, last in @known.heard {
     found = survey.status_of(state.nodes.get(("shop", who.node_name())) else panic("it's known"))
     machine = last.datagram.machine
-    if current is some(line)
+    if last.has_rewound_since {
+      expect found.health.name == "rewound" and found.figures is none
+    } else if current is some(line)
         and @known.lineage(line).last() == @known.lineage(machine.line).last() {
       figures = found.figures else panic("the known promotions connect it to the head")
       @check_figures(machine, line, figures)
@@ -473,12 +494,13 @@ fn draw_contest(seed: u64, size: Int) -> List<Step> {
   var steps: List<Step> = [:promote(:a)]
   for _ in 0..size {
     who = Who.all[rng.below(3)]
-    steps.push(match rng.below(20) {
+    steps.push(match rng.below(22) {
       0..=4 => :promote_rival(who)
       5..=6 => :rebuild(Who.all[rng.below(3)], who)
       7..=9 => :report_as_copy(who)
       10 => :forget(who)
       11 => :write(who, 1)
+      20..=21 => :misreport(who, :everything, Mistake.all[rng.below(Mistake.all.size)])
       else => :report(who, :everything)
     })
   }
