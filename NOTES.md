@@ -3,7 +3,6 @@
 ## Open questions
 - **What does promoting a copy keep?** We take it that a copy replays all that it has before it takes over. So lag is measured from what it has applied, and loss from the furthest of its three positions.
 - **Can a stranded copy recover?** Yes. It's judged by its latest report, so we believe one that says it has been rewound or rebuilt.
-- **Can a primary lose the end of its log without a promotion?** We take it that it can't. Its reports are refused while they're short of what it said before. Once it has written that far again, it's accepted, and a copy that holds the lost bytes is `healthy` with `loss_bytes=0`. The alternative is to refuse it until it starts a new branch, which would mean storing a refusal.
 - **Can the collector's clock be set back?** We take it that it's only ever by a little. After a step back of two minutes, everyone is `silent` for two minutes, and then a dead copy is `healthy` for 10 seconds, against rule 5. A lag that spans the step is two minutes short. The alternative is to measure by a steady clock, which doesn't last through a restart.
 - **Are all nodes trusted alike?** We take it that they are, since the service runs them, so they share one key. Whoever has it can report for any cluster.
 
@@ -13,18 +12,20 @@
 3. A copy that went past a branch point on the old history is never called healthy.
 4. I'm never told that a promotion loses nothing when the copy lacks something that's known to be in the current history.
 5. Silence never looks like health, whether it's the copy's or the primary's.
-6. A forged, malformed or stale report changes nothing. Any other refused report may raise a doubt, but never changes a node's positions, a branch's end, a branch point or a date.
+6. A forged, malformed or stale report changes nothing. Any other refused report may raise a doubt, or mark a primary and its branch as rewound, but never changes a node's positions, a branch's end, a branch point or a date.
 7. Once a branch point is confirmed, it's never moved, and no crash loses it.
 8. A rival that has lost never becomes current.
-9. No copy is healthy while its cluster is in doubt.
+9. No copy is healthy while its cluster is in doubt, or its primary is refused as rewound on the current branch.
 
 ## Other rules
 - A branch ends at the furthest position that any node has reported on it, even if its primary never reported that far. A position that's wrongly too high makes every other copy lag, until the primary passes it, a promotion leaves it behind, or the cluster is forgotten.
 - What a deposed primary writes isn't in the current history, so it counts toward nobody's loss.
-- For a `+`, a branch's primary counts as heard only if its latest report says that it's writing that branch. So does one that was just heard on an older generation, if the branch point is known and it tells of the bytes itself, as their primary. If a copy tells of them first, they get a `+`.
+- For a `+`, a branch's primary counts as heard only if its latest report says that it's writing that branch, and the branch isn't rewound. So does one that was just heard on an older generation, if the branch point is known and it tells of the bytes itself, as their primary. If a copy tells of them first, they get a `+`.
 - A rival's primary is the node in its name. Any accepted report of that node as a copy can make it lose, wherever its positions are, and even if it was never heard as the primary.
 - A rival primary that goes silent still contests its generation, until an operator forgets it.
 - A refused report for a cluster that doesn't exist leaves no doubt behind.
+- A node that's refused as rewound while it isn't listed stays unlisted, and `forget-node` still succeeds for it.
+- Forgetting a node keeps how far it had written. A report short of that is `rewound` again unless it's stale, even if it repeats the one that was refused.
 - A forgotten node or cluster comes back with its next report. The node's last accepted stamp still counts for `stale`, but only while it's within 10 seconds of the collector's clock. It stays on disk until a later forget finds it too old.
 - `catch_up` is `unknown` if the pace that it would go by starts or ends at a time when the copy was past the head, or if the first bytes to appear since that pace began have a `+`.
 - If the collector's clock is set back, a node that was heard "in the future" is silent, and a lag that began there is `unknown`.

@@ -60,7 +60,7 @@ The reply is `ok` once the report is on disk. A node needn't wait for it. Otherw
 | `clock` | UNIX_MS is over 10 seconds from the collector's clock. |
 | `stale` | UNIX_MS isn't later than in this node's last accepted report. If the node or its cluster has been forgotten, that stamp counts only while it's within 10 seconds of the collector's clock. |
 | `conflict` | It gives a branch a different branch point than before. |
-| `rewound` | A primary has written less than it said before. It has to start a new branch. |
+| `rewound` | A primary has written less than it said before, or was once refused for that on this branch. It has to start a new branch. |
 | `full` | The cluster would have over 100 nodes or 1,000 branches. |
 | `down` | It couldn't be saved. |
 
@@ -73,19 +73,20 @@ Each is one line, and the first must be `auth TOKEN`. The reply is `ok N` and N 
 | `status CLUSTER` | Each node's health and figures, from its latest report. |
 | `history CLUSTER` | Each branch, where it began and ends, and whether it's current. |
 | `date CLUSTER POSITION` | When the log was first known to have reached that position. |
-| `forget-node CLUSTER NODE` | Stops listing a retired node. |
+| `forget-node CLUSTER NODE` | Stops listing a retired node, and lifts what its refused reports left behind. |
 | `forget-cluster CLUSTER` | Removes a cluster and its history. |
 
 A node's health is the first of these that fits:
 
 | Health | Meaning |
 |-|-|
+| `rewound` | It was refused as `rewound`, and no report of its own has been accepted since. It has no figures. |
 | `stranded` | It has written, received or applied past a branch point, on an abandoned history. |
 | `silent` | It hasn't been heard for over 10 seconds. |
 | `unknown` | A branch point hasn't been reported yet, or no branch is current. It has no figures. |
 | `primary` | It's writing the current history. |
 | `deposed` | It says that it's the primary, but of an older branch. |
-| `orphaned` | The current primary is silent or has stepped down, and may have written more than anyone has reported. |
+| `orphaned` | The current primary is silent, has stepped down or is refused as `rewound`, and may have written more than anyone has reported. |
 | `lagging` | Its lag is over `--max-lag`, which is 30s by default. |
 | `unknown` | It lacks bytes whose age isn't known, so its lag may be over that. |
 | `healthy` | None of the above. |
@@ -101,6 +102,8 @@ A byte's date is when the collector first heard of it, so times are as fine as t
 
 ## After a failover
 **A refused promotion.** A report that's refused as `clock`, `conflict`, `rewound` or `full`, and names a higher generation than any that its cluster knows, puts the cluster in doubt. No branch is then current, and every `status` line ends with `refused=NODE:ERROR`, from the first such report with the highest generation. The doubt ends when an accepted report tells of that generation or a higher one, or when that node or the cluster is forgotten. `forget-node` works even if the node isn't listed. A very old replay can't be told from a slow clock, so it may raise a doubt too.
+
+**A primary that lost its log's end.** After one `error rewound`, every otherwise acceptable report as that branch's primary is `rewound` too, however far it has written, and the branch counts as having no primary. If the report was mistaken, forgetting the node or the cluster lifts this.
 
 **Rival promotions.** Branches that share the highest generation are rivals. Among several, one is current only if it alone still has its primary. A rival loses for good when its primary reports as a copy or is forgotten, while another still has its own. It's then no longer a rival, and is never current. The last rival left is current, with or without its primary.
 

@@ -112,7 +112,7 @@ fn tables_changed_by(datagram: Str, reply: Str) -> List<Text> {
 fn expect_no_change(datagram: Str, reply: Str) { expect tables_changed_by(datagram, reply) == [] }
 
 // Each of these tells of a new branch and new bytes.
-test "a refused report stores nothing but a doubt, and a forged, malformed or stale one not that" {
+test "a refused report stores at most a doubt, and that its primary was rewound" {
   with_server(() => {
     overtaken = stamped("c", "replica 3-d/990 3-d/990 3-d/990 3-d=2-b/950")
     expect report("a", "primary 1-a/500 1-a/500 1-a/500") == "ok"
@@ -136,10 +136,15 @@ test "a refused report stores nothing but a doubt, and a forged, malformed or st
       }
     }
 
-    if reply is "" | "error malformed" | "error stale" {
-      expect_no_change(datagram, reply)
-    } else {
-      expect tables_changed_by(datagram, reply) == ["doubts"]
+    match reply {
+      "" | "error malformed" | "error stale" => expect_no_change(datagram, reply)
+      "error rewound" => {
+        before = stored_rows().map(row => row.value)
+        expect tables_changed_by(datagram, reply).sorted() == ["branches", "doubts", "nodes"]
+        marked = stored_rows().filter(row => row.table != "doubts")
+        expect marked.map(row => row.value.replace(`rewound":true`, `rewound":false`)) == before
+      }
+      else => expect tables_changed_by(datagram, reply) == ["doubts"]
     }
 
     expect report("c", news) == "ok"
@@ -418,5 +423,31 @@ test "forgetting a rewound primary takes it back, and a stale report doesn't rew
     expect report("b", replica("1-a/250")) == "ok"
     expect report("a", primary("1-a/150"), skew: -5s) == "error stale"
     expect status_in_bytes() == ["a primary", "b healthy lag_bytes=0 loss_bytes=0"]
+  })
+}
+
+test "whatever fails, a refusal's doubt and marks are saved together, and before any reply" {
+  with_server(() => {
+    expect report("a", primary("1-a/200")) == "ok"
+    datagram = signed(stamped("a", primary("1-a/150", "2-b=1-a/100")))
+    replies = simulate(() => tasks.map_index(2, i => send_datagram("sender{i}", datagram)))
+
+    wait(11s)  // Recovering from a fault takes a minute, so have the node go silent in every run.
+    listing = ask("status shop")
+    was_saved = listing == "ok 1\na rewound refused=a:rewound"
+    was_dropped =
+      listing == "ok 1\na silent lag=0.000 lag_bytes=0 catch_up=0.000 loss=0.000 loss_bytes=0"
+    expect was_saved or (was_dropped and not replies.has("error rewound"))
+  })
+}
+
+test "no report slips in between a primary's refusal and the record of it" {
+  with_server(() => {
+    expect report("a", primary("1-a/200")) == "ok"
+    datagrams =
+      [(150, 0s), (250, 1s)].map(((end, skew)) => signed(stamped("a", primary("1-a/{end}"), skew)))
+    replies =
+      simulate(only: [], () => tasks.map_index(2, i => send_datagram("sender{i}", datagrams[i])))
+    expect replies == ["error rewound", "error rewound"] or replies == ["error stale", "ok"]
   })
 }

@@ -202,7 +202,7 @@ fn World.deliver(edit self, edit state: State, datagram: Datagram) {
   expect state.receive(datagram.report(), second(@now)) == refusal
   if refusal is some(reason) {
     @known.learn_refusal(datagram, reason)
-    @outcomes.add(reason.name)
+    @outcomes.add("error {reason.name}")
   } else {
     @known.learn(datagram, @now)
   }
@@ -348,7 +348,7 @@ fn World.compare_with(edit self, state: State) {
     found = survey.status_of(state.nodes.get(("shop", who.node_name())) else panic("it's known"))
     machine = last.datagram.machine
     if last.has_rewound_since {
-      expect found.health.name == "rewound" and found.figures is none
+      expect found.health == :rewound and found.figures is none
     } else if current is some(line)
         and @known.lineage(line).last() == @known.lineage(machine.line).last() {
       figures = found.figures else panic("the known promotions connect it to the head")
@@ -520,8 +520,10 @@ test "the same holds through long runs in which promotions are rare" (seed: u64)
 test "those runs reach every health, and each way to refuse a late or mistaken report" {
   var outcomes = Set<Text>()
   for seed in 0..200 { outcomes.add_all(run_steps(draw_steps(u64(seed), 80))) }
-  expect outcomes
-    == Set.of(Health.all.map(health => "{health.name}") + ["clock", "stale", "conflict"])
+  expect outcomes == Set.of(
+    Health.all.map(health => "{health.name}")
+      + ["error clock", "error stale", "error conflict", "error rewound"]
+  )
 }
 
 test "no byte looks younger than it is after nodes are promoted and rebuilt unheard" (seed: u64) {
@@ -540,5 +542,5 @@ test "a forgotten primary's late report doesn't take its branch back" {
     :forget(:a),
     :deliver(2),
   ]
-  expect run_steps(steps).has("stale")
+  expect run_steps(steps).has("error stale")
 }

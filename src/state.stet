@@ -28,7 +28,8 @@ pub data Node {
   heard_at: Moment,
   role: Role,
   progress: Progress,
-  pace: Pace?,  // none for a primary, and while the cluster has no head
+  pace: Pace?,               // none for a primary, and while the cluster has no head
+  is_rewound: Bool = false,  // a later report has been refused as rewound
 }
 
 // A report from the future means that the clock was set back, so its age isn't known.
@@ -40,9 +41,10 @@ fn Node.is_writing(self, branch: Branch) -> Bool {
 
 pub data BranchRecord {
   origin: Position? = none,
-  end: Offset = 0,         // the furthest that any node has reported
-  written: Offset = 0,     // the furthest that its own primary has reported
-  has_lost: Bool = false,  // its primary gave way to a rival's
+  end: Offset = 0,           // the furthest that any node has reported
+  written: Offset = 0,       // the furthest that its own primary has reported
+  has_lost: Bool = false,    // its primary gave way to a rival's
+  is_rewound: Bool = false,  // its primary lost bytes, and may since have written others there
 }
 
 // A refused report that named a higher generation than its cluster knows.
@@ -153,10 +155,15 @@ spec fn State.is_rival(self, cluster: Name, branch: Branch) -> Bool {
   @is_newest(cluster, branch) and not @has_lost(cluster, branch)
 }
 
+pub spec fn State.was_rewound(self, cluster: Name, branch: Branch) -> Bool {
+  @branches.row((cluster, branch))?.is_rewound == true
+}
+
 pub spec fn State.has_primary(self, cluster: Name, branch: Branch) -> Bool {
   @nodes.row((cluster, branch.primary)) is some(node)
     and node.role is :primary
     and node.progress.written.branch == branch
+    and not @was_rewound(cluster, branch)
 }
 
 // There's no doubt, and it's the only rival left, or the only one that has its primary.
@@ -281,12 +288,14 @@ fn State.rivals(self, cluster: Name) -> List<Position> {
 }
 
 // Returns the node that started this branch, if its latest report says that it's still writing it.
+// A rewound branch has no primary.
 pub fn State.primary_of(self, cluster: Name, branch: Branch) -> Node? {
   claim result
     == if @has_primary(cluster, branch) { @nodes.row((cluster, branch.primary)) } else { none }
 
   node = try @nodes.get((cluster, branch.primary))
-  if node.is_writing(branch) { node } else { none }
+  if not node.is_writing(branch) { return none }
+  if @branches.get((cluster, branch))?.is_rewound == true { none } else { node }
 }
 
 // Returns when the log was first known to have reached a position, on whichever branch. There's no
@@ -337,7 +346,11 @@ fn State.give_way(edit self, cluster: Name, node: Name) {
 pub fn State.forget_node(edit self, cluster: Name, node: Name, now: Moment) -> Bool {
   claim result
     == ((old self).nodes.row((cluster, node)) is not none
-      or (old self).doubts.row(cluster)?.node == node)
+      or (old self).doubts.row(cluster)?.node == node
+      or any branch: Branch {
+        branch.primary == node and (old self).was_rewound(cluster, branch)
+      })
+
   claim every key: (Name, Name) {
     @nodes.row(key) == if key == (cluster, node) { none } else { (old self).nodes.row(key) }
   }
@@ -347,13 +360,25 @@ pub fn State.forget_node(edit self, cluster: Name, node: Name, now: Moment) -> B
     @doubts.row(name) == if name == cluster and doubt?.node == node { none } else { doubt }
   }
 
+  claim every name: Name, branch: Branch {
+    @was_rewound(name, branch)
+      == ((old self).was_rewound(name, branch) and (name != cluster or branch.primary != node))
+  }
+
   claim @has_same_log(old self)
   claim if (old self).nodes.row((cluster, node)) is some(latest) {
     @forgotten.row((cluster, node))?.sent_at == latest.sent_at
   }
 
+  // A refused report can leave either of these behind without its node being listed.
   has_raised_doubt = @doubts.get(cluster)?.node == node
-  if not (@nodes.has((cluster, node)) or has_raised_doubt) { return false }
+  rewound = @branches.all()
+    .under(cluster)
+    .keys()
+    .filter(key => key.1.primary == node and @branches.get(key)?.is_rewound == true)
+  if not @nodes.has((cluster, node)) and not has_raised_doubt and rewound.is_empty() {
+    return false
+  }
 
   if @nodes.get((cluster, node)) is some(latest) {
     @nodes.remove((cluster, node))
@@ -362,6 +387,10 @@ pub fn State.forget_node(edit self, cluster: Name, node: Name, now: Moment) -> B
   }
 
   if has_raised_doubt { @doubts.remove(cluster) }
+  for key in rewound {
+    _ = @branches.update(key, record => { record.is_rewound = false })
+  }
+
   @give_way(cluster, node)
   true
 }
@@ -414,7 +443,9 @@ spec fn State.is_overtaken(self, report: Report, now: Moment) -> Bool {
 
 spec fn State.is_rewound(self, report: Report) -> Bool {
   written = report.progress.written
-  report.role is :primary and written.offset < @written_on(report.cluster, written.branch)
+  report.role is :primary
+    and (written.offset < @written_on(report.cluster, written.branch)
+      or @was_rewound(report.cluster, written.branch))
 }
 
 // It gives a branch another branch point than the stored one, or than it gives elsewhere.
@@ -439,6 +470,7 @@ spec fn State.is_outranked_by(self, report: Report) -> Bool {
 pub fn State.receive(edit self, report: Report, now: Moment) -> Refusal? {
   @record(report, now) catch reason {
     if reason is not :stale { @raise_doubt(report, reason) }
+    if reason is :rewound { @mark_rewound(report) }
     return reason
   }
 
@@ -460,6 +492,19 @@ fn State.raise_doubt(edit self, report: Report, reason: Refusal) {
   if generation <= newest.generation { return }
   if @doubts.get(report.cluster) is some(earlier) and generation <= earlier.generation { return }
   @doubts.put(report.cluster, Doubt { node: report.node, reason, generation })
+}
+
+// A primary that goes on reporting is refused every second, so this writes only what's new.
+fn State.mark_rewound(edit self, report: Report) {
+  branch_key = (report.cluster, report.progress.written.branch)
+  if @branches.get(branch_key) is some(record) and not record.is_rewound {
+    @branches.put(branch_key, BranchRecord { ..record, is_rewound: true })
+  }
+
+  node_key = (report.cluster, report.node)
+  if @nodes.get(node_key) is some(node) and not node.is_rewound {
+    @nodes.put(node_key, Node { ..node, is_rewound: true })
+  }
 }
 
 fn State.record(edit self, report: Report, now: Moment) fails Refusal {
@@ -578,6 +623,7 @@ fn State.record(edit self, report: Report, now: Moment) fails Refusal {
     role: report.role,
     progress: report.progress,
     pace: @pace_after(report, now),
+    is_rewound: false,
   })
 
   if report.role is :replica { @give_way(cluster, report.node) }
@@ -600,6 +646,7 @@ fn State.check_report(self, report: Report, now: Moment) fails Refusal {
 
   branch_count = @branches.count_under(report.cluster) + @new_branches(report).size
   if branch_count > max_branches_per_cluster { fail :full }
+  if own?.is_rewound == true { fail :rewound }
 }
 
 fn State.has_conflict(self, report: Report) -> Bool {
@@ -716,6 +763,7 @@ fn State.is_watched(
   now: Moment,
   own_branch: Branch?,
 ) -> Bool {
+  if record.is_rewound { return false }
   primary = @nodes.get((cluster, branch.primary)) else return false
 
   // A node on an older branch may have been rebuilt long after it wrote this one, so it takes the

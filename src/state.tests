@@ -139,6 +139,33 @@ test "a primary can't go back on its branch, though a copy can" {
   expect hear(edit state, 3, "a", "primary 1-a/99 1-a/0 1-a/0") fails :rewound
 }
 
+test "a rewound branch outlasts its primary's other reports, and yields to other refusals" {
+  var state = State()
+  for n in 1..=1_000 { hear(edit state, n, "a", "primary {n}-a/9 1-a/0 1-a/0") }
+  expect hear(edit state, 1_001, "a", "primary 1000-a/8 1-z/0 1-a/0") fails :rewound
+  hear(edit state, 1_002, "a", "replica 1000-a/9 1-a/0 1-a/0")
+  expect state.nodes.get(("shop", "a"))?.is_rewound == false
+
+  caught_up = "primary 1000-a/99 1-a/0 1-a/0"
+  expect hear(edit state, 1_003, "a", "{caught_up} 2-a=1-a/1 2-a=1-a/2") fails :conflict
+  expect hear(edit state, 1_003, "a", "{caught_up} 2-z=1-a/1") fails :full
+  expect hear(edit state, 1_003, "a", caught_up) fails :rewound
+  expect state.nodes.get(("shop", "a"))?.is_rewound == true
+}
+
+test "a primary that's rewound while it isn't listed can still be forgotten" {
+  var state = State()
+  hear(edit state, 1, "a", "primary 1-a/200 1-a/0 1-a/0")
+  expect state.forget_node("shop", "a", second(2))
+  for end in [150, 250] {
+    expect hear(edit state, 3, "a", "primary 1-a/{end} 1-a/0 1-a/0") fails :rewound
+  }
+
+  expect state.nodes.size() == 0
+  expect state.forget_node("shop", "a", second(4))
+  hear(edit state, 5, "a", "primary 1-a/250 1-a/0 1-a/0")
+}
+
 test "a cluster has room for a thousand branches" {
   var state = State()
   for n in 1..=1_000 { hear(edit state, n, "a", "primary {n}-a/1 {n}-a/1 {n}-a/1") }

@@ -8,7 +8,16 @@ import ./standing { both_have, can_be_placed, has_byte, is_on_course, is_part_of
 import ./state { Node, State }
 
 // README.md explains each.
-pub type Health = stranded | silent | unknown | primary | deposed | orphaned | lagging | healthy
+pub type Health =
+  | rewound
+  | stranded
+  | silent
+  | unknown
+  | primary
+  | deposed
+  | orphaned
+  | lagging
+  | healthy
 
 pub type MaxLag = Duration where it >= 0s
 
@@ -64,14 +73,21 @@ pub inline fn Survey.status_of(self, node: Node) -> Status {
     @head is some(head) and is_on_course(@history, node.progress, head)
   }
 
+  claim (result.health is :rewound) == node.is_rewound
   claim (result.health is :stranded)
-    == (@head is some(head)
+    == (not node.is_rewound
+      and @head is some(head)
       and can_be_placed(@history, node.progress, head)
       and not is_on_course(@history, node.progress, head))
 
   // While the cluster is in doubt, nobody is healthy.
   claim if @state.doubts.row(@cluster) is not none {
     result.health is not :healthy and result.figures is none
+  }
+
+  // Nor is anyone while the current branch's primary is refused as rewound.
+  claim if @head is some(head) and @state.was_rewound(@cluster, head.branch) {
+    result.health is not :healthy
   }
 
   // Silence never looks like health.
@@ -82,7 +98,9 @@ pub inline fn Survey.status_of(self, node: Node) -> Status {
   }
 
   claim (result.figures is not none)
-    == (@head is some(head) and can_be_placed(@history, node.progress, head))
+    == (not node.is_rewound
+      and @head is some(head)
+      and can_be_placed(@history, node.progress, head))
 
   // A copy that has applied everything shows no lag, however long ago the last write was.
   claim if @head is some(head) and result.figures is some(figures) {
@@ -93,7 +111,8 @@ pub inline fn Survey.status_of(self, node: Node) -> Status {
 
   // It's healthy too, as long as it has nothing else, and both it and the primary are reporting.
   claim if @head is some(head) and @primary is some(primary) and node.role is :replica {
-    if can_be_placed(@history, node.progress, head)
+    if not node.is_rewound
+        and can_be_placed(@history, node.progress, head)
         and is_on_course(@history, node.progress, head)
         and is_part_of(@history, head, node.progress.applied)
         and 0s <= @now - node.heard_at <= 10s
@@ -135,6 +154,7 @@ pub inline fn Survey.status_of(self, node: Node) -> Status {
     }
   }
 
+  if node.is_rewound { return Status { health: :rewound, figures: none } }
   figures = @figures_of(node)
   Status { health: @health_of(node, figures), figures }
 }
