@@ -53,19 +53,13 @@ pub data Doubt { node: Name, reason: Refusal, generation: Generation }
 // What's left of a forgotten node, so that a late or repeated report doesn't bring it back.
 data Forgotten { sent_at: Moment }
 
-data ForgottenIndexes { sent_at: store.Index<Moment> }
-
-ForgottenIndexes is store.Indexes<(Name, Name), Forgotten> {
-  fn add_keys(edit self, _key: (Name, Name), row: Forgotten) { @sent_at.add(row.sent_at) }
-}
-
 // Every key begins with the cluster's name.
 pub type State {
   pub readonly nodes: store.Table<(Name, Name), Node> = store.Table(),
   pub readonly branches: store.Table<(Name, Branch), BranchRecord> = store.Table(),
   pub readonly doubts: store.Table<Name, Doubt> = store.Table(),
   dates: Dates = Dates(),
-  forgotten: store.Table<(Name, Name), Forgotten, store.InMemory, ForgottenIndexes> = store.Table(),
+  forgotten: store.Table<(Name, Name), Forgotten> = store.Table(),
 }
 
 pub State is store.Tables
@@ -426,9 +420,15 @@ pub fn State.forget_cluster(edit self, cluster: Name, now: Moment) -> Bool {
   true
 }
 
-// Any report that these could make stale is now refused for its clock.
+// Any report that these could make stale is now refused for its clock. With an index by time, a
+// stamp could be larger than the node that it replaces, and a full store would refuse to forget.
 fn State.drop_old_stamps(edit self, now: Moment) {
-  _ = @forgotten.remove_range_by(it => it.sent_at, :before(now - max_clock_difference))
+  var expired = List<(Name, Name)>()
+  for row in @forgotten.all() {
+    if now - row.value().sent_at > max_clock_difference { expired.push(row.key()) }
+  }
+
+  for key in expired { @forgotten.remove(key) }
 }
 
 // ## Recording a report
