@@ -59,6 +59,13 @@ def fill_largest_cluster():
 
     assert report(LARGEST, "extra", f"replica {at(f'{branch(1)}/1')}") == "error full"
     assert report(LARGEST, NODES[0], f"primary {at(f'{branch(1001)}/1')}") == "error full"
+    assert report(LARGEST, NODES[0], f"primary {at(f'{branch(1000)}/1')}") == "error rewound"
+    healths = ["rewound"] + ["unknown"] * 99
+    assert ask(f"status {LARGEST}") == [
+        f"{node} {health} refused={NODES[0]}:full" for node, health in zip(NODES, healths)
+    ]
+    assert ask(f"forget-node {LARGEST} {NODES[0]}") == []
+    assert report(LARGEST, NODES[0], f"primary {at(f'{branch(1000)}/100000')}") == "ok"
 
 
 def check_largest_cluster():
