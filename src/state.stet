@@ -160,6 +160,14 @@ pub spec fn State.has_primary(self, cluster: Name, branch: Branch) -> Bool {
     and not @was_rewound(cluster, branch)
 }
 
+// Just the same branches are rewound, and each one that had lost still has.
+spec fn State.keeps_verdicts(self, before: State) -> Bool {
+  every cluster: Name, branch: Branch {
+    @was_rewound(cluster, branch) == before.was_rewound(cluster, branch)
+      and if before.has_lost(cluster, branch) { @has_lost(cluster, branch) }
+  }
+}
+
 // There's no doubt, and it's the only rival left, or the only one that has its primary.
 pub spec fn State.is_current(self, cluster: Name, branch: Branch) -> Bool {
   @doubts.row(cluster) is none and @is_rival(cluster, branch) and every rival: Branch {
@@ -359,6 +367,10 @@ pub fn State.forget_node(edit self, cluster: Name, node: Name, now: Moment) -> B
       == ((old self).was_rewound(name, branch) and (name != cluster or branch.primary != node))
   }
 
+  claim every name: Name, branch: Branch {
+    if (old self).has_lost(name, branch) { @has_lost(name, branch) }
+  }
+
   claim @has_same_log(old self)
   claim if (old self).nodes.row((cluster, node)) is some(latest) {
     @forgotten.row((cluster, node))?.sent_at == latest.sent_at
@@ -381,7 +393,12 @@ pub fn State.forget_node(edit self, cluster: Name, node: Name, now: Moment) -> B
   }
 
   if has_raised_doubt { @doubts.remove(cluster) }
-  for key in rewound {
+  for done, key in rewound {
+    invariant every name: Name, branch: Branch {
+      @was_rewound(name, branch)
+        == ((old self).was_rewound(name, branch) and not rewound[..done].has((name, branch)))
+    }
+
     _ = @branches.update(key, record => { record.is_rewound = false })
   }
 
@@ -423,6 +440,12 @@ pub fn State.forget_cluster(edit self, cluster: Name, now: Moment) -> Bool {
 // Any report that these could make stale is now refused for its clock. With an index by time, a
 // stamp could be larger than the node that it replaces, and a full store would refuse to forget.
 fn State.drop_old_stamps(edit self, now: Moment) {
+  claim every key: (Name, Name) {
+    if (old self).forgotten.row(key) is some(last) and now - last.sent_at <= 10s {
+      @forgotten.row(key) == last
+    }
+  }
+
   var expired = List<(Name, Name)>()
   for row in @forgotten.all() {
     if now - row.value().sent_at > max_clock_difference { expired.push(row.key()) }
@@ -468,6 +491,35 @@ spec fn State.is_outranked_by(self, report: Report) -> Bool {
 // Returns why the report was refused, or none if it was recorded. A refusal isn't a failure, since
 // the store would then discard what it leaves behind.
 pub fn State.receive(edit self, report: Report, now: Moment) -> Refusal? {
+  claim if result is not none { @has_same_log(old self) }
+  claim if result is not none {
+    every key: (Name, Name) {
+      @nodes.row(key)?.progress == (old self).nodes.row(key)?.progress
+        and @nodes.row(key)?.heard_at == (old self).nodes.row(key)?.heard_at
+    }
+  }
+
+  claim if result == :stale { identical(self, old self) }
+
+  // No branch stays current once a refused report has told of a newer one.
+  claim if result is some(reason) and reason is not :stale {
+    every named: Branch, branch: Branch {
+      if report.names(named) and @is_current(report.cluster, branch) {
+        named.generation <= branch.generation
+      }
+    }
+  }
+
+  claim if result == :rewound {
+    @was_rewound(report.cluster, report.progress.written.branch)
+      and @nodes.row((report.cluster, report.node))?.is_rewound != false
+  }
+
+  // No report lifts that.
+  claim every cluster: Name, branch: Branch {
+    if (old self).was_rewound(cluster, branch) { @was_rewound(cluster, branch) }
+  }
+
   @record(report, now) catch reason {
     if reason is not :stale { @raise_doubt(report, reason) }
     if reason is :rewound { @mark_rewound(report) }
@@ -559,7 +611,18 @@ fn State.record(edit self, report: Report, now: Moment) fails Refusal {
     }
   }
 
+  claim @keeps_verdicts(old self)
   claim if succeeds and (old self).is_valid() { @is_valid() }
+
+  // A doubt ends just when its generation, or a higher one, is told of.
+  claim if succeeds {
+    every name: Name {
+      doubt = (old self).doubts.row(name)
+      ends =
+        name == report.cluster and doubt is some(held) and held.generation <= report.generation()
+      @doubts.row(name) == if ends { none } else { doubt }
+    }
+  }
 
   // A late, repeated or contradictory report is refused, and no part of it is recorded.
   claim if (report.sent_at - now).abs() > 10s or (old self).is_overtaken(report, now) { fails }
@@ -598,6 +661,8 @@ fn State.record(edit self, report: Report, now: Moment) fails Refusal {
     invariant every name: Name, branch: Branch {
       @written_on(name, branch) == (old self).written_on(name, branch)
     }
+
+    invariant @keeps_verdicts(old self)
 
     @add_promotion(cluster, promotion, now)
   }
@@ -704,6 +769,7 @@ fn State.add_promotion(edit self, cluster: Name, promotion: Promotion, now: Mome
     @written_on(name, other) == (old self).written_on(name, other)
   }
 
+  claim @keeps_verdicts(old self)
   claim if (old self).is_valid() { @is_valid() }
 
   Promotion { branch, origin } = promotion
@@ -740,6 +806,7 @@ fn State.extend_branch(
     @written_on(name, other) == (old self).written_on(name, other)
   }
 
+  claim @keeps_verdicts(old self)
   claim if (old self).is_valid() { @is_valid() }
 
   key = (cluster, reached.branch)
