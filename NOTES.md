@@ -1,10 +1,7 @@
 # Notes
 
 ## Open questions
-- **What does promoting a copy keep?** We take it that a copy replays all that it has before it takes over. So lag is measured from what it has applied, and loss from the furthest of its three positions.
-- **Can a stranded copy recover?** Yes. It's judged by its latest report, so we believe one that says it has been rewound or rebuilt.
-- **Can the collector's clock be set back?** We take it that it's only ever by a little. After a step back of two minutes, everyone is `silent` for two minutes, and then a dead copy is `healthy` for 10 seconds, against rule 5. A lag that spans the step is two minutes short. The alternative is to measure by a steady clock, which doesn't last through a restart.
-- **Are all nodes trusted alike?** We take it that they are, since the service runs them, so they share one key. Whoever has it can report for any cluster.
+None.
 
 ## Rules that must always hold
 1. A copy that has everything from an idle primary shows no lag.
@@ -18,7 +15,13 @@
 9. No copy is healthy while its cluster is in doubt, or its primary is refused as rewound on the current branch.
 
 ## Other rules
-- A branch ends at the furthest position that any node has reported on it, even if its primary never reported that far. A position that's wrongly too high makes every other copy lag, until the primary passes it, a promotion leaves it behind, or the cluster is forgotten.
+README.md's "Limits" says what each of the first six costs.
+- A promoted copy replays all that it has.
+- A stranded copy is believed once it reports otherwise.
+- Nodes share one key.
+- The collector's clock is trusted not to step far back.
+- A branch ends at the furthest position that any node has reported on it. A primary's lower report never brings the head back.
+- Thinning may spread a `+` after an hour.
 - What a deposed primary writes isn't in the current history, so it counts toward nobody's loss.
 - For a `+`, a branch's primary counts as heard only if its latest report says that it's writing that branch, and the branch isn't rewound. So does one that was just heard on an older generation, if the branch point is known and it tells of the bytes itself, as their primary. If a copy tells of them first, they get a `+`.
 - A rival's primary is the node in its name. Any accepted report of that node as a copy can make it lose, wherever its positions are, and even if it was never heard as the primary.

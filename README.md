@@ -107,18 +107,29 @@ A byte's date is when the collector first heard of it, so times are as fine as t
 
 **Rival promotions.** Branches that share the highest generation are rivals. Among several, one is current only if it alone still has its primary. A rival loses for good when its primary reports as a copy or is forgotten, while another still has its own. It's then no longer a rival, and is never current. The last rival left is current, with or without its primary.
 
+## Limits
+- **A promoted copy is taken to replay all that it has.** So lag is measured from what it has applied, and loss from the furthest of its three positions. One that takes over sooner loses more than `loss` says.
+- **A stranded copy is believed once it reports otherwise.** Nothing checks that it was really rewound or rebuilt.
+- **Nodes share one key.** Whoever has it can report for any node of any cluster.
+- **The collector's clock is trusted not to step far back.** After a step of two minutes, everyone is `silent` for two minutes, and then a dead copy is `healthy` for 10 seconds. A lag that spans the step is two minutes short.
+- **A primary's lower report never brings the head back.** A position that's wrongly too high makes every other copy lag, until the primary passes it, a promotion leaves it behind, or the cluster is forgotten.
+- **Thinning may spread a `+` after an hour.** So with a `--max-lag` longer than that, a copy that's within it can be `unknown`.
+
 ## What's proved
 **What's stored**, for any report:
 - An accepted report becomes its node's latest. The branches, their ends and their branch points are then exactly those that were known before or that it told of. No other node's report changes.
-- A report is refused, and changes nothing, if its stamp is over 10 seconds from the collector's clock or isn't later than that of its node's stored report. One that gives a branch another branch point, or takes a primary back, is refused too.
+- A report is refused if its stamp is over 10 seconds from the collector's clock, or is stale by its node's stored stamp. Forgetting a node or its cluster stores that stamp. A report that gives a branch another branch point, takes a primary back, or writes a rewound branch is refused too.
+- A refused report changes no node's positions, and no branch's end, branch point or dates. A stale one changes nothing. After any other refusal, no branch is current if the report named a higher generation than that branch's.
+- `error rewound` marks the branch, and the node if it's listed. No report lifts the branch's mark. An accepted report ends a doubt just when it names that generation or a higher one.
 - Each of `clock`, `stale`, `conflict`, `rewound` and `full` is raised only for the reason in the table above.
-- No report or command moves a branch point, shortens a branch, or removes one without the rest of its cluster's. That's also checked on every change.
+- No report or command moves a branch point, shortens a branch, brings back a rival that has lost, or removes a branch without the rest of its cluster's. That's also checked on every change.
 
 **What a node's status says**, for any stored rows:
-- It's judged by the stored branch points. The head is the stored end of the branch with the highest generation, or among rivals, of the only one whose primary still says that it's writing it. Otherwise there's no head.
+- It's judged by the stored branch points. The head is the stored end of the only branch of the highest generation that hasn't lost, or among several, of the only one that still has its primary. Otherwise, or in doubt, there's no head. So a rival that has lost is never current.
+- No copy is healthy while its cluster is in doubt, or the current branch is rewound.
 - Two positions are counted as sharing exactly the bytes that the same primary wrote. If no known promotions connect them, they aren't compared.
-- A copy that has any byte outside the current history is never called healthy, and so nor is one that went past a stored branch point on the way to the current branch. If its positions can be compared with the head, it's called stranded, and no other copy is.
-- A copy that has applied everything gets no lag, however long the primary has been idle. It's healthy if it has nothing else, its positions can be compared, and both it and the primary are reporting.
+- A copy that has any byte outside the current history is never called healthy, and so nor is one that went past a stored branch point on the way to the current branch. If its positions can be compared with the head and it isn't `rewound`, it's called stranded, and no other copy is.
+- A copy that has applied everything gets no lag, however long the primary has been idle. It's healthy if it has nothing else, it isn't `rewound`, its positions can be compared, and both it and the primary are reporting.
 - `lag_bytes` counts exactly the bytes of the current history that a copy hasn't applied, and `loss_bytes` those that it doesn't have.
 - `lag` is the age of the date that's found for the first byte that it hasn't applied. Whether that date and its `+` are right is only tested.
 - A healthy copy's lag is known, has no `+` and is within `--max-lag`, and both it and the primary have been heard in the last 10 seconds.
@@ -130,14 +141,15 @@ A byte's date is when the collector first heard of it, so times are as fine as t
 **Who gets in:** no report is read, and no datagram is answered, unless its signature was verified. No command runs unless the connection gave a valid token. Nothing else in this program changes the stored rows, and `ok` is the reply to a report only if the store said that its change was saved.
 
 The proofs start from a report that has been read, and end at a status that has yet to be printed. They take the store's word for its tables, and for saving a change whole or not at all. They also take three things on trust, and where one fails, a copy can wrongly be called healthy:
-- **The accepted reports tell the whole story.** A promotion that only refused reports tell of isn't known, so it strands nobody.
-- **A primary never loses bytes and writes others in their place** without starting a new branch.
+- **Each promotion is told of.** One that only refused reports tell of strands nobody, and raises a doubt only if its generation is new.
+- **A primary that loses bytes starts a new branch, or is refused as `rewound`.** If it has written as far again by its next report, the loss can't be seen.
 - **The collector's clock measures time.** If it's set back, every silence and lag that spans the change looks that much shorter.
 
 ## What's only tested
 - Reading and writing the protocol's text, passing each node and the time to be judged, and what a stranger is told on TCP.
-- Dates, each `+`, thinning, `loss` in seconds, `catch_up` and `stranded_bytes`, and the choice among the healths other than `healthy` and `stranded`.
-- That `conflict`, `rewound` and `full` change nothing. They can be raised partway through a report, and the store undoes the rest. A test compares every stored row before and after each refusal.
-- That a cluster is held to 100 nodes and 1,000 branches, and that a confirmed report survives a crash or a power cut.
+- Dates, each `+`, thinning, `loss` in seconds, `catch_up` and `stranded_bytes`, and the choice among the healths other than `healthy`, `stranded` and `rewound`.
+- That a rival loses just when it should, which refusal a doubt names, and that a forgotten node's stamp is kept for long enough.
+- That a malformed report changes nothing. A test compares every stored row before and after each kind of refusal.
+- That a cluster is held to 100 nodes and 1,000 branches, and that what a report, a refusal or a forget has stored survives a crash or a power cut once it's answered.
 
-Every health, `+` and figure but `catch_up` is compared with a model whose nodes hold real logs. It draws late branch points, rival primaries, late and repeated reports, silences, nodes that are promoted and rebuilt unheard, and forgotten nodes and clusters. `catch_up` is compared with drawn speeds, through silences of the copy and of the primary.
+Every health, `+` and figure but `catch_up` is compared with a model whose nodes hold real logs. It draws late branch points, rival primaries, late and repeated reports, wrong clocks, conflicts, primaries that go back, silences, nodes that are promoted and rebuilt unheard, and forgotten nodes and clusters. `catch_up` is compared with drawn speeds, through silences of the copy and of the primary.
