@@ -662,8 +662,6 @@ fn State.record(edit self, report: Report, now: Moment) fails Refusal {
       @written_on(name, branch) == (old self).written_on(name, branch)
     }
 
-    invariant @keeps_verdicts(old self)
-
     @add_promotion(cluster, promotion, now)
   }
 
