@@ -491,6 +491,7 @@ spec fn State.is_outranked_by(self, report: Report) -> Bool {
 // Returns why the report was refused, or none if it was recorded. A refusal isn't a failure, since
 // the store would then discard what it leaves behind.
 pub fn State.receive(edit self, report: Report, now: Moment) -> Refusal? {
+  claim if result is none { State.record returned _ }
   claim if result is not none { @has_same_log(old self) }
   claim if result is not none {
     every key: (Name, Name) {
