@@ -13,6 +13,9 @@ None.
 7. Once a branch point is confirmed, it's never moved, and no crash loses it.
 8. A rival that has lost never becomes current.
 9. No copy is healthy while its cluster is in doubt, or its primary is refused as rewound on the current branch.
+10. I'm told `safe` only when the best candidate has every known byte of the current history, and the primary is still reporting that it has stopped.
+11. No priority puts a candidate above one that loses less, and a stranded, silent or rewound node is never a candidate.
+12. `strands` names exactly the nodes that `status` would newly call `stranded`, if that candidate were promoted at the furthest of its positions.
 
 ## Other rules
 README.md's "Limits" says what each of the first six costs.
@@ -32,4 +35,7 @@ README.md's "Limits" says what each of the first six costs.
 - A forgotten node or cluster comes back with its next report. The node's last accepted stamp still counts for `stale`, but only while it's within 10 seconds of the collector's clock. It stays on disk until a later forget finds it too old.
 - `catch_up` is `unknown` if the pace that it would go by starts or ends at a time when the copy was past the head, or if the first bytes to appear since that pace began have a `+`.
 - If the collector's clock is set back, a node that was heard "in the future" is silent, and a lag that began there is `unknown`.
+- A head with no date, as of an empty log, or with one "in the future", doesn't make its primary `writing`.
+- A priority is written in digits alone, so `007` is 7 and `+7` is `malformed`. One that's malformed is refused as that even if its node is missing.
+- `failover` alone judges every cluster as it was when the command began.
 - An operator's connection closes after 10 idle minutes, or a line of over 1,024 bytes.
