@@ -73,6 +73,7 @@ Each is one line, and the first must be `auth TOKEN`. The reply is `ok N` and N 
 | `status CLUSTER` | Each node's health and figures, from its latest report. |
 | `history CLUSTER` | Each branch, where it began and ends, and whether it's current. |
 | `date CLUSTER POSITION` | When the log was first known to have reached that position. |
+| `priority CLUSTER NODE N` | Sets how much you'd like a listed node promoted, from 0 (never) to 100. It's 50 at first, and again once the node or its cluster is forgotten. |
 | `forget-node CLUSTER NODE` | Stops listing a retired node, and lifts what its refused reports left behind. |
 | `forget-cluster CLUSTER` | Removes a cluster and its history. |
 

@@ -1,7 +1,7 @@
 // The operators' commands, and the lines that answer them.
 import server/rules
 import ./position { Name, Position }
-import ./state { database, State }
+import ./state { database, Priority, State }
 import ./status { Figures, MaxLag, Span, Survey }
 
 pub type Command =
@@ -9,6 +9,7 @@ pub type Command =
   | status(cluster: Name)
   | history(cluster: Name)
   | date(cluster: Name, reached: Position)
+  | priority(cluster: Name, node: Name, priority: Priority)
   | forget_node(cluster: Name, node: Name)
   | forget_cluster(cluster: Name)
 
@@ -21,6 +22,10 @@ pub fn Command.parse(line: [u8]) -> Command? {
     ["status", cluster] => :status(try Name.of(cluster))
     ["history", cluster] => :history(try Name.of(cluster))
     ["date", cluster, reached] => :date(try Name.of(cluster), try Position.parse(reached))
+    ["priority", cluster, node, number] => {
+      priority = try Priority.of(try number.parse_digits(10))
+      :priority(try Name.of(cluster), try Name.of(node), priority)
+    }
     ["forget-node", cluster, node] => :forget_node(try Name.of(cluster), try Name.of(node))
     ["forget-cluster", cluster] => :forget_cluster(try Name.of(cluster))
     else => none
@@ -33,6 +38,14 @@ pub fn Command.run(self, operator: Str, max_lag: MaxLag) -> List<Text> {
     :status(cluster) => status_lines(database.state(), cluster, Clock.now(), max_lag)
     :history(cluster) => history_lines(database.state(), cluster)
     :date(cluster, reached) => [date_line(database.state(), cluster, reached)]
+    :priority(cluster, node, priority) => {
+      database.change(rules.no_caller(), (state, tx) => {
+        if not state.set_priority(cluster, node, priority) { fail Missing {} }
+        tx.log_after_commit("{operator} set the priority of {node} in {cluster} to {priority}")
+      })
+
+      []
+    }
     :forget_node(cluster, node) => {
       database.change(rules.no_caller(), (state, tx) => {
         if not state.forget_node(cluster, node, tx.now) { fail Missing {} }

@@ -186,6 +186,7 @@ test "what the disk has no room for is neither confirmed nor shown" {
     expect report("b", replica("1-a/400"), skew: 15s) == "error clock"
     expect report("a", primary("1-a/400"), skew: -5s) == "error stale"
     expect ask("forget-cluster shop") == "error down"
+    expect ask("priority shop a 80") == "error down"
     expect ask("history shop") == "ok 1\n1-a origin=- end=400 current=true"
   })
 }
@@ -449,5 +450,37 @@ test "no report slips in between a primary's refusal and the record of it" {
     replies =
       simulate(only: [], () => tasks.map_index(2, i => send_datagram("sender{i}", datagrams[i])))
     expect replies == ["error rewound", "error rewound"] or replies == ["error stale", "ok"]
+  })
+}
+
+test "a priority is on disk and logged with the operator's name once it's confirmed" {
+  with_server(() => {
+    expect report("b", replica("1-a/600")) == "ok"
+    priority = each(0, 50, 100)
+    since = checkpoint()
+    expect ask("priority shop b {priority}") == "ok 0"
+    expect since.log_lines().any(line => {
+      line.replace(`"`, "").contains("ann set the priority of b in shop to {priority}")
+    })
+
+    cut_power()
+    expect stored_rows().any(row => row.value.contains(`"priority":` + "{priority}"))
+  })
+}
+
+test "a priority has to be a whole number up to 100, for a node that's listed" {
+  with_server(() => {
+    expect report("b", replica("1-a/600")) == "ok"
+    expect report("z", primary("2-z/600"), skew: 15s) == "error clock"
+    before = stored_rows()
+    for unlisted in ["shop a", "shop z", "mail b"] {
+      expect ask("priority {unlisted} 80") == "error missing"
+    }
+
+    for wrong in ["b 101", "b -1", "b +7", "b 1.5", "b", "b 7 7", "b {"9".repeat(30)}", "z 101"] {
+      expect ask("priority shop {wrong}") == "error malformed"
+    }
+
+    expect stored_rows() == before
   })
 }

@@ -4,7 +4,7 @@ import random
 import ./helpers { report_from, second }
 import ./position { Name }
 import ./report { Report }
-import ./state { Doubt, Refusal, State }
+import ./state { Doubt, Priority, Refusal, State }
 import ./status { Figures, Health, Survey }
 
 type Who = a | b | c
@@ -32,6 +32,7 @@ type Step =
   | delay_report(Who, Telling)
   | deliver(nth_latest: Amount)  // a report that was delayed, or that has arrived before
   | pause(Amount)
+  | set_priority(Who, Priority)
   | forget(Who)
   | forget_cluster
 
@@ -60,6 +61,7 @@ data Heard { datagram: Datagram, at: Int, has_rewound_since: Bool = false }
 type Knowledge {
   heard: Map<Who, Heard> = Map(),
   stamps: Map<Who, Int> = Map(),  // each node's latest, which no forgetting removes
+  priorities: Map<Who, Int> = Map(),
   parents: Map<Line, Line> = Map(),
   logs: Map<Line, List<Int>> = Map(),  // the longest on each line
   written: Map<Line, Int> = Map(),     // the most that each line's primary has reported
@@ -134,6 +136,11 @@ fn World.take_step(edit self, edit state: State, step: Step) {
       @deliver(edit state, datagram)
     }
     :pause(count) => @now += count.pow(3)
+    :set_priority(who, priority) => {
+      is_listed = @known.heard.has(who)
+      if is_listed { @known.priorities[who] = priority }
+      expect state.set_priority("shop", who.node_name(), priority) == is_listed
+    }
     :forget(who) => {
       was_known = @known.forget(who)
       expect state.forget_node("shop", who.node_name(), second(@now)) == was_known
@@ -258,6 +265,7 @@ fn Knowledge.forget(edit self, who: Who) -> Bool {
   was_refused = @doubt?.node == who.node_name() or @rewound.any(line => line.primary == who)
   if not (@heard.has(who) or was_refused) { return false }
   _ = @heard.swap_remove(who)
+  _ = @priorities.swap_remove(who)
   @rewound.retain(line => line.primary != who)
   if @doubt?.node == who.node_name() { @doubt = none }
   @give_way(who)
@@ -321,6 +329,8 @@ fn Knowledge.current_line(self) -> Line? {
   if lines.size == 1 { lines[0] } else { none }
 }
 
+fn Knowledge.priority_of(self, who: Who) -> Int { @priorities.get(who) else 50 }
+
 fn Knowledge.log_of(self, line: Line) -> List<Int> { @logs.get(line) else panic("it's known") }
 
 fn Knowledge.second_of(self, current: Line, index: Int) -> Int {
@@ -345,7 +355,9 @@ fn World.compare_with(edit self, state: State) {
   current = @known.current_line()
   expect state.head("shop").map(head => "{head.branch}") == current.map(line => line.text())
   for who, last in @known.heard {
-    found = survey.status_of(state.nodes.get(("shop", who.node_name())) else panic("it's known"))
+    node = state.nodes.get(("shop", who.node_name())) else panic("it's known")
+    expect node.priority == @known.priority_of(who)
+    found = survey.status_of(node)
     machine = last.datagram.machine
     if last.has_rewound_since {
       expect found.health == :rewound and found.figures is none
@@ -442,6 +454,11 @@ fn run_steps(steps: [Step]) -> Set<Text> {
   world.outcomes
 }
 
+fn draw_priority(edit rng: random.Rng) -> Priority {
+  choices: List<Priority> = [0, 1, 50, 100]
+  choices[rng.below(choices.size)]
+}
+
 fn draw_steps(seed: u64, size: Int) -> List<Step> {
   var rng = random.new(seed), steps = List<Step>()
   for _ in 0..size {
@@ -449,7 +466,7 @@ fn draw_steps(seed: u64, size: Int) -> List<Step> {
     other = Who.all[rng.below(3)]
     count: Amount = rng.below(3) + 1
     telling = Telling.all[rng.below(3)]
-    steps.push(match rng.below(108) {
+    steps.push(match rng.below(114) {
       0..=3 => :promote(who)
       4..=7 => :promote_rival(who)
       8..=11 => :rebuild(who, other)
@@ -462,6 +479,7 @@ fn draw_steps(seed: u64, size: Int) -> List<Step> {
       67..=69 => :forget(who)
       70 => :forget_cluster
       100..=107 => :misreport(who, telling, Mistake.all[rng.below(Mistake.all.size)])
+      108..=113 => :set_priority(who, draw_priority(edit rng))
       else => :report(who, telling)
     })
   }

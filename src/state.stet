@@ -22,7 +22,12 @@ const max_silence = 10s
 // Why a report wasn't recorded. README.md explains each.
 pub type Refusal = clock | stale | conflict | rewound | full
 
-// A node's latest report.
+// How much an operator would like a node promoted. At 0, it's never a candidate.
+pub type Priority = Int where 0 <= it <= 100
+
+const default_priority = 50
+
+// A node's latest report, and its priority.
 pub data Node {
   sent_at: Moment,
   heard_at: Moment,
@@ -30,6 +35,7 @@ pub data Node {
   progress: Progress,
   pace: Pace?,               // none for a primary, and while the cluster has no head
   is_rewound: Bool = false,  // a later report has been refused as rewound
+  priority: Priority = default_priority,
 }
 
 // A report from the future means that the clock was set back, so its age isn't known.
@@ -340,6 +346,13 @@ fn State.give_way(edit self, cluster: Name, node: Name) {
   if rivals.any(rival => rival.branch != own and @primary_of(cluster, rival.branch) is not none) {
     _ = @branches.update((cluster, own), record => { record.has_lost = true })
   }
+}
+
+// ## Setting a priority
+
+// Returns false if the node isn't listed.
+pub fn State.set_priority(edit self, cluster: Name, node: Name, priority: Priority) -> Bool {
+  @nodes.update((cluster, node), listed => { listed.priority = priority })
 }
 
 // ## Forgetting
@@ -681,23 +694,25 @@ fn State.record(edit self, report: Report, now: Moment) fails Refusal {
     @doubts.remove(cluster)
   }
 
+  previous = @nodes.get((cluster, report.node))
   @nodes.put((cluster, report.node), Node {
     sent_at: report.sent_at,
     heard_at: now,
     role: report.role,
     progress: report.progress,
-    pace: @pace_after(report, now),
+    pace: @pace_after(previous?.pace, report, now),
     is_rewound: false,
+    priority: previous?.priority else default_priority,
   })
 
   if report.role is :replica { @give_way(cluster, report.node) }
 }
 
-fn State.pace_after(self, report: Report, now: Moment) -> Pace? {
+fn State.pace_after(self, previous: Pace?, report: Report, now: Moment) -> Pace? {
   if report.role is :primary { return none }
   sample = Sample { at: now, applied: report.progress.applied, head: try @head(report.cluster) }
-  previous = @nodes.get((report.cluster, report.node))?.pace else return Pace(sample)
-  previous.with_sample(sample)
+  pace = previous else return Pace(sample)
+  pace.with_sample(sample)
 }
 
 fn State.check_report(self, report: Report, now: Moment) fails Refusal {

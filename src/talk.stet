@@ -43,7 +43,7 @@ fn respond(command: Command, operator: Str, max_lag: MaxLag) -> Text {
     match e {
       Missing(_) => "error missing\n"
       error.Error(failure) => {
-        Log.line("can't save a removal: {failure}")
+        Log.line("can't save an operator's change: {failure}")
         "error down\n"
       }
     }
