@@ -1,6 +1,7 @@
 // Runs a small cluster whose nodes hold real logs, in which every byte is different. The collector
 // hears only their positions, and has to say what comparing the logs themselves says.
 import random
+import ./failover { Candidate, Failover }
 import ./helpers { report_from, second }
 import ./position { Name }
 import ./report { Report }
@@ -373,6 +374,8 @@ fn World.compare_with(edit self, state: State) {
 
     @outcomes.add(found.health.name)
   }
+
+  @check_failover(state, Failover(survey))
 }
 
 fn World.check_figures(self, machine: Machine, current: Line, figures: Figures) {
@@ -435,6 +438,84 @@ fn World.health_of(self, who: Who, machine: Machine, current: Line) -> Health {
   if @now - @known.second_of(current, machine.applied) > max_lag { return :lagging }
   if @known.was_watched(current, machine.applied) { :healthy } else { :unknown }
 }
+
+// ## Choosing a copy to promote
+
+fn Knowledge.machine_of(self, who: Who) -> Machine {
+  @heard.get(who)?.datagram.machine else panic("it's listed")
+}
+
+// Returns none for a node that isn't listed, or that has no figures.
+fn World.measured_health(self, who: Who, current: Line) -> Health? {
+  last = try @known.heard.get(who)
+  machine = last.datagram.machine
+  if last.has_rewound_since { return none }
+  if @known.lineage(current).last() != @known.lineage(machine.line).last() { return none }
+  @health_of(who, machine, current)
+}
+
+fn World.candidates(self, current: Line) -> List<Who> {
+  Who.all
+    .filter(who => {
+      @measured_health(who, current) is some(:healthy | :lagging | :orphaned | :unknown)
+        and who != current.primary
+        and @known.priority_of(who) != 0
+    })
+    .sorted_by(who => {
+      machine = @known.machine_of(who)
+      lacking = @known.log_of(current).count(byte => not machine.log.has(byte))
+      (lacking, 100 - @known.priority_of(who), machine.log.size - machine.applied, Int(who))
+    })
+}
+
+fn World.stranded_by(self, candidate: Who, current: Line) -> List<Who> {
+  kept = @known.machine_of(candidate).log
+  Who.all.filter(who => {
+    @measured_health(who, current) is some(health)
+      and health != :stranded
+      and @known.machine_of(who).log.any(byte => not kept.has(byte))
+  })
+}
+
+// Promotes the candidate in a copy of the state, and returns whom `status` newly calls stranded.
+fn World.stranded_by_promoting(self, state: State, candidate: Who) -> List<Name> {
+  machine = @known.machine_of(candidate)
+  line = Line { generation: @newest_lines[0].generation + 1, primary: candidate }
+  end = "{line.text()}/{machine.log.size}"
+  rest = "primary {end} {end} {end} {line.text()}={machine.line.text()}/{machine.log.size}"
+  var after = copy state
+  expect after.receive(report_from(candidate.name, second(@now + 1), rest), second(@now)) is none
+  Who.all
+    .map(who => who.node_name())
+    .filter(name => @is_called_stranded(after, name) and not @is_called_stranded(state, name))
+}
+
+fn World.is_called_stranded(self, state: State, name: Name) -> Bool {
+  node = state.nodes.get(("shop", name)) else return false
+  Survey(state, "shop", second(@now), max_lag * 1s).status_of(node).health == :stranded
+}
+
+fn node_names(nodes: [Who]) -> List<Name> { nodes.map(who => who.node_name()) }
+
+fn World.check_failover(self, state: State, failover: Failover) {
+  current = @known.current_line()
+  candidates = current.map(line => @candidates(line)) else []
+  excluded = Who.all.filter(who => @known.heard.has(who) and not candidates.has(who))
+  expect failover.candidates.map(candidate => candidate.name) == node_names(candidates)
+  expect failover.excluded().map(member => member.name) == node_names(excluded)
+
+  line = current else return
+  for i, who in candidates {
+    machine = @known.machine_of(who)
+    @check_figures(machine, line, failover.candidates[i].figures)
+    expect failover.candidates[i].replay_bytes() == machine.log.size - machine.applied
+    stranded = failover.stranded_by(failover.candidates[i]).map(member => member.name)
+    expect stranded == node_names(@stranded_by(who, line))
+    expect stranded == @stranded_by_promoting(state, who)
+  }
+}
+
+// ## Runs
 
 // Returns each health and refusal that came up.
 fn run_steps(steps: [Step]) -> Set<Text> {

@@ -40,12 +40,12 @@ pub data Status { health: Health, figures: Figures? }
 
 // One cluster at one moment.
 pub type Survey {
-  state: read State,
-  cluster: Name,
-  history: History,
-  head: Position?,
+  pub readonly state: read State,
+  pub readonly cluster: Name,
+  pub readonly history: History,
+  pub readonly head: Position?,
   primary: Node?,  // the node that says it's writing the head's branch
-  now: Moment,
+  pub readonly now: Moment,
   max_lag: MaxLag,
 }
   // So what's claimed of these three below is claimed of the stored rows.
