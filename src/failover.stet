@@ -1,7 +1,25 @@
 // Which copy to promote, whom that would strand, and whether it's safe now.
-import ./position { Name, Offset }
+import ./position { Name, Offset, Position }
 import ./state { Node }
 import ./status { Figures, Status, Survey }
+
+// A primary counts as writing for this long after its branch last grew, whoever told of that.
+const writing_period = 10s
+
+// README.md explains each.
+pub type PrimaryState = rewound | stopped | writing | lost
+
+// The node in the current branch's name, which needn't be listed.
+pub data Primary { name: Name, state: PrimaryState }
+
+// README.md explains each.
+pub table Verdict | word: Str {
+  no_candidate    | "none"
+  hold            | "hold"
+  wait            | "wait"
+  safe            | "safe"
+  risky           | "risky"
+}
 
 // A listed node.
 pub data Member { name: Name, node: Node, status: Status }
@@ -10,6 +28,7 @@ pub data Member { name: Name, node: Node, status: Status }
 pub data Candidate { name: Name, node: Node, figures: Figures }
 
 pub data Failover {
+  primary: Primary?,            // none if no branch is current
   members: List<Member>,        // in `status` order
   candidates: List<Candidate>,  // best first
 }
@@ -22,7 +41,33 @@ pub fn Failover.new(survey: Survey) -> Failover {
 
   var candidates = members.filter_map(member => member.as_candidate(survey))
   candidates.sort_by(candidate => candidate.rank())  // Ties stay in `status` order.
-  Failover { members, candidates }
+  primary = survey.head.map(head => {
+    Primary { name: head.branch.primary, state: primary_state(survey, head) }
+  })
+
+  Failover { primary, members, candidates }
+}
+
+fn primary_state(survey: Survey, head: Position) -> PrimaryState {
+  if survey.state.is_marked_rewound(survey.cluster, head.branch) { return :rewound }
+  if survey.state.nodes.get((survey.cluster, head.branch.primary)) is some(node) {
+    health = survey.status_of(node).health
+    if health is :orphaned and node.progress.written == head { return :stopped }
+    if health is :primary { return :writing }
+  }
+
+  date = survey.state.date_of(survey.cluster, survey.history, head) else return :lost
+  if 0s <= survey.now - date.at <= writing_period { :writing } else { :lost }
+}
+
+pub fn Failover.verdict(self) -> Verdict {
+  best = @candidates.first() else return :no_candidate
+  state = @primary?.state
+  if state == :writing { return :hold }
+
+  can_fetch_more = @stranded_by(best).any(member => member.status.health is not :silent)
+  if state != :rewound and can_fetch_more { return :wait }
+  if state == :stopped { :safe } else { :risky }
 }
 
 fn Member.as_candidate(self, survey: Survey) -> Candidate? {

@@ -33,3 +33,41 @@ test "a deposed primary is no candidate, and is stranded by a copy that has less
   expect failover.stranded_by(failover.candidates[0]).map(member => member.status.health)
     == [:deposed]
 }
+
+fn primary_state_at(state: State, at: Int) -> Text {
+  failover_at(state, at).primary.map(primary => "{primary.state.name}") else "-"
+}
+
+test "a primary is writing for ten seconds after its branch grows, listed or not" {
+  var state = State()
+  if each(true, false) { hear(edit state, 0, "a", "primary 1-a/600 1-a/600 1-a/600") }
+  hear(edit state, 20, "b", "replica 1-a/700 1-a/700 1-a/700")
+  expect [20, 30, 31].map(at => primary_state_at(state, at)) == ["writing", "writing", "lost"]
+  expect primary_state_at(state, 19) == "lost"  // The clock has been set back.
+}
+
+test "an idle primary is writing as long as it's heard, and an empty log has no date" {
+  var state = State()
+  hear(edit state, 0, "b", "replica 1-a/0 1-a/0 1-a/0")
+  expect primary_state_at(state, 0) == "lost"
+  hear(edit state, 20, "a", "primary 1-a/0 1-a/0 1-a/0")
+  expect [30, 31].map(at => primary_state_at(state, at)) == ["writing", "lost"]
+}
+
+test "a primary has stopped only if it says that it wrote the head itself, on that branch" {
+  var state = State()
+  hear(edit state, 0, "b", "primary 2-b/500 2-b/500 2-b/500 2-b=1-a/500")
+  hear(edit state, 20, "c", "replica 2-b/500 2-b/500 2-b/500")
+  written = each("2-b/500", "2-b/499", "1-a/500", "1-a/501")
+  hear(edit state, 20, "b", "replica {written} 2-b/500 2-b/500")
+  expect primary_state_at(state, 20) == if written == "2-b/500" { "stopped" } else { "lost" }
+  expect failover_at(state, 20).verdict() == if written == "2-b/500" { :safe } else { :risky }
+}
+
+test "it's no longer safe once a copy tells of more than the stopped primary wrote" {
+  var state = State()
+  for node in ["a", "b"] { hear(edit state, 0, node, "replica 1-a/600 1-a/600 1-a/600") }
+  expect failover_at(state, 0).verdict() == :safe
+  hear(edit state, 1, "b", "replica 1-a/601 1-a/601 1-a/601")
+  expect failover_at(state, 1).verdict() == :hold
+}

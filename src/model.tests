@@ -1,7 +1,7 @@
 // Runs a small cluster whose nodes hold real logs, in which every byte is different. The collector
 // hears only their positions, and has to say what comparing the logs themselves says.
 import random
-import ./failover { Candidate, Failover }
+import ./failover { Failover, PrimaryState, Verdict }
 import ./helpers { report_from, second }
 import ./position { Name }
 import ./report { Report }
@@ -80,7 +80,8 @@ type World {
   newest_lines: List<Line> = [first_line],
   sent: List<Datagram> = [],
   known: Knowledge = Knowledge {},
-  outcomes: Set<Text> = Set(),  // each health and refusal that has come up
+  // each health, refusal, verdict and primary's state that has come up
+  outcomes: Set<Text> = Set(),
 }
 
 fn common_size(a: [Int], b: [Int]) -> Int {
@@ -495,16 +496,49 @@ fn World.is_called_stranded(self, state: State, name: Name) -> Bool {
   Survey(state, "shop", second(@now), max_lag * 1s).status_of(node).health == :stranded
 }
 
+fn World.primary_state(self, current: Line) -> PrimaryState {
+  if @known.rewound.has(current) { return :rewound }
+  health = @measured_health(current.primary, current)
+  end = @known.log_of(current).size
+  if health == :orphaned {
+    machine = @known.machine_of(current.primary)
+
+    // That's its WRITTEN.
+    if machine.line == current and machine.applied == end { return :stopped }
+  }
+
+  has_grown = end > 0 and @now - @known.second_of(current, end - 1) <= 10
+  if health == :primary or has_grown { :writing } else { :lost }
+}
+
+fn World.verdict(self) -> Verdict {
+  current = @known.current_line() else return :no_candidate
+  best = @candidates(current).first() else return :no_candidate
+  has_source = @stranded_by(best, current).any(who => @known.is_heard(who, @now))
+  match (@primary_state(current), has_source) {
+    (:writing, _) => :hold
+    (:stopped | :lost, true) => :wait
+    (:stopped, false) => :safe
+    (:rewound, _) | (:lost, false) => :risky
+  }
+}
+
 fn node_names(nodes: [Who]) -> List<Name> { nodes.map(who => who.node_name()) }
 
-fn World.check_failover(self, state: State, failover: Failover) {
+fn World.check_failover(edit self, state: State, failover: Failover) {
   current = @known.current_line()
   candidates = current.map(line => @candidates(line)) else []
   excluded = Who.all.filter(who => @known.heard.has(who) and not candidates.has(who))
   expect failover.candidates.map(candidate => candidate.name) == node_names(candidates)
   expect failover.excluded().map(member => member.name) == node_names(excluded)
 
+  expect failover.primary?.name == current.map(line => line.primary.node_name())
+  expect failover.primary?.state == current.map(line => @primary_state(line))
+  expect failover.verdict() == @verdict()
+  @outcomes.add("verdict {@verdict().name}")
+
   line = current else return
+  @outcomes.add("primary {@primary_state(line).name}")
   for i, who in candidates {
     machine = @known.machine_of(who)
     @check_figures(machine, line, failover.candidates[i].figures)
@@ -517,7 +551,7 @@ fn World.check_failover(self, state: State, failover: Failover) {
 
 // ## Runs
 
-// Returns each health and refusal that came up.
+// Returns the outcomes that came up.
 fn run_steps(steps: [Step]) -> Set<Text> {
   var world = World {}, state = State()
 
@@ -607,6 +641,30 @@ fn draw_contest(seed: u64, size: Int) -> List<Step> {
   steps
 }
 
+// The copies follow one primary, which steps down and carries on, and now and then is replaced.
+fn draw_switchovers(seed: u64, size: Int) -> List<Step> {
+  var rng = random.new(seed), steps = List<Step>(), primary = Who.a
+  for _ in 0..size {
+    who = Who.all[rng.below(3)]
+    count: Amount = rng.below(3) + 1
+    step: Step = match rng.below(30) {
+      0 => :promote(who)
+      1..=3 => :write(primary, count)
+      4..=11 => :stream(primary, who, count)
+      12..=13 => :apply(who, count)
+      14 => :pause(count)
+      15..=16 => :set_priority(who, draw_priority(edit rng))
+      17..=25 => :report_as_copy(who)
+      else => :report(who, :everything)
+    }
+
+    if step is :promote(_) { primary = who }
+    steps.push(step)
+  }
+
+  steps
+}
+
 // The steps are repeated, so that even a short list builds a deep history.
 test "every figure and health agrees with the logs themselves" (steps: List<Step>) {
   _ = run_steps(steps + steps + steps)
@@ -616,11 +674,13 @@ test "the same holds through long runs in which promotions are rare" (seed: u64)
   _ = run_steps(draw_steps(seed, 80))
 }
 
-test "those runs reach every health, and each way to refuse a late or mistaken report" {
+test "those runs reach every health, verdict and primary's state, and each way to refuse a late or mistaken report" {
   var outcomes = Set<Text>()
   for seed in 0..200 { outcomes.add_all(run_steps(draw_steps(u64(seed), 80))) }
   expect outcomes == Set.of(
     Health.all.map(health => "{health.name}")
+      + Verdict.all.map(verdict => "verdict {verdict.name}")
+      + PrimaryState.all.map(state => "primary {state.name}")
       + ["error clock", "error stale", "error conflict", "error rewound"]
   )
 }
@@ -631,6 +691,10 @@ test "no byte looks younger than it is after nodes are promoted and rebuilt unhe
 
 test "a rival that has lost is never current, whatever the rivals do next" (seed: u64) {
   _ = run_steps(draw_contest(seed, 40))
+}
+
+test "each verdict agrees with the logs while primaries step down" (seed: u64) {
+  _ = run_steps(draw_switchovers(seed, 60))
 }
 
 test "a forgotten primary's late report doesn't take its branch back" {

@@ -303,7 +303,11 @@ pub fn State.primary_of(self, cluster: Name, branch: Branch) -> Node? {
 
   node = try @nodes.get((cluster, branch.primary))
   if not node.is_writing(branch) { return none }
-  if @branches.get((cluster, branch))?.is_rewound == true { none } else { node }
+  if @is_marked_rewound(cluster, branch) { none } else { node }
+}
+
+pub fn State.is_marked_rewound(self, cluster: Name, branch: Branch) -> Bool {
+  @branches.get((cluster, branch))?.is_rewound == true
 }
 
 // Returns when the log was first known to have reached a position, on whichever branch. There's no
