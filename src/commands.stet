@@ -1,5 +1,6 @@
 // The operators' commands, and the lines that answer them.
 import server/rules
+import ./failover { Candidate, Failover }
 import ./position { Name, Position }
 import ./state { database, Priority, State }
 import ./status { Figures, MaxLag, Span, Survey }
@@ -9,6 +10,7 @@ pub type Command =
   | status(cluster: Name)
   | history(cluster: Name)
   | date(cluster: Name, reached: Position)
+  | failover(cluster: Name)
   | priority(cluster: Name, node: Name, priority: Priority)
   | forget_node(cluster: Name, node: Name)
   | forget_cluster(cluster: Name)
@@ -22,6 +24,7 @@ pub fn Command.parse(line: [u8]) -> Command? {
     ["status", cluster] => :status(try Name.of(cluster))
     ["history", cluster] => :history(try Name.of(cluster))
     ["date", cluster, reached] => :date(try Name.of(cluster), try Position.parse(reached))
+    ["failover", cluster] => :failover(try Name.of(cluster))
     ["priority", cluster, node, number] => {
       priority = try Priority.of(try number.parse_digits(10))
       :priority(try Name.of(cluster), try Name.of(node), priority)
@@ -38,6 +41,7 @@ pub fn Command.run(self, operator: Str, max_lag: MaxLag) -> List<Text> {
     :status(cluster) => status_lines(database.state(), cluster, Clock.now(), max_lag)
     :history(cluster) => history_lines(database.state(), cluster)
     :date(cluster, reached) => [date_line(database.state(), cluster, reached)]
+    :failover(cluster) => failover_lines(database.state(), cluster, Clock.now(), max_lag)
     :priority(cluster, node, priority) => {
       database.change(rules.no_caller(), (state, tx) => {
         if not state.set_priority(cluster, node, priority) { fail Missing {} }
@@ -68,7 +72,7 @@ pub fn Command.run(self, operator: Str, max_lag: MaxLag) -> List<Text> {
 fn status_lines(state: State, cluster: Name, now: Moment, max_lag: MaxLag) -> List<Text> {
   if not state.has_cluster(cluster) { fail Missing {} }
   survey = Survey(state, cluster, now, max_lag)
-  doubt = state.doubts.get(cluster)
+  doubt = doubt_text(state, cluster)
   state.nodes.all().under(cluster).map(row => {
     (_, name) = row.key()
     found = survey.status_of(row.value())
@@ -77,13 +81,18 @@ fn status_lines(state: State, cluster: Name, now: Moment, max_lag: MaxLag) -> Li
       line.add(" {figures_text(figures)}")
     }
 
-    if doubt is some(refused) { line.add(" refused={refused.node}:{refused.reason.name}") }
-    line
+    line + doubt
   })
 }
 
+// What a line ends with while its cluster is in doubt.
+fn doubt_text(state: State, cluster: Name) -> Text {
+  doubt = state.doubts.get(cluster) else return ""
+  " refused={doubt.node}:{doubt.reason.name}"
+}
+
 fn figures_text(figures: Figures) -> Text {
-  loss = "loss={span_text(figures.loss)} loss_bytes={figures.loss_bytes}"
+  loss = loss_text(figures)
 
   // A stranded copy isn't behind, but somewhere else, so a lag would only mislead.
   if figures.stranded_bytes > 0 { return "stranded_bytes={figures.stranded_bytes} {loss}" }
@@ -96,6 +105,10 @@ fn figures_text(figures: Figures) -> Text {
   }
 
   "lag={lag} lag_bytes={figures.lag_bytes} catch_up={catch_up} {loss}"
+}
+
+fn loss_text(figures: Figures) -> Text {
+  "loss={span_text(figures.loss)} loss_bytes={figures.loss_bytes}"
 }
 
 fn span_text(span: Span) -> Text {
@@ -118,4 +131,30 @@ fn history_lines(state: State, cluster: Name) -> List<Text> {
 fn date_line(state: State, cluster: Name, reached: Position) -> Text {
   date = state.date_of(cluster, state.history(cluster), reached) else fail Missing {}
   if date.is_late { "{date.at} or earlier" } else { "{date.at}" }
+}
+
+fn failover_lines(state: State, cluster: Name, now: Moment, max_lag: MaxLag) -> List<Text> {
+  if not state.has_cluster(cluster) { fail Missing {} }
+  failover = Failover(Survey(state, cluster, now, max_lag))
+  var lines: List<Text> = [verdict_line(state, cluster, failover)]
+  for candidate in failover.candidates { lines.push(candidate_line(failover, candidate)) }
+  for member in failover.excluded() {
+    health = member.status.health.name
+    lines.push("{member.name} excluded health={health} priority={member.node.priority}")
+  }
+
+  lines
+}
+
+fn verdict_line(state: State, cluster: Name, failover: Failover) -> Text {
+  best = failover.candidates.first().map(candidate => "{candidate.name}") else "-"
+  primary = failover.primary.map(found => "{found.name}:{found.state.name}") else "-"
+  "{failover.verdict().word} best={best} primary={primary}{doubt_text(state, cluster)}"
+}
+
+fn candidate_line(failover: Failover, candidate: Candidate) -> Text {
+  stranded = failover.stranded_by(candidate).map(member => "{member.name}")
+  strands = if stranded.is_empty() { "-" } else { stranded.join(",") }
+  figures = "{loss_text(candidate.figures)} replay_bytes={candidate.replay_bytes()}"
+  "{candidate.name} candidate {figures} strands={strands} priority={candidate.node.priority}"
 }

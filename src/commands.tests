@@ -62,3 +62,26 @@ test "each figure is printed under its own name, and a node that can't be placed
   expect status_lines(state, "shop", second(3), 30s)[1]
     == "b silent lag=unknown lag_bytes=100 catch_up=unknown loss=0.000 loss_bytes=0"
 }
+
+test "a candidate's loss is printed as its status gives it" {
+  var state = State()
+  for at in 1..=3 { hear(edit state, at, "a", "primary 1-a/{at}00 1-a/0 1-a/0") }
+  hear(edit state, 3, "b", "replica 1-a/0 1-a/150 1-a/20")
+  hear(edit state, 3, "c", "replica 1-a/50 1-a/50 1-a/50")
+  expect failover_lines(state, "shop", second(4), 30s) == [
+    "hold best=b primary=a:writing",
+    "b candidate loss=1.000 loss_bytes=150 replay_bytes=130 strands=a priority=50",
+    "c candidate loss=2.000+ loss_bytes=250 replay_bytes=0 strands=a,b priority=50",
+    "a excluded health=primary priority=50",
+  ]
+}
+
+test "while rivals contest a generation, there's no primary and no candidate" {
+  var state = State()
+  hear(edit state, 1, "b", "primary 2-b/510 1-a/500 1-a/500 2-b=1-a/500")
+  hear(edit state, 1, "c", "primary 2-c/520 1-a/500 1-a/500 2-c=1-a/500")
+  hear(edit state, 1, "d", "replica 1-a/500 1-a/500 1-a/500")
+  expect failover_lines(state, "shop", second(1), 30s)
+    == ["none best=- primary=-"]
+      + ["b", "c", "d"].map(node => "{node} excluded health=unknown priority=50")
+}

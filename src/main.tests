@@ -484,3 +484,203 @@ test "a priority has to be a whole number up to 100, for a node that's listed" {
     expect stored_rows() == before
   })
 }
+
+// ## Choosing a copy to promote
+
+// The lines of `failover shop`, without each loss in seconds.
+fn failover_in_bytes() -> List<Text> {
+  ask("failover shop").lines()[1..].map(line => {
+    line.words().filter(word => not word.starts_with("loss=")).join(" ")
+  })
+}
+
+fn candidate_names() -> Text {
+  lines = failover_in_bytes().filter(line => line.contains(" candidate "))
+  lines.map(line => "{line.cut(' ').0}").join(" ")
+}
+
+// Each of these nodes reports as a copy, at its position.
+fn report_copies(copies: [(Str, Str)]) {
+  for (node, at) in copies { expect report(node, replica(at)) == "ok" }
+}
+
+test "a planned switchover is safe once the primary has stopped and a copy has it all" {
+  with_server(() => {
+    expect ask("failover shop") == "error missing"
+    expect report("a", primary("1-a/600")) == "ok"
+    report_copies([("b", "1-a/600"), ("c", "1-a/550")])
+    before = stored_rows()
+    expect ask("failover shop").lines() == [
+      "ok 4",
+      "hold best=b primary=a:writing",
+      "b candidate loss=0.000 loss_bytes=0 replay_bytes=0 strands=- priority=50",
+      "c candidate loss=0.000+ loss_bytes=50 replay_bytes=0 strands=a,b priority=50",
+      "a excluded health=primary priority=50",
+    ]
+    expect stored_rows() == before
+
+    report_copies([("a", "1-a/620")])
+    expect failover_in_bytes() == [
+      "wait best=b primary=a:stopped",
+      "b candidate loss_bytes=20 replay_bytes=0 strands=a priority=50",
+      "c candidate loss_bytes=70 replay_bytes=0 strands=a,b priority=50",
+      "a excluded health=orphaned priority=50",
+    ]
+
+    report_copies([("b", "1-a/620")])
+    expect failover_in_bytes()[0] == "safe best=b primary=a:stopped"
+    wait(11s)
+    report_copies([("b", "1-a/620"), ("c", "1-a/550")])
+    expect failover_in_bytes()[0] == "risky best=b primary=a:lost"
+  })
+}
+
+test "after a crash, promoting the best candidate strands just the nodes that it named" {
+  with_server(() => {
+    unapplied = "replica 1-a/900 1-a/900 1-a/400"
+    expect report("a", primary("1-a/1000")) == "ok"
+    report_copies([("b", "1-a/700")])
+    expect report("c", unapplied) == "ok"
+    report_copies([("d", "1-a/950")])
+    wait(11s)
+    report_copies([("b", "1-a/700")])
+    expect report("c", unapplied) == "ok"
+    expect failover_in_bytes() == [
+      "risky best=c primary=a:lost",
+      "c candidate loss_bytes=100 replay_bytes=500 strands=a,d priority=50",
+      "b candidate loss_bytes=300 replay_bytes=0 strands=a,c,d priority=50",
+      "a excluded health=silent priority=50",
+      "d excluded health=silent priority=50",
+    ]
+
+    expect report("c", primary("2-c/900", "2-c=1-a/900")) == "ok"
+    expect status_in_bytes().filter(line => line.contains(" stranded ")).map(line => "{line[..1]}")
+      == ["a", "d"]
+    expect failover_in_bytes() == [
+      "hold best=b primary=c:writing",
+      "b candidate loss_bytes=200 replay_bytes=0 strands=c priority=50",
+      "a excluded health=stranded priority=50",
+      "c excluded health=primary priority=50",
+      "d excluded health=stranded priority=50",
+    ]
+  })
+}
+
+test "a primary that's only cut off is writing as long as its copies get more" {
+  with_server(() => {
+    expect report("a", primary("1-a/600")) == "ok"
+    report_copies([("b", "1-a/600")])
+    for verdict in ["hold best=b primary=a:writing", "risky best=b primary=a:lost"] {
+      wait(11s)
+      report_copies([("b", "1-a/700")])
+      expect failover_in_bytes() == [
+        verdict,
+        "b candidate loss_bytes=0 replay_bytes=0 strands=- priority=50",
+        "a excluded health=silent priority=50",
+      ]
+    }
+  })
+}
+
+test "a priority breaks ties, and lasts until its node is forgotten" {
+  with_server(() => {
+    unapplied = "replica 1-a/600 1-a/600 1-a/500"
+    expect report("a", primary("1-a/600")) == "ok"
+    expect report("b", unapplied) == "ok"
+    report_copies([("c", "1-a/600"), ("d", "1-a/590"), ("e", "1-a/600")])
+    expect candidate_names() == "c e b d"
+    expect ask("priority shop b 80") == "ok 0" and ask("priority shop d 100") == "ok 0"
+    expect candidate_names() == "b c e d"
+
+    expect ask("priority shop c 0") == "ok 0"
+    cut_power()
+    expect report("b", unapplied) == "ok"
+    report_copies([("c", "1-a/600")])
+    expect candidate_names() == "b e d"
+    expect failover_in_bytes().has("c excluded health=healthy priority=0")
+
+    expect ask("forget-node shop c") == "ok 0"
+    report_copies([("c", "1-a/600")])
+    expect candidate_names() == "b c e d"
+    expect failover_in_bytes()[2] == "c candidate loss_bytes=0 replay_bytes=0 strands=- priority=50"
+    expect ask("priority shop z 80") == "error missing"
+    expect ask("priority shop b 101") == "error malformed"
+  })
+}
+
+test "a priority that's set while its node reports is kept, and one that races a forget isn't" {
+  with_server(() => {
+    report_copies([("b", "1-a/600"), ("c", "1-a/600")])
+    commands = ["priority shop b 80", "priority shop c 90", "forget-node shop c"]
+    simulate(only: [], () => {
+      _ = tasks.all(
+        () => report_copies([("b", "1-a/700")]),
+        () => tasks.map_index(
+          3,
+          i => write_bytes("op{i}", "auth {test_token}\n{commands[i]}\n", 2s),
+        ),
+      )
+    })
+
+    report_copies([("c", "1-a/700")])
+    expect failover_in_bytes()[1..] == [
+      "b candidate loss_bytes=0 replay_bytes=0 strands=- priority=80",
+      "c candidate loss_bytes=0 replay_bytes=0 strands=- priority=50",
+    ]
+  })
+}
+
+test "the operator waits for a candidate to fetch from a fuller copy that mustn't be promoted" {
+  with_server(() => {
+    expect report("a", primary("1-a/600")) == "ok"
+    report_copies([("b", "1-a/500"), ("c", "1-a/600")])
+    expect ask("priority shop c 0") == "ok 0"
+    wait(11s)
+    report_copies([("b", "1-a/500"), ("c", "1-a/600")])
+    expect failover_in_bytes() == [
+      "wait best=b primary=a:lost",
+      "b candidate loss_bytes=100 replay_bytes=0 strands=a,c priority=50",
+      "a excluded health=silent priority=50",
+      "c excluded health=orphaned priority=0",
+    ]
+
+    expect ask("priority shop b 0") == "ok 0"
+    expect failover_in_bytes()[0] == "none best=- primary=a:lost"
+  })
+}
+
+test "candidates are compared across a branch point by the bytes that they share" {
+  with_server(() => {
+    expect report("a", primary("1-a/900")) == "ok"
+    report_copies([("c", "1-a/800"), ("d", "1-a/400")])
+    expect report("b", primary("2-b/600", "2-b=1-a/500")) == "ok"
+    report_copies([("e", "2-b/550"), ("f", "1-z/999")])
+    expect failover_in_bytes() == [
+      "hold best=e primary=b:writing",
+      "e candidate loss_bytes=50 replay_bytes=0 strands=b priority=50",
+      "d candidate loss_bytes=200 replay_bytes=0 strands=b,e priority=50",
+      "a excluded health=stranded priority=50",
+      "b excluded health=primary priority=50",
+      "c excluded health=stranded priority=50",
+      "f excluded health=unknown priority=50",
+    ]
+  })
+}
+
+test "a new primary that hasn't been heard as one hasn't stopped" {
+  with_server(() => {
+    expect report("a", primary("1-a/500")) == "ok"
+    for pause in [0s, 11s] {
+      wait(pause)
+      report_copies([("b", "1-a/500")])
+      expect report("c", replica("2-b/500", "2-b=1-a/500")) == "ok"
+    }
+
+    expect failover_in_bytes() == [
+      "risky best=c primary=b:lost",
+      "c candidate loss_bytes=0 replay_bytes=0 strands=- priority=50",
+      "a excluded health=silent priority=50",
+      "b excluded health=orphaned priority=50",
+    ]
+  })
+}
