@@ -1,4 +1,5 @@
 // The operators' commands, and the lines that answer them.
+import cores
 import server/rules
 import ./failover { Candidate, Failover }
 import ./position { Name, Position }
@@ -11,6 +12,7 @@ pub type Command =
   | history(cluster: Name)
   | date(cluster: Name, reached: Position)
   | failover(cluster: Name)
+  | fleet_failover
   | priority(cluster: Name, node: Name, priority: Priority)
   | forget_node(cluster: Name, node: Name)
   | forget_cluster(cluster: Name)
@@ -25,6 +27,7 @@ pub fn Command.parse(line: [u8]) -> Command? {
     ["history", cluster] => :history(try Name.of(cluster))
     ["date", cluster, reached] => :date(try Name.of(cluster), try Position.parse(reached))
     ["failover", cluster] => :failover(try Name.of(cluster))
+    ["failover"] => :fleet_failover
     ["priority", cluster, node, number] => {
       priority = try Priority.of(try number.parse_digits(10))
       :priority(try Name.of(cluster), try Name.of(node), priority)
@@ -42,6 +45,13 @@ pub fn Command.run(self, operator: Str, max_lag: MaxLag) -> List<Text> {
     :history(cluster) => history_lines(database.state(), cluster)
     :date(cluster, reached) => [date_line(database.state(), cluster, reached)]
     :failover(cluster) => failover_lines(database.state(), cluster, Clock.now(), max_lag)
+    :fleet_failover => {
+      // A large fleet takes a while, and reports that went unread meanwhile would look like
+      // silence.
+      state = database.state()
+      now = Clock.now()
+      cores.compute(() => fleet_lines(state, now, max_lag)) else fail NoAnswer {}
+    }
     :priority(cluster, node, priority) => {
       database.change(rules.no_caller(), (state, tx) => {
         if not state.set_priority(cluster, node, priority) { fail Missing {} }
@@ -144,6 +154,12 @@ fn failover_lines(state: State, cluster: Name, now: Moment, max_lag: MaxLag) -> 
   }
 
   lines
+}
+
+fn fleet_lines(state: State, now: Moment, max_lag: MaxLag) -> List<Text> {
+  state.cluster_names().map(cluster => {
+    "{cluster} {verdict_line(state, cluster, Failover(Survey(state, cluster, now, max_lag)))}"
+  })
 }
 
 fn verdict_line(state: State, cluster: Name, failover: Failover) -> Text {

@@ -684,3 +684,32 @@ test "a new primary that hasn't been heard as one hasn't stopped" {
     ]
   })
 }
+
+test "an operator reads the verdict on each cluster in the fleet" {
+  with_server(() => {
+    expect ask("failover") == "ok 0"
+    reports = [
+      ("x a", primary("1-a/600"), 0s, "ok"),
+      ("x c", replica("1-a/600"), 0s, "ok"),
+      ("x b", primary("2-b/510", "2-b=1-a/500"), 15s, "error clock"),
+      ("y a", primary("1-a/200"), 0s, "ok"),
+      ("y b", replica("1-a/200"), 0s, "ok"),
+      ("y a", primary("1-a/150"), 0s, "error rewound"),
+      ("y a", replica("1-a/250"), 0s, "ok"),
+    ]
+    for (sender, rest, skew, reply) in reports {
+      expect send_datagram("node", signed("{sender} {(Clock.now() + skew).ms()} {rest}")) == reply
+    }
+
+    before = stored_rows()
+    expect ask("failover").lines()
+      == ["ok 2", "x none best=- primary=- refused=b:clock", "y risky best=b primary=a:rewound"]
+    expect ask("failover x").lines() == [
+      "ok 3",
+      "none best=- primary=- refused=b:clock",
+      "a excluded health=unknown priority=50",
+      "c excluded health=unknown priority=50",
+    ]
+    expect stored_rows() == before
+  })
+}

@@ -42,6 +42,7 @@ fn respond(command: Command, operator: Str, max_lag: MaxLag) -> Text {
   listing(command.run(operator, max_lag)) catch e {
     match e {
       Missing(_) => "error missing\n"
+      NoAnswer(_) => "error down\n"
       error.Error(failure) => {
         Log.line("can't save an operator's change: {failure}")
         "error down\n"

@@ -76,6 +76,25 @@ def check_largest_cluster():
     assert " stranded stranded_bytes=1 " in status[99], status[99]
 
 
+def check_largest_failover():
+    """Each copy has a byte more than the one before, so it would strand all that come after."""
+    for i in range(1, 100):
+        assert report(LARGEST, NODES[i], f"replica {at(f'{branch(1)}/{i}')}") == "ok"
+    assert report(LARGEST, NODES[0], f"replica {at(f'{branch(1000)}/100000')}") == "ok"
+    assert ask(f"priority {LARGEST} {NODES[99]} 100") == []
+
+    verdict, *candidates, primary = ask(f"failover {LARGEST}")
+    assert verdict == f"wait best={NODES[99]} primary={NODES[0]}:stopped", verdict
+    assert [line.split()[0] for line in candidates] == NODES[:0:-1]
+    assert candidates[0].endswith(f" strands={NODES[0]} priority=100"), candidates[0]
+    assert candidates[-1].endswith(f" strands={','.join(NODES[:1] + NODES[2:])} priority=50")
+    assert primary == f"{NODES[0]} excluded health=orphaned priority=50", primary
+
+    fleet = ask("failover")
+    assert [line.split()[0] for line in fleet] == ask("clusters")
+    assert fleet[0] == f"{LARGEST} {verdict}", fleet[0]
+
+
 def report_fleet(clusters, offset):
     """Reports go out 50 at a time, which fit in the socket's buffer."""
     for first in range(0, clusters, 25):
@@ -101,6 +120,7 @@ def before_kill(server):
 def after_kill(server, date):
     check_largest_cluster()
     assert ask(f"date {LARGEST} {branch(1000)}/1") == date
+    check_largest_failover()
     assert ask(f"forget-node {LARGEST} {NODES[1]}") == []
     assert ask(f"forget-cluster {LARGEST}") == []
     assert len(ask("clusters")) == 2000
