@@ -113,6 +113,8 @@ spec fn State.written_on(self, cluster: Name, branch: Branch) -> Int {
   @branches.row((cluster, branch))?.written else 0
 }
 
+spec fn State.priority_of(self, key: (Name, Name)) -> Int { @nodes.row(key)?.priority else 50 }
+
 // No branch, end, branch point or date differs, nor how far any primary has said that it wrote.
 spec fn State.has_same_log(self, before: State) -> Bool {
   identical(@dates, before.dates) and every key: (Name, Branch) {
@@ -356,6 +358,12 @@ fn State.give_way(edit self, cluster: Name, node: Name) {
 
 // Returns false if the node isn't listed.
 pub fn State.set_priority(edit self, cluster: Name, node: Name, priority: Priority) -> Bool {
+  claim result == ((old self).nodes.row((cluster, node)) is not none)
+  claim identical(self, State { ..old self, nodes: @nodes })
+  claim @nodes.differs_only_at((old self).nodes, (cluster, node))
+  claim @nodes.row((cluster, node))
+    == (old self).nodes.row((cluster, node)).map(listed => Node { ..listed, priority })
+
   @nodes.update((cluster, node), listed => { listed.priority = priority })
 }
 
@@ -519,6 +527,9 @@ pub fn State.receive(edit self, report: Report, now: Moment) -> Refusal? {
 
   claim if result == :stale { identical(self, old self) }
 
+  // No report changes a priority, and a node that it lists starts at 50.
+  claim every key: (Name, Name) { @priority_of(key) == (old self).priority_of(key) }
+
   // No branch stays current once a refused report has told of a newer one.
   claim if result is some(reason) and reason is not :stale {
     every named: Branch, branch: Branch {
@@ -586,6 +597,7 @@ fn State.record(edit self, report: Report, now: Moment) fails Refusal {
       and node.heard_at == now
       and node.role == report.role
       and node.progress == report.progress
+      and node.priority == (old self).priority_of((report.cluster, report.node))
   }
 
   // The branches, their ends and their branch points are just those that were known or reported.
