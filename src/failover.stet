@@ -1,5 +1,6 @@
 // Which copy to promote, whom that would strand, and whether it's safe now.
 import ./position { Name, Offset, Position }
+import ./standing { is_on_course }
 import ./state { Node }
 import ./status { Figures, Status, Survey }
 
@@ -33,11 +34,75 @@ pub data Failover {
   candidates: List<Candidate>,  // best first
 }
 
+spec fn listed_node(survey: Survey, name: Name) -> Node? {
+  survey.state.nodes.row((survey.cluster, name))
+}
+
+spec fn Member.is_eligible(self, survey: Survey) -> Bool {
+  @status.health is :healthy | :lagging | :orphaned | :unknown
+    and @status.figures is not none
+    and @node.priority > 0
+    and survey.head?.branch.primary != @name
+}
+
+spec fn Candidate.outranks(self, other: Candidate) -> Bool {
+  (own, theirs) = (@figures, other.figures)
+  if own.loss_bytes != theirs.loss_bytes { return own.loss_bytes < theirs.loss_bytes }
+  if @node.priority != other.node.priority { return @node.priority > other.node.priority }
+  own.lag_bytes - own.loss_bytes < theirs.lag_bytes - theirs.loss_bytes
+}
+
 pub fn Failover.new(survey: Survey) -> Failover {
-  members = survey.state.nodes.all()
-    .under(survey.cluster)
-    .to_list()
-    .map((((_, name), node)) => { Member { name, node, status: survey.status_of(node) } })
+  // The members are just the listed nodes, each as `status` judges it.
+  claim every member in result.members {
+    listed_node(survey, member.name) == member.node
+      and member.status == survey.status_of(member.node)
+  }
+
+  claim every name: Name {
+    if listed_node(survey, name) is not none {
+      any member in result.members { member.name == name }
+    }
+  }
+
+  // The candidates are just the eligible members, in order of rank.
+  claim every candidate in result.candidates {
+    any member in result.members {
+      member.is_eligible(survey)
+        and member.name == candidate.name
+        and member.node == candidate.node
+        and member.status.figures == candidate.figures
+    }
+  }
+
+  claim every member in result.members {
+    if member.is_eligible(survey) {
+      any candidate in result.candidates { candidate.name == member.name }
+    }
+  }
+
+  claim every j in 0..result.candidates.size {
+    every i in 0..j { not result.candidates[j].outranks(result.candidates[i]) }
+  }
+
+  // Rule 11.
+  claim every j in 0..result.candidates.size {
+    every i in 0..j {
+      result.candidates[i].figures.loss_bytes <= result.candidates[j].figures.loss_bytes
+    }
+  }
+
+  claim every candidate in result.candidates {
+    survey.head is some(head)
+      and is_on_course(survey.history, candidate.node.progress, head)
+      and 0s <= survey.now - candidate.node.heard_at <= 10s
+      and not candidate.node.is_rewound
+  }
+
+  members = survey.state.nodes.all().under(survey.cluster).to_list().map(row => {
+    ((_, name), node) = row
+    Member { name, node, status: survey.status_of(node) }
+  })
 
   var candidates = members.filter_map(member => member.as_candidate(survey))
   candidates.sort_by(candidate => candidate.rank())  // Ties stay in `status` order.

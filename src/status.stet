@@ -80,6 +80,10 @@ pub inline fn Survey.status_of(self, node: Node) -> Status {
       and can_be_placed(@history, node.progress, head)
       and not is_on_course(@history, node.progress, head))
 
+  claim (result.health is :silent)
+    == (result.health is not :rewound | :stranded and not (0s <= @now - node.heard_at <= 10s))
+  claim if result.health is :orphaned { node.role is :replica }
+
   // While the cluster is in doubt, nobody is healthy.
   claim if @state.doubts.row(@cluster) is not none {
     result.health is not :healthy and result.figures is none
