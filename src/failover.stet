@@ -1,6 +1,6 @@
 // Which copy to promote, whom that would strand, and whether it's safe now.
 import ./position { Name, Offset, Position }
-import ./standing { is_on_course }
+import ./standing { can_be_placed, has_byte, is_on_course }
 import ./state { Node }
 import ./status { Figures, Status, Survey }
 
@@ -34,24 +34,6 @@ pub data Failover {
   candidates: List<Candidate>,  // best first
 }
 
-spec fn listed_node(survey: Survey, name: Name) -> Node? {
-  survey.state.nodes.row((survey.cluster, name))
-}
-
-spec fn Member.is_eligible(self, survey: Survey) -> Bool {
-  @status.health is :healthy | :lagging | :orphaned | :unknown
-    and @status.figures is not none
-    and @node.priority > 0
-    and survey.head?.branch.primary != @name
-}
-
-spec fn Candidate.outranks(self, other: Candidate) -> Bool {
-  (own, theirs) = (@figures, other.figures)
-  if own.loss_bytes != theirs.loss_bytes { return own.loss_bytes < theirs.loss_bytes }
-  if @node.priority != other.node.priority { return @node.priority > other.node.priority }
-  own.lag_bytes - own.loss_bytes < theirs.lag_bytes - theirs.loss_bytes
-}
-
 pub fn Failover.new(survey: Survey) -> Failover {
   // The members are just the listed nodes, each as `status` judges it.
   claim every member in result.members {
@@ -59,6 +41,7 @@ pub fn Failover.new(survey: Survey) -> Failover {
       and member.status == survey.status_of(member.node)
   }
 
+  claim every member in result.members { member.is_measured(survey) }
   claim every name: Name {
     if listed_node(survey, name) is not none {
       any member in result.members { member.name == name }
@@ -97,6 +80,13 @@ pub fn Failover.new(survey: Survey) -> Failover {
       and is_on_course(survey.history, candidate.node.progress, head)
       and 0s <= survey.now - candidate.node.heard_at <= 10s
       and not candidate.node.is_rewound
+  }
+
+  claim result.primary?.name == survey.head?.branch.primary
+  claim if survey.head is some(head) {
+    (result.primary?.state == :stopped) == has_stopped(survey, head)
+      and (result.primary?.state == :rewound)
+        == survey.state.was_rewound(survey.cluster, head.branch)
   }
 
   members = survey.state.nodes.all().under(survey.cluster).to_list().map(row => {
@@ -169,4 +159,108 @@ fn Candidate.would_strand(self, other: Status) -> Bool {
   other.health is not :stranded
     and other.figures is some(figures)
     and figures.loss_bytes < @figures.loss_bytes
+}
+
+// ## Terms for the claims
+
+spec fn listed_node(survey: Survey, name: Name) -> Node? {
+  survey.state.nodes.row((survey.cluster, name))
+}
+
+// The head's own primary is still reporting, as a copy that wrote up to the head and has no more.
+spec fn has_stopped(survey: Survey, head: Position) -> Bool {
+  listed_node(survey, head.branch.primary) is some(node)
+    and node.role is :replica
+    and 0s <= survey.now - node.heard_at <= 10s
+    and node.progress.written == head
+    and can_be_placed(survey.history, node.progress, head)
+    and is_on_course(survey.history, node.progress, head)
+    and not node.is_rewound
+    and not survey.state.was_rewound(survey.cluster, head.branch)
+}
+
+// The node has all of the current history but this many bytes at its end.
+spec fn is_loss_of(survey: Survey, node: Node, loss_bytes: Int) -> Bool {
+  survey.head is some(head) and loss_bytes <= head.offset and every byte in 0..head.offset {
+    (byte < head.offset - loss_bytes) == has_byte(survey.history, node.progress, head, byte)
+  }
+}
+
+// The part of `status_of`'s claims that a failover goes by.
+spec fn Member.is_measured(self, survey: Survey) -> Bool {
+  head = survey.head else return @status.figures is none
+  if @node.is_rewound or not can_be_placed(survey.history, @node.progress, head) {
+    return @status.figures is none
+  }
+
+  @status.figures is some(figures)
+    and is_loss_of(survey, @node, figures.loss_bytes)
+    and (@status.health is :stranded) == not is_on_course(survey.history, @node.progress, head)
+    and if @status.health is :silent { not (0s <= survey.now - @node.heard_at <= 10s) }
+}
+
+spec fn Member.is_eligible(self, survey: Survey) -> Bool {
+  @status.health is :healthy | :lagging | :orphaned | :unknown
+    and @status.figures is not none
+    and @node.priority > 0
+    and survey.head?.branch.primary != @name
+}
+
+spec fn Candidate.outranks(self, other: Candidate) -> Bool {
+  (own, theirs) = (@figures, other.figures)
+  if own.loss_bytes != theirs.loss_bytes { return own.loss_bytes < theirs.loss_bytes }
+  if @node.priority != other.node.priority { return @node.priority > other.node.priority }
+  own.lag_bytes - own.loss_bytes < theirs.lag_bytes - theirs.loss_bytes
+}
+
+// ## When it's safe
+
+// Rule 10, and that a switchover that loses nothing is always called safe.
+pub proof fn safe_means_stopped_and_level(survey: Survey) {
+  claim if Failover(survey) returns failover {
+    (failover.verdict() is :safe)
+      == (survey.head is some(head)
+        and has_stopped(survey, head)
+        and failover.candidates.first() is some(best)
+        and every byte in 0..head.offset {
+          has_byte(survey.history, best.node.progress, head, byte)
+        })
+  }
+
+  if Failover(survey) returns failover
+      and survey.head is some(head)
+      and failover.candidates.first() is some(best) {
+    prove is_loss_of(survey, best.node, best.figures.loss_bytes)
+    if best.figures.loss_bytes > 0 {
+      prove not has_byte(survey.history, best.node.progress, head, head.offset - 1)
+      if has_stopped(survey, head) and listed_node(survey, head.branch.primary) is some(node) {
+        prove has_byte(survey.history, node.progress, head, head.offset - 1)
+        prove any member in failover.members {
+          member.node == node
+            and best.would_strand(member.status)
+            and member.status.health is not :silent
+        }
+
+        prove failover.verdict() is :wait
+      }
+    } else {
+      prove failover.stranded_by(best).size == 0
+    }
+  }
+}
+
+// Rule 10, for each byte of the current history that anyone has reported, on whichever branch.
+pub proof fn safe_means_nothing_is_lacking(survey: Survey, known: Position, byte: Offset) {
+  require survey.state.is_valid()
+  require survey.state.has_reached(survey.cluster, known) and byte < known.offset
+  claim if Failover(survey) returns failover
+      and failover.verdict() is :safe
+      and survey.head is some(head) {
+    if survey.history.writer(known.branch, byte) == survey.history.writer(head.branch, byte) {
+      failover.candidates.first() is some(best)
+        and has_byte(survey.history, best.node.progress, head, byte)
+    }
+  }
+
+  safe_means_stopped_and_level(survey)
 }
