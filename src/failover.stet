@@ -1,6 +1,8 @@
 // Which copy to promote, whom that would strand, and whether it's safe now.
+import ./history { Promotion }
 import ./position { Name, Offset, Position }
-import ./standing { can_be_placed, has_byte, is_on_course }
+import ./report { Progress }
+import ./standing { can_be_placed, has_byte, is_on_course, promotion_cuts_the_history }
 import ./state { Node }
 import ./status { Figures, Status, Survey }
 
@@ -263,4 +265,74 @@ pub proof fn safe_means_nothing_is_lacking(survey: Survey, known: Position, byte
   }
 
   safe_means_stopped_and_level(survey)
+}
+
+// ## Whom a promotion strands
+
+spec fn furthest_offset(progress: Progress) -> Int {
+  max(max(progress.written.offset, progress.received.offset), progress.applied.offset)
+}
+
+// A node that has nothing but the current history has all of it up to its furthest position.
+proof fn loss_is_from_the_furthest(survey: Survey, node: Node, head: Position, loss_bytes: Offset) {
+  require survey.head == head and is_on_course(survey.history, node.progress, head)
+  require is_loss_of(survey, node, loss_bytes)
+  claim head.offset - loss_bytes == furthest_offset(node.progress)
+
+  spec furthest = furthest_offset(node.progress)
+  prove if furthest > 0 { has_byte(survey.history, node.progress, head, furthest - 1) }
+  prove not has_byte(survey.history, node.progress, head, furthest)
+}
+
+// Rule 12. `after` is the cluster once the promotion is current, however much it has written since.
+pub proof fn strands_is_what_status_would_say(
+  before: Survey,
+  after: Survey,
+  candidate: Candidate,
+  promotion: Promotion,
+  member: Member,
+) {
+  spec own = candidate.node.progress
+  spec theirs = member.node.progress
+
+  require promotion.origin == own.written
+    or promotion.origin == own.received
+    or promotion.origin == own.applied
+  require promotion.origin.offset == furthest_offset(own)
+  require theirs.written.branch.generation < promotion.branch.generation
+    and theirs.received.branch.generation < promotion.branch.generation
+    and theirs.applied.branch.generation < promotion.branch.generation
+  require after.history.is_after(before.history, promotion)
+  require after.head is some(new_head)
+    and new_head.branch == promotion.branch
+    and new_head.offset >= promotion.origin.offset
+
+  claim if Failover(before) returns failover and after.status_of(member.node) returns later {
+    if failover.candidates.has(candidate) and failover.members.has(member) {
+      failover.stranded_by(candidate).has(member)
+        == (later.health is :stranded and member.status.health is not :stranded)
+    }
+  }
+
+  if Failover(before) returns failover
+      and failover.candidates.has(candidate)
+      and failover.members.has(member) {
+    prove member.is_measured(before)
+    if before.head is some(head) and after.head is some(new_head) {
+      prove can_be_placed(before.history, own, head) and is_on_course(before.history, own, head)
+      loss_is_from_the_furthest(before, candidate.node, head, candidate.figures.loss_bytes)
+      promotion_cuts_the_history(
+        before.history, after.history, promotion, head, new_head, theirs.written,
+      )
+      promotion_cuts_the_history(
+        before.history, after.history, promotion, head, new_head, theirs.received,
+      )
+      promotion_cuts_the_history(
+        before.history, after.history, promotion, head, new_head, theirs.applied,
+      )
+      if member.status.health is not :stranded and member.status.figures is some(figures) {
+        loss_is_from_the_furthest(before, member.node, head, figures.loss_bytes)
+      }
+    }
+  }
 }

@@ -73,6 +73,23 @@ pub proof fn History.parts_at_origin(self, branch: Branch, ancestor: Branch) {
   if @origins.get(branch) is some(origin) { @parts_at_origin(origin.branch, ancestor) }
 }
 
+// It has this branch point, and otherwise just those of `before`.
+pub spec fn History.is_after(self, before: History, promotion: Promotion) -> Bool {
+  every branch: Branch {
+    @origins.get(branch)
+      == if branch == promotion.branch { promotion.origin } else { before.origins.get(branch) }
+  }
+}
+
+pub proof fn History.keeps_older_logs(self, before: History, promotion: Promotion, older: Branch) {
+  decreases older.generation
+  require @is_after(before, promotion) and older.generation < promotion.branch.generation
+  claim @root(older) == before.root(older)
+  claim every byte: Int { @writer(older, byte) == before.writer(older, byte) }
+
+  if @origins.get(older) is some(origin) { @keeps_older_logs(before, promotion, origin.branch) }
+}
+
 // Returns how many bytes two positions have in common, or none if no known promotions connect them.
 pub fn History.shared_bytes(self, a: Position, b: Position) -> Offset? {
   claim terminates

@@ -1,5 +1,5 @@
 // Where a node stands against the head of the current history, in bytes.
-import ./history { History }
+import ./history { History, Promotion }
 import ./position { Offset, Position }
 import ./report { Progress }
 
@@ -42,6 +42,32 @@ pub spec fn has_byte(history: History, progress: Progress, head: Position, byte:
   both_have(history, progress.written, head, byte)
     or both_have(history, progress.received, head, byte)
     or both_have(history, progress.applied, head, byte)
+}
+
+// A promotion from somewhere in the current history keeps just the positions up to there.
+pub proof fn promotion_cuts_the_history(
+  before: History,
+  after: History,
+  promotion: Promotion,
+  head: Position,
+  new_head: Position,
+  older: Position,
+) {
+  require after.is_after(before, promotion)
+  require are_connected(before, promotion.origin, head)
+    and is_part_of(before, promotion.origin, head)
+  require new_head.branch == promotion.branch and new_head.offset >= promotion.origin.offset
+  require older.branch.generation < promotion.branch.generation
+  claim are_connected(after, older, new_head) == are_connected(before, older, head)
+  claim is_part_of(after, older, new_head)
+    == (is_part_of(before, older, head) and older.offset <= promotion.origin.offset)
+
+  after.keeps_older_logs(before, promotion, older.branch)
+  after.keeps_older_logs(before, promotion, promotion.origin.branch)
+  prove not both_have(after, older, new_head, promotion.origin.offset)
+  prove every byte in 0..promotion.origin.offset {
+    both_have(after, older, new_head, byte) == both_have(before, older, head, byte)
+  }
 }
 
 // Returns none if the known history doesn't connect each of the node's positions to the head.
