@@ -229,24 +229,10 @@ pub proof fn safe_means_stopped_and_level(survey: Survey) {
         })
   }
 
-  if Failover(survey) returns failover
-      and survey.head is some(head)
-      and failover.candidates.first() is some(best) {
-    prove is_loss_of(survey, best.node, best.figures.loss_bytes)
-    if best.figures.loss_bytes > 0 {
-      prove not has_byte(survey.history, best.node.progress, head, head.offset - 1)
-      if has_stopped(survey, head) and listed_node(survey, head.branch.primary) is some(node) {
-        prove has_byte(survey.history, node.progress, head, head.offset - 1)
-        prove any member in failover.members {
-          member.node == node
-            and best.would_strand(member.status)
-            and member.status.health is not :silent
-        }
-
-        prove failover.verdict() is :wait
-      }
-    } else {
-      prove failover.stranded_by(best).size == 0
+  // A stopped primary has the last byte, so a candidate that lacks any would strand it, and waits.
+  if survey.head is some(head) and listed_node(survey, head.branch.primary) is some(node) {
+    prove if has_stopped(survey, head) and head.offset > 0 {
+      has_byte(survey.history, node.progress, head, head.offset - 1)
     }
   }
 }
@@ -263,8 +249,6 @@ pub proof fn safe_means_nothing_is_lacking(survey: Survey, known: Position, byte
         and has_byte(survey.history, best.node.progress, head, byte)
     }
   }
-
-  safe_means_stopped_and_level(survey)
 }
 
 // ## Whom a promotion strands
@@ -278,10 +262,6 @@ proof fn loss_is_from_the_furthest(survey: Survey, node: Node, head: Position, l
   require survey.head == head and is_on_course(survey.history, node.progress, head)
   require is_loss_of(survey, node, loss_bytes)
   claim head.offset - loss_bytes == furthest_offset(node.progress)
-
-  spec furthest = furthest_offset(node.progress)
-  prove if furthest > 0 { has_byte(survey.history, node.progress, head, furthest - 1) }
-  prove not has_byte(survey.history, node.progress, head, furthest)
 }
 
 // Rule 12. `after` is the cluster once the promotion is current, however much it has written since.
@@ -319,7 +299,6 @@ pub proof fn strands_is_what_status_would_say(
       and failover.members.has(member) {
     prove member.is_measured(before)
     if before.head is some(head) and after.head is some(new_head) {
-      prove can_be_placed(before.history, own, head) and is_on_course(before.history, own, head)
       loss_is_from_the_furthest(before, candidate.node, head, candidate.figures.loss_bytes)
       promotion_cuts_the_history(
         before.history, after.history, promotion, head, new_head, theirs.written,

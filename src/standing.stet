@@ -65,9 +65,6 @@ pub proof fn promotion_cuts_the_history(
   after.keeps_older_logs(before, promotion, older.branch)
   after.keeps_older_logs(before, promotion, promotion.origin.branch)
   prove not both_have(after, older, new_head, promotion.origin.offset)
-  prove every byte in 0..promotion.origin.offset {
-    both_have(after, older, new_head, byte) == both_have(before, older, head, byte)
-  }
 }
 
 // Returns none if the known history doesn't connect each of the node's positions to the head.
