@@ -1,6 +1,6 @@
 # How Far Behind Each Replica
 
-A collector of database log positions. Nodes report over UDP how far they have written, received and applied. It keeps each cluster's branching history on disk, and dates each position. Operators ask over TCP for each copy's lag in seconds, when it should catch up, what promoting it would lose, and whether it's stranded on an abandoned history.
+A collector of database log positions. Nodes report over UDP how far they have written, received and applied. It keeps each cluster's branching history on disk, and dates each position. Operators ask over TCP for each copy's lag in seconds, when it should catch up, what promoting it would lose, and whether it's stranded on an abandoned history. In a failover, it says which copy to promote, and whether that's safe yet.
 
 ## Running it
 Build it with `stet build`, and then, in bash:
@@ -73,7 +73,9 @@ Each is one line, and the first must be `auth TOKEN`. The reply is `ok N` and N 
 | `status CLUSTER` | Each node's health and figures, from its latest report. |
 | `history CLUSTER` | Each branch, where it began and ends, and whether it's current. |
 | `date CLUSTER POSITION` | When the log was first known to have reached that position. |
-| `priority CLUSTER NODE N` | Sets how much you'd like a listed node promoted, from 0 (never) to 100. It's 50 at first, and again once the node or its cluster is forgotten. |
+| `failover CLUSTER` | [Which copy to promote](#choosing-a-copy-to-promote), and whether it's safe now. It changes nothing. |
+| `failover` | Each cluster's name and verdict line, in `clusters` order. |
+| `priority CLUSTER NODE N` | Sets how much you'd like a listed node promoted, from 0 (never) to 100. It's 50 at first, and again once the node or its cluster is forgotten. Like a removal, it's logged with your name, and confirmed once it's on disk. |
 | `forget-node CLUSTER NODE` | Stops listing a retired node, and lifts what its refused reports left behind. |
 | `forget-cluster CLUSTER` | Removes a cluster and its history. |
 
@@ -101,6 +103,69 @@ A node's health is the first of these that fits:
 
 A byte's date is when the collector first heard of it, so times are as fine as the reports are frequent. Old dates are thinned, which makes one earlier by at most 5% of its age. A `+` after a time, or `or earlier` after a date, means that the node that wrote those bytes may not have been heard at the time, so they may be much older. Thinning never takes that away. Once bytes are over an hour old, it may give them the date of such bytes just before them, along with its `+`.
 
+## Choosing a copy to promote
+`failover CLUSTER` gives a verdict, then the candidates, best first, then the other listed nodes in `status` order:
+
+    VERDICT best=NODE primary=NODE:STATE
+    NODE candidate loss=S loss_bytes=N replay_bytes=N strands=NODE,NODE priority=N
+    NODE excluded health=HEALTH priority=N
+
+With no candidate it's `best=-`, and with no current branch, `primary=-`. In doubt, the verdict's line ends with `refused=NODE:ERROR`.
+
+The **primary** is the node in the current branch's name, listed or not. Its state is the first of these that fits:
+
+| State | Meaning |
+|-|-|
+| `rewound` | That branch is marked as rewound. |
+| `stopped` | Its health is `orphaned`, and its WRITTEN is the current branch's end, named on that very branch. |
+| `writing` | Its health is `primary`, or the head's date is within the last 10 seconds, as when it's cut off from the collector but not from its copies. |
+| `lost` | None of the above. |
+
+A **candidate** is a copy that's `healthy`, `lagging`, `orphaned`, or `unknown` with figures. The primary is never one, nor is a node with priority 0. Candidates rank by least `loss_bytes`, then highest priority, then least `replay_bytes`, then `status` order.
+- `replay_bytes` is what it has but hasn't applied.
+- `strands` names each other listed node that has bytes of the current history which the candidate lacks, or is `-`. That includes silent nodes and the primary. It leaves out those that are already `stranded` or `rewound`, or can't be compared with the head.
+
+The **verdict** is the first of these that fits:
+
+| Verdict | Meaning |
+|-|-|
+| `none` | There's no candidate. |
+| `hold` | The primary is `writing`, so it has to be stopped first. |
+| `wait` | The primary isn't `rewound`, and the best candidate would strand a node that isn't `silent`, so it can still fetch bytes from there. |
+| `safe` | The primary is `stopped`. |
+| `risky` | None of the above. More may be lost than the figures say, and the old primary has to be shut off by other means. |
+
+### A planned switchover
+1. Ask `failover shop`. The primary a is still writing:
+
+       hold best=b primary=a:writing
+       b candidate loss=0.000 loss_bytes=0 replay_bytes=0 strands=- priority=50
+       c candidate loss=0.000 loss_bytes=50 replay_bytes=0 strands=a,b priority=50
+       a excluded health=primary priority=50
+
+   To prefer one of several copies that are level, raise its priority, as in `priority shop b 80`.
+2. Stop a's writes, and have it go on reporting, as a `replica` whose WRITTEN is the end of its log. Here it wrote 20 more bytes, which b has yet to fetch:
+
+       wait best=b primary=a:stopped
+       b candidate loss=0.000 loss_bytes=20 replay_bytes=0 strands=a priority=50
+
+3. Ask again until it's `safe best=b primary=a:stopped`. Keep a reporting, since after 10 seconds of silence it's no longer `stopped`, and nothing is `safe`.
+4. Promote b at the furthest of its positions. Once it reports its new branch, `status shop` calls it `primary`, and nobody is newly stranded.
+
+### A crash
+1. The primary a dies, and the copy d with it. For 10 seconds the verdict is still `hold`. If it stays so while a is `silent`, then the copies are still getting new bytes, and a may only be cut off from the collector.
+2. If it turns to `wait`, a node that's still reporting has more than the best candidate, such as a copy with priority 0. Let the candidate fetch that.
+3. Then it's `risky`, since nobody can say what a wrote last:
+
+       risky best=c primary=a:lost
+       c candidate loss=0.000 loss_bytes=100 replay_bytes=500 strands=a,d priority=50
+       b candidate loss=1.003 loss_bytes=300 replay_bytes=0 strands=a,c,d priority=50
+       a excluded health=silent priority=50
+       d excluded health=silent priority=50
+
+   Promoting c loses at least 100 bytes, and it has 500 to replay first.
+4. Shut a off by other means, and promote c at the furthest of its positions. `status shop` then calls a and d `stranded`, and they have to be rewound or rebuilt before they follow c.
+
 ## After a failover
 **A refused promotion.** A report that's refused as `clock`, `conflict`, `rewound` or `full`, and names a higher generation than any that its cluster knows, puts the cluster in doubt. No branch is then current, and every `status` line ends with `refused=NODE:ERROR`, from the first such report with the highest generation. The doubt ends when an accepted report tells of that generation or a higher one, or when that node or the cluster is forgotten. `forget-node` works even if the node isn't listed. A very old replay can't be told from a slow clock, so it may raise a doubt too.
 
@@ -115,6 +180,8 @@ A byte's date is when the collector first heard of it, so times are as fine as t
 - **The collector's clock is trusted not to step far back.** After a step of two minutes, everyone is `silent` for two minutes, and then a dead copy is `healthy` for 10 seconds. A lag that spans the step is two minutes short.
 - **A primary's lower report never brings the head back.** A position that's wrongly too high makes every other copy lag, until the primary passes it, a promotion leaves it behind, or the cluster is forgotten.
 - **Thinning may spread a `+` after an hour.** So with a `--max-lag` longer than that, a copy that's within it can be `unknown`.
+- **A primary that lost unreported bytes, and came back as a level copy, looks `stopped`.** So the verdict can be `safe` though those bytes are gone.
+- **`stopped` goes by the primary's latest accepted report,** which may be 10 seconds old. The collector doesn't keep it from writing again.
 
 ## What's proved
 **What's stored**, for any report:
@@ -123,6 +190,7 @@ A byte's date is when the collector first heard of it, so times are as fine as t
 - A refused report changes no node's positions, and no branch's end, branch point or dates. A stale one changes nothing. After any other refusal, no branch is current if the report named a higher generation than that branch's.
 - `error rewound` marks the branch, and the node if it's listed. No report lifts the branch's mark. An accepted report ends a doubt just when it names that generation or a higher one.
 - Each of `clock`, `stale`, `conflict`, `rewound` and `full` is raised only for the reason in the table above.
+- No report changes a priority, and a node that's newly listed has 50. Setting one changes nothing else, and works just for a listed node.
 - No report or command moves a branch point, shortens a branch, brings back a rival that has lost, or removes a branch without the rest of its cluster's. That's also checked on every change.
 
 **What a node's status says**, for any stored rows:
@@ -135,22 +203,30 @@ A byte's date is when the collector first heard of it, so times are as fine as t
 - `lag` is the age of the date that's found for the first byte that it hasn't applied. Whether that date and its `+` are right is only tested.
 - A healthy copy's lag is known, has no `+` and is within `--max-lag`, and both it and the primary have been heard in the last 10 seconds.
 
-**Two more** depend on each branch reaching its own branch point, which is on an older one, and having dates for its bytes. That's proved of an empty store and of every change, but isn't checked of the rows that are read at startup.
+**What a failover says**, for any stored rows:
+- It's `safe` just when the best candidate has every byte up to the head, and the primary has stopped. That is, it was heard in the last 10 seconds as a copy whose WRITTEN is the head, it has nothing outside the current history, and neither it nor its branch is rewound.
+- The candidates are just the nodes that [the rule](#choosing-a-copy-to-promote) allows, given their health. Each was heard in the last 10 seconds, has nothing outside the current history, and isn't `rewound`.
+- They're in order of `loss_bytes`, then priority, then the bytes to replay. So no priority puts one above another that loses less.
+- A candidate strands just the listed nodes that `status` would newly call `stranded`, once a branch of a higher generation that starts at the furthest of its positions is current.
+
+**Three more** depend on each branch reaching its own branch point, which is on an older one, and having dates for its bytes. That's proved of an empty store and of every change, but isn't checked of the rows that are read at startup.
 - With `loss_bytes=0`, a copy has every byte of the current history that's stored as reached, on whichever branch.
+- So does the best candidate, when the verdict is `safe`.
 - Judging a node never panics. That leaves out the store's own checks on its rows, and running out of stack, which is tested at 1,000 branches.
 
 **Who gets in:** no report is read, and no datagram is answered, unless its signature was verified. No command runs unless the connection gave a valid token. Nothing else in this program changes the stored rows, and `ok` is the reply to a report only if the store said that its change was saved.
 
-The proofs start from a report that has been read, and end at a status that has yet to be printed. They take the store's word for its tables, and for saving a change whole or not at all. They also take three things on trust, and where one fails, a copy can wrongly be called healthy:
+The proofs start from a report that has been read, and end at a status or a verdict that has yet to be printed. They take the store's word for its tables, and for saving a change whole or not at all. They also take three things on trust, and where one fails, a copy can wrongly be called healthy, or a failover safe:
 - **Each promotion is told of.** One that only refused reports tell of strands nobody, and raises a doubt only if its generation is new.
 - **A primary that loses bytes starts a new branch, or is refused as `rewound`.** If it has written as far again by its next report, the loss can't be seen.
 - **The collector's clock measures time.** If it's set back, every silence and lag that spans the change looks that much shorter.
 
 ## What's only tested
 - Reading and writing the protocol's text, passing each node and the time to be judged, and what a stranger is told on TCP.
-- Dates, each `+`, thinning, `loss` in seconds, `catch_up` and `stranded_bytes`, and the choice among the healths other than `healthy`, `stranded` and `rewound`.
+- Dates, each `+`, thinning, `loss` in seconds, `catch_up` and `stranded_bytes`, and the choice among the healths other than `healthy`, `stranded`, `rewound` and `silent`.
+- The choice between `writing` and `lost`, and among the verdicts other than `safe`. Also `replay_bytes`, the `excluded` lines, whatever is in `status` order, the fleet's lines, and that `failover` doesn't panic or change anything.
 - That a rival loses just when it should, which refusal a doubt names, and that a forgotten node's stamp is kept for long enough.
 - That a malformed report changes nothing. A test compares every stored row before and after each kind of refusal.
-- That a cluster is held to 100 nodes and 1,000 branches, and that what a report, a refusal or a forget has stored survives a crash or a power cut once it's answered.
+- That a cluster is held to 100 nodes and 1,000 branches, and that what a report, a refusal, a priority or a forget has stored survives a crash or a power cut once it's answered.
 
-Every health, `+` and figure but `catch_up` is compared with a model whose nodes hold real logs. It draws late branch points, rival primaries, late and repeated reports, wrong clocks, conflicts, primaries that go back, silences, nodes that are promoted and rebuilt unheard, and forgotten nodes and clusters. `catch_up` is compared with drawn speeds, through silences of the copy and of the primary.
+Every health, verdict, ranking, `+` and figure but `catch_up` is compared with a model whose nodes hold real logs. It draws late branch points, rival primaries, late and repeated reports, wrong clocks, conflicts, primaries that go back, silences, nodes that are promoted and rebuilt unheard, priorities, switchovers, and forgotten nodes and clusters. It also promotes each candidate, to see whom that strands. `catch_up` is compared with drawn speeds, through silences of the copy and of the primary.
