@@ -1,7 +1,8 @@
 # Notes
 
 ## Open questions
-None.
+- **Should dropping a branch also erase its branch point, its loss to a rival and its `rewound` mark?** The ticket says that a later report brings a dropped branch back. If it came back blank, that report could move a confirmed branch point, make a lost rival current, or have copies healthy under a rewound primary. So rules 7, 8 and 9 win, and those three outlast the drop. The cost is that a real promotion can't use a dropped branch's name with another branch point, and has to take a higher generation.
+- **Should a branch that has a branch point be droppable at all?** It is, since a promotion can be reported by mistake too. Its parent may then be the current history again, so a copy that only this branch point stranded can be healthy. Rule 3 is read as being about the branch points that lead to the current branch.
 
 ## Rules that must always hold
 1. A copy that has everything from an idle primary shows no lag.
@@ -16,6 +17,8 @@ None.
 10. I'm told `safe` only when the best candidate has every known byte of the current history, and the primary is still reporting that it has stopped.
 11. No priority puts a candidate above one that loses less, and a stranded, silent or rewound node is never a candidate.
 12. `strands` names exactly the nodes that `status` would newly call `stranded`, if that candidate were promoted at the furthest of its positions.
+13. Dropping a branch changes no node's positions or priority, and no other branch's end or dates.
+14. A `forget-branch` that's refused changes nothing, and one that's confirmed outlasts a crash.
 
 ## Other rules
 README.md's "Limits" says what each of the first six costs.
@@ -33,7 +36,10 @@ README.md's "Limits" says what each of the first six costs.
 - A node that's refused as rewound while it isn't listed stays unlisted, and `forget-node` still succeeds for it.
 - Forgetting a node keeps how far it had written. A report short of that is `rewound` again unless it's stale, even if it repeats the one that was refused.
 - A forgotten node or cluster comes back with its next report. The node's last accepted stamp still counts for `stale`, but only while it's within 10 seconds of the collector's clock. It stays on disk until a later forget finds it too old.
-- `catch_up` is `unknown` if the pace that it would go by starts or ends at a time when the copy was past the head, or if the first bytes to appear since that pace began have a `+`.
+- A branch that another branch starts from is `needed`, since that one's older bytes are dated and compared through it. A branch that only a report's promotions name can be dropped.
+- A dropped branch comes back with new dates, and with no branch point until a report repeats the old one. How far its primary had written is dropped with its end, so a shorter log isn't `rewound`.
+- If a drop leaves only lost rivals in the highest generation, no branch is current.
+- `catch_up` is `unknown` if the pace that it would go by starts or ends at a time when the copy was past the head or the head was on a branch that's now dropped, or if the first bytes to appear since that pace began have a `+`.
 - If the collector's clock is set back, a node that was heard "in the future" is silent, and a lag that began there is `unknown`.
 - A head with no date, as of an empty log, or with one "in the future", doesn't make its primary `writing`.
 - A priority is written in digits alone, so `007` is 7 and `+7` is `malformed`. One that's malformed is refused as that even if its node is missing.
