@@ -2,7 +2,7 @@
 import cores
 import server/rules
 import ./failover { Candidate, Failover }
-import ./position { Name, Position }
+import ./position { Branch, Name, Position }
 import ./state { database, Priority, State }
 import ./status { Figures, MaxLag, Span, Survey }
 
@@ -15,10 +15,14 @@ pub type Command =
   | fleet_failover
   | priority(cluster: Name, node: Name, priority: Priority)
   | forget_node(cluster: Name, node: Name)
+  | forget_branch(cluster: Name, branch: Branch)
   | forget_cluster(cluster: Name)
 
 // The command names something that no node has reported.
 pub data Missing {}
+
+// The branch can't be dropped.
+pub data Needed {}
 
 pub fn Command.parse(line: [u8]) -> Command? {
   match (try line.utf8()).words().list() {
@@ -33,6 +37,9 @@ pub fn Command.parse(line: [u8]) -> Command? {
       :priority(try Name.of(cluster), try Name.of(node), priority)
     }
     ["forget-node", cluster, node] => :forget_node(try Name.of(cluster), try Name.of(node))
+    ["forget-branch", cluster, branch] => {
+      :forget_branch(try Name.of(cluster), try Branch.parse(branch))
+    }
     ["forget-cluster", cluster] => :forget_cluster(try Name.of(cluster))
     else => none
   }
@@ -64,6 +71,15 @@ pub fn Command.run(self, operator: Str, max_lag: MaxLag) -> List<Text> {
       database.change(rules.no_caller(), (state, tx) => {
         if not state.forget_node(cluster, node, tx.now) { fail Missing {} }
         tx.log_after_commit("{operator} removed the node {node} from {cluster}")
+      })
+
+      []
+    }
+    :forget_branch(cluster, branch) => {
+      database.change(rules.no_caller(), (state, tx) => {
+        if not state.branches.has((cluster, branch)) { fail Missing {} }
+        if not state.forget_branch(cluster, branch) { fail Needed {} }
+        tx.log_after_commit("{operator} removed the branch {branch} from {cluster}")
       })
 
       []

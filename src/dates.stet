@@ -70,6 +70,10 @@ fn Dates.mark_of(self, cluster: Name, branch: Branch, byte: Offset) -> Mark? {
   (try earlier.next()).value()
 }
 
+pub fn Dates.forget_branch(edit self, cluster: Name, branch: Branch) {
+  _ = @marks.remove_range(:under((cluster, branch)))
+}
+
 pub fn Dates.forget_cluster(edit self, cluster: Name) { _ = @marks.remove_range(:under(cluster)) }
 
 // Keeps fewer marks the older they are, so their number grows with the logarithm of the branch's

@@ -8,6 +8,10 @@ pub type Role = primary | replica
 // that's restored from an archive has applied more.
 pub data Progress { written: Position, received: Position, applied: Position }
 
+pub fn Progress.is_on(self, branch: Branch) -> Bool {
+  @written.branch == branch or @received.branch == branch or @applied.branch == branch
+}
+
 pub data Report {
   cluster: Name,
   node: Name,

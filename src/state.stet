@@ -78,9 +78,11 @@ pub State is saved_state.Stored {
   fn rules(before: State, after: State, edit tx: saved_state.Tx) {
     history_only_grows = after.branches.all_changes(
       before.branches,
-      ((cluster, _), old_row, new_row) => {
+      ((cluster, branch), old_row, new_row) => {
         earlier = old_row else return true
-        later = new_row else return not after.has_cluster(cluster)
+        later = new_row
+          else return not after.has_cluster(cluster) or not before.needs_branch(cluster, branch)
+
         later.end >= earlier.end
           and (earlier.origin is none or later.origin == earlier.origin)
           and (later.has_lost or not earlier.has_lost)
@@ -88,7 +90,7 @@ pub State is saved_state.Stored {
     )
 
     is_kept = tx.keeps_rule(
-      "no branch point moves, no branch gets shorter, and no lost rival returns",
+      "no branch point moves, no branch gets shorter or goes while it's needed, and no lost rival returns",
       history_only_grows,
     )
     proved require is_kept
@@ -429,6 +431,27 @@ pub fn State.forget_node(edit self, cluster: Name, node: Name, now: Moment) -> B
 
   @give_way(cluster, node)
   true
+}
+
+// Returns false if there's no such branch, or it's needed.
+pub fn State.forget_branch(edit self, cluster: Name, branch: Branch) -> Bool {
+  key = (cluster, branch)
+  if not @branches.has(key) or @needs_branch(cluster, branch) { return false }
+  @branches.remove(key)
+  @dates.forget_branch(cluster, branch)
+  true
+}
+
+// A branch's inherited bytes are dated, and compared with others, through the one it starts from.
+fn State.needs_branch(self, cluster: Name, branch: Branch) -> Bool {
+  // The next report could undo any of these if the branch's row were gone.
+  if @branches.get((cluster, branch)) is some(record) {
+    if record.origin is not none or record.has_lost or record.is_rewound { return true }
+  }
+
+  @branches.count_under(cluster) == 1
+    or @nodes.all().under(cluster).to_list().any(((_, node)) => node.progress.is_on(branch))
+    or @branches.all().under(cluster).to_list().any(((_, other)) => other.origin?.branch == branch)
 }
 
 // Returns false if there's no such cluster.

@@ -172,6 +172,14 @@ test "a cluster has room for a thousand branches" {
   expect hear(edit state, 1_001, "a", "primary 1001-a/1 1-a/1 1-a/1") fails :full
 }
 
+test "a dropped branch leaves room for another" {
+  var state = State()
+  for n in 1..=1_000 { hear(edit state, n, "a", "primary {n}-a/1 {n}-a/1 {n}-a/1") }
+  expect state.forget_branch("shop", Branch { generation: 7, primary: "a" })
+  hear(edit state, 1_001, "a", "primary 1001-a/1 1-a/1 1-a/1")
+  expect hear(edit state, 1_002, "a", "primary 1001-a/1 7-a/1 1-a/1") fails :full
+}
+
 test "the store's own rule refuses to move a branch point, or to shorten, revive or drop a branch" {
   var before = State()
   hear(edit before, 1, "c", "primary 2-c/520 1-a/500 1-a/500")

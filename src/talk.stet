@@ -4,7 +4,7 @@ import net
 import server/auth_throttle
 import server/config
 import server/listener
-import ./commands { Command, Missing }
+import ./commands { Command, Missing, Needed }
 import ./status { MaxLag }
 
 const max_line_size = 1_024
@@ -42,6 +42,7 @@ fn respond(command: Command, operator: Str, max_lag: MaxLag) -> Text {
   listing(command.run(operator, max_lag)) catch e {
     match e {
       Missing(_) => "error missing\n"
+      Needed(_) => "error needed\n"
       NoAnswer(_) => "error down\n"
       error.Error(failure) => {
         Log.line("can't save an operator's change: {failure}")
