@@ -861,3 +861,75 @@ test "a drop that races a report on its branch comes wholly before it, or is ref
     })
   })
 }
+
+// Drops a branch that c told of before it was put right.
+fn drop_after(mistake: Str, branch: Str) {
+  expect report("c", mistake) == "ok"
+  report_copies([("c", "1-a/600")])
+  expect ask("forget-branch shop {branch}") == "ok 0"
+}
+
+test "a mistaken promotion can be dropped, but its branch point still can't be moved" {
+  with_server(() => {
+    expect report("a", primary("1-a/600")) == "ok"
+    drop_after(replica("9-c/500", "9-c=1-a/400"), "9-c")
+    expect status_in_bytes() == ["a primary", "c healthy lag_bytes=0 loss_bytes=0"]
+    for _ in 0..each(0, 1, 2) { drop_after(replica("9-c/200"), "9-c") }
+    cut_power()
+    if each(false, true) {
+      report_copies([("c", "9-c/200")])
+      expect history_lines().last() == "9-c origin=- end=200 current=true"
+    }
+
+    expect report("c", replica("9-c/450", "9-c=1-a/300")) == "error conflict"
+    expect report("c", replica("9-c/450", "9-c=1-a/400")) == "ok"
+    expect history_lines().last() == "9-c origin=1-a/400 end=450 current=true"
+  })
+}
+
+test "a lost rival isn't current when the winner is dropped, nor when it's dropped and comes back" {
+  with_server(() => {
+    for node in ["b", "c"] {
+      expect report(node, primary("2-{node}/600", "2-{node}=1-a/500")) == "ok"
+    }
+
+    report_copies([("c", "1-a/500"), ("b", "1-a/500")])
+    expect ask("forget-branch shop 2-b") == "ok 0"
+    root = "1-a origin=- end=500 current=false"
+    expect history_lines() == [root, "2-c origin=1-a/500 end=600 current=false"]
+
+    expect ask("forget-branch shop 2-c") == "ok 0"
+    expect history_lines() == ["1-a origin=- end=500 current=true"]
+    cut_power()
+    expect report("c", primary("2-c/520", "2-c=1-a/500")) == "ok"
+    expect history_lines() == [root, "2-c origin=1-a/500 end=520 current=false"]
+  })
+}
+
+test "a dropped branch stays rewound until its primary is forgotten" {
+  with_server(() => {
+    expect report("c", primary("2-c/700", "2-c=1-a/600")) == "ok"
+    expect report("c", primary("2-c/650")) == "error rewound"
+    drop_after(replica("2-c/650"), "2-c")
+    cut_power()
+    expect report("c", primary("2-c/750")) == "error rewound"
+    if each(false, true) {
+      expect report("d", replica("2-c/700", "2-c=1-a/600")) == "ok"
+      expect report("c", primary("2-c/750")) == "error rewound"
+      expect failover_in_bytes()[0] == "risky best=d primary=c:rewound"
+    }
+
+    expect ask("forget-node shop c") == "ok 0"
+    expect report("c", primary("2-c/750")) == "ok"
+  })
+}
+
+test "forgetting a cluster leaves nothing of its dropped branches" {
+  with_server(() => {
+    drop_after(replica("9-c/500", "9-c=1-a/400"), "9-c")
+    expect ask("forget-cluster shop") == "ok 0"
+    expect stored_rows().filter(row => row.key.contains("shop")).map(row => row.table)
+      == ["forgotten"]
+    expect report("c", replica("9-c/500", "9-c=1-a/300")) == "ok"
+  })
+}

@@ -53,6 +53,10 @@ pub data BranchRecord {
   is_rewound: Bool = false,  // its primary lost bytes, and may since have written others there
 }
 
+// What has been settled about a branch. It outlasts a drop, or the report that brings the branch
+// back could move its branch point, revive a lost rival, or take back a rewound primary.
+data Rulings { origin: Position? = none, has_lost: Bool = false, is_rewound: Bool = false }
+
 // A refused report that named a higher generation than its cluster knows.
 pub data Doubt { node: Name, reason: Refusal, generation: Generation }
 
@@ -66,6 +70,7 @@ pub type State {
   pub readonly doubts: store.Table<Name, Doubt> = store.Table(),
   dates: Dates = Dates(),
   forgotten: store.Table<(Name, Name), Forgotten> = store.Table(),
+  dropped: store.Table<(Name, Branch), Rulings> = store.Table(),
 }
 
 pub State is store.Tables
@@ -76,22 +81,27 @@ pub fn State.new() -> State { State {} }
 
 pub State is saved_state.Stored {
   fn rules(before: State, after: State, edit tx: saved_state.Tx) {
-    history_only_grows = after.branches.all_changes(
-      before.branches,
-      ((cluster, branch), old_row, new_row) => {
-        earlier = old_row else return true
-        later = new_row
-          else return not after.has_cluster(cluster) or not before.needs_branch(cluster, branch)
+    history_only_grows = after.branches.all_changes(before.branches, (key, old_row, new_row) => {
+      (cluster, branch) = key
+      earlier = old_row else return after.keeps_rulings(before, key)
+      later = new_row
+        else return not after.has_cluster(cluster)
+          or (not before.needs_branch(cluster, branch) and after.keeps_rulings(before, key))
 
-        later.end >= earlier.end
-          and (earlier.origin is none or later.origin == earlier.origin)
-          and (later.has_lost or not earlier.has_lost)
-      },
-    )
+      // Nearly every report just lengthens a branch, which takes no lookups here.
+      is_alike = later.origin == earlier.origin and later.has_lost == earlier.has_lost
+      later.end >= earlier.end
+        and (later.origin is not none or earlier.origin is none)
+        and (is_alike or after.keeps_rulings(before, key))
+    })
+
+    drops_keep_rulings = after.dropped.all_changes(before.dropped, (key, _, _) => {
+      not after.has_cluster(key.0) or after.keeps_rulings(before, key)
+    })
 
     is_kept = tx.keeps_rule(
       "no branch point moves, no branch gets shorter or goes while it's needed, and no lost rival returns",
-      history_only_grows,
+      history_only_grows and drops_keep_rulings,
     )
     proved require is_kept
 
@@ -99,6 +109,13 @@ pub State is saved_state.Stored {
       proved require if before.is_valid() { after.is_valid() }
     }
   }
+}
+
+fn State.keeps_rulings(self, before: State, key: (Name, Branch)) -> Bool {
+  earlier = before.rulings_on(key)
+  later = @rulings_on(key)
+  (earlier.origin is none or later.origin == earlier.origin)
+    and (later.has_lost or not earlier.has_lost)
 }
 
 // ## What the rows mean
@@ -311,7 +328,25 @@ pub fn State.primary_of(self, cluster: Name, branch: Branch) -> Node? {
 }
 
 pub fn State.is_marked_rewound(self, cluster: Name, branch: Branch) -> Bool {
-  @branches.get((cluster, branch))?.is_rewound == true
+  @record_for((cluster, branch)).is_rewound
+}
+
+// Returns the branch's row, or else the empty one that a report would start it with.
+fn State.record_for(self, key: (Name, Branch)) -> BranchRecord {
+  if @branches.get(key) is some(record) { return record }
+  rulings = @dropped.get(key) else Rulings {}
+  BranchRecord { has_lost: rulings.has_lost, is_rewound: rulings.is_rewound }
+}
+
+// A branch that has come back may now end before its old branch point, so that stays out of its
+// row until it's reported again.
+fn State.rulings_on(self, key: (Name, Branch)) -> Rulings {
+  record = @record_for(key)
+  Rulings {
+    origin: record.origin else @dropped.get(key)?.origin,
+    has_lost: record.has_lost,
+    is_rewound: record.is_rewound,
+  }
 }
 
 // Returns when the log was first known to have reached a position, on whichever branch. There's no
@@ -405,10 +440,8 @@ pub fn State.forget_node(edit self, cluster: Name, node: Name, now: Moment) -> B
 
   // A refused report can leave either of these behind without its node being listed.
   has_raised_doubt = @doubts.get(cluster)?.node == node
-  rewound = @branches.all()
-    .under(cluster)
-    .keys()
-    .filter(key => key.1.primary == node and @branches.get(key)?.is_rewound == true)
+  keys = @branches.all().under(cluster).keys() + @dropped.all().under(cluster).keys()
+  rewound = keys.filter(key => key.1.primary == node and @is_marked_rewound(cluster, key.1))
   if not @nodes.has((cluster, node)) and not has_raised_doubt and rewound.is_empty() {
     return false
   }
@@ -427,6 +460,7 @@ pub fn State.forget_node(edit self, cluster: Name, node: Name, now: Moment) -> B
     }
 
     _ = @branches.update(key, record => { record.is_rewound = false })
+    _ = @dropped.update(key, rulings => { rulings.is_rewound = false })
   }
 
   @give_way(cluster, node)
@@ -437,6 +471,7 @@ pub fn State.forget_node(edit self, cluster: Name, node: Name, now: Moment) -> B
 pub fn State.forget_branch(edit self, cluster: Name, branch: Branch) -> Bool {
   key = (cluster, branch)
   if not @branches.has(key) or @needs_branch(cluster, branch) { return false }
+  @dropped.put(key, @rulings_on(key))
   @branches.remove(key)
   @dates.forget_branch(cluster, branch)
   true
@@ -444,11 +479,6 @@ pub fn State.forget_branch(edit self, cluster: Name, branch: Branch) -> Bool {
 
 // A branch's inherited bytes are dated, and compared with others, through the one it starts from.
 fn State.needs_branch(self, cluster: Name, branch: Branch) -> Bool {
-  // The next report could undo any of these if the branch's row were gone.
-  if @branches.get((cluster, branch)) is some(record) {
-    if record.origin is not none or record.has_lost or record.is_rewound { return true }
-  }
-
   @branches.count_under(cluster) == 1
     or @nodes.all().under(cluster).to_list().any(((_, node)) => node.progress.is_on(branch))
     or @branches.all().under(cluster).to_list().any(((_, other)) => other.origin?.branch == branch)
@@ -480,6 +510,7 @@ pub fn State.forget_cluster(edit self, cluster: Name, now: Moment) -> Bool {
 
   _ = @nodes.remove_range(:under(cluster))
   _ = @branches.remove_range(:under(cluster))
+  _ = @dropped.remove_range(:under(cluster))
   @doubts.remove(cluster)
   @dates.forget_cluster(cluster)
   true
@@ -759,7 +790,7 @@ fn State.check_report(self, report: Report, now: Moment) fails Refusal {
   if @has_conflict(report) { fail :conflict }
 
   written = report.progress.written
-  own = if report.role is :primary { @branches.get((report.cluster, written.branch)) } else { none }
+  own = if report.role is :primary { @record_for((report.cluster, written.branch)) } else { none }
   if own is some(record) and written.offset < record.written { fail :rewound }
 
   branch_count = @branches.count_under(report.cluster) + @new_branches(report).size
@@ -772,7 +803,7 @@ fn State.has_conflict(self, report: Report) -> Bool {
 
   told = History(report.promotions)  // This keeps just one origin for each branch.
   report.promotions.any(promotion => {
-    stored = @branches.get((report.cluster, promotion.branch))?.origin
+    stored = @rulings_on((report.cluster, promotion.branch)).origin
     (stored is some(origin) and origin != promotion.origin)
       or told.origins.get(promotion.branch) != promotion.origin
   })
@@ -864,7 +895,7 @@ fn State.extend_branch(
 
   key = (cluster, reached.branch)
   known = @branches.get(key)
-  record = known else BranchRecord {}
+  record = known else @record_for(key)
   if reached.offset > record.end {
     was_watched = @is_watched(cluster, reached.branch, record, now, own_branch)
     @dates.add(cluster, reached.branch, record.end, Date { at: now, is_late: not was_watched })

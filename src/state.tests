@@ -198,6 +198,41 @@ test "the store's own rule refuses to move a branch point, or to shorten, revive
   expect tx.broken_rule is not none
 }
 
+test "nor does that rule let a drop, or a branch's return, undo what was settled" {
+  var before = State()
+  hear(edit before, 1, "c", "primary 2-c/520 1-a/500 1-a/500")
+  hear(edit before, 1, "b", "replica 2-b/510 1-a/500 1-a/500 2-b=1-a/500")
+  hear(edit before, 2, "b", "replica 1-a/500 1-a/500 1-a/500")
+  key: (Name, Branch) = ("shop", Branch { generation: 2, primary: "b" })
+  change = each("drop blank", "erase", "move", "revive", "drop the parent")
+  if not change.starts_with("drop") { expect before.forget_branch("shop", key.1) }
+
+  var after = copy before, tx = saved_state.fake_tx("", Moment.epoch())
+  match change {
+    "drop blank" => after.branches.remove(key)
+    "erase" => after.dropped.remove(key)
+    "move" => {
+      after.branches.put(key, BranchRecord { origin: Position.parse("1-a/0"), has_lost: true })
+    }
+    "revive" => after.branches.put(key, BranchRecord {})
+    else => after.branches.remove(("shop", Branch { generation: 1, primary: "a" }))
+  }
+
+  saved_state.run_rules(before, after, edit tx)
+  expect tx.broken_rule is not none
+}
+
+test "a primary can start a dropped branch again with a shorter log, whose dates are new" {
+  var state = State()
+  hear(edit state, 1, "c", "primary 9-c/100 1-a/0 1-a/0")
+  hear(edit state, 2, "c", "primary 9-c/500 1-a/0 1-a/0")
+  hear(edit state, 3, "c", "replica 1-a/0 1-a/0 1-a/0")
+  expect state.forget_branch("shop", Branch { generation: 9, primary: "c" })
+  hear(edit state, 4, "c", "primary 9-c/200 1-a/0 1-a/0")
+  expect head_text(state) == "9-c/200"
+  expect date_at(state, each("9-c/1", "9-c/200")) == Date { at: second(4), is_late: true }
+}
+
 fn date_at(state: State, text: Str) -> Date? {
   state.date_of("shop", state.history("shop"), Position.parse(text) else panic("it's valid"))
 }
