@@ -3,7 +3,7 @@
 import random
 import ./failover { Failover, PrimaryState, Verdict }
 import ./helpers { report_from, second }
-import ./position { Name }
+import ./position { Branch, Name }
 import ./report { Report }
 import ./state { Doubt, Priority, Refusal, State }
 import ./status { Figures, Health, Survey }
@@ -35,11 +35,14 @@ type Step =
   | pause(Amount)
   | set_priority(Who, Priority)
   | forget(Who)
+  | forget_branch(nth_newest: Amount)  // of the lines that the collector knows
   | forget_cluster
 
 data Line { generation: Int, primary: Who }
 
 fn Line.text(self) -> Text { "{@generation}-{@primary.name}" }
+
+fn Line.branch(self) -> Branch { Branch.parse(@text()) else panic("it's valid") }
 
 const first_line = Line { generation: 1, primary: :a }
 
@@ -80,7 +83,7 @@ type World {
   newest_lines: List<Line> = [first_line],
   sent: List<Datagram> = [],
   known: Knowledge = Knowledge {},
-  // each health, refusal, verdict and primary's state that has come up
+  // each health, refusal, verdict, primary's state and answer to a drop that has come up
   outcomes: Set<Text> = Set(),
 }
 
@@ -146,6 +149,13 @@ fn World.take_step(edit self, edit state: State, step: Step) {
     :forget(who) => {
       was_known = @known.forget(who)
       expect state.forget_node("shop", who.node_name(), second(@now)) == was_known
+    }
+    :forget_branch(nth_newest) => {
+      lines = @known.logs.keys().sorted_by(line => -line.generation)
+      line = lines.get(nth_newest - 1) else first_line
+      was_dropped = @known.drop(line)
+      expect state.forget_branch("shop", line.branch()) == was_dropped
+      @outcomes.add(if was_dropped { "dropped" } else { "not dropped" })
     }
     :forget_cluster => {
       expect state.forget_cluster("shop", second(@now)) == not @known.logs.is_empty()
@@ -274,6 +284,20 @@ fn Knowledge.forget(edit self, who: Who) -> Bool {
   true
 }
 
+// Returns whether the line could be dropped. If it has lost or is rewound, it stays so.
+fn Knowledge.drop(edit self, line: Line) -> Bool {
+  is_needed = @logs.size == 1
+    or @heard.any((_, last) => last.datagram.machine.line == line)
+    or @parents.any((_, parent) => parent == line)
+  if not @logs.has(line) or is_needed { return false }
+  _ = @logs.swap_remove(line)
+  _ = @parents.swap_remove(line)
+  _ = @written.swap_remove(line)
+  @first_heard.retain((key, _) => key.0 != line)
+  @watched.retain(key => key.0 != line)
+  true
+}
+
 // The node has reported as a copy, or has been forgotten.
 fn Knowledge.give_way(edit self, who: Who) {
   rivals = @rivals()
@@ -354,6 +378,8 @@ fn World.compare_with(edit self, state: State) {
   survey = Survey(state, "shop", second(@now), max_lag * 1s)
   expect state.nodes.count_under("shop") == @known.heard.size
   expect state.doubts.get("shop") == @known.doubt
+  expect Map.of(state.branches.all().under("shop").to_list(), row => (row.0.1, Int(row.1.end)))
+    == Map.of_pairs(@known.logs.map((line, log) => (line.branch(), log.size)))
   current = @known.current_line()
   expect state.head("shop").map(head => "{head.branch}") == current.map(line => line.text())
   for who, last in @known.heard {
@@ -581,7 +607,7 @@ fn draw_steps(seed: u64, size: Int) -> List<Step> {
     other = Who.all[rng.below(3)]
     count: Amount = rng.below(3) + 1
     telling = Telling.all[rng.below(3)]
-    steps.push(match rng.below(114) {
+    steps.push(match rng.below(120) {
       0..=3 => :promote(who)
       4..=7 => :promote_rival(who)
       8..=11 => :rebuild(who, other)
@@ -595,6 +621,7 @@ fn draw_steps(seed: u64, size: Int) -> List<Step> {
       70 => :forget_cluster
       100..=107 => :misreport(who, telling, Mistake.all[rng.below(Mistake.all.size)])
       108..=113 => :set_priority(who, draw_priority(edit rng))
+      114..=119 => :forget_branch(count)
       else => :report(who, telling)
     })
   }
@@ -665,6 +692,23 @@ fn draw_switchovers(seed: u64, size: Int) -> List<Step> {
   steps
 }
 
+// Now and then a line's nodes are forgotten, so that it can be dropped before they report it again.
+fn with_drops(steps: [Step], seed: u64) -> List<Step> {
+  var rng = random.new(seed), mixed = List<Step>()
+  for step in steps {
+    mixed.push(step)
+    if rng.below(6) > 0 { continue }
+    for who in Who.all {
+      if rng.below(2) == 0 { mixed.push(:forget(who)) }
+    }
+
+    nth_newest: Amount = rng.below(3) + 1
+    mixed.push(:forget_branch(nth_newest))
+  }
+
+  mixed
+}
+
 // The steps are repeated, so that even a short list builds a deep history.
 test "every figure and health agrees with the logs themselves" (steps: List<Step>) {
   _ = run_steps(steps + steps + steps)
@@ -682,6 +726,7 @@ test "those runs reach every health, verdict and primary's state, and each way t
       + Verdict.all.map(verdict => "verdict {verdict.name}")
       + PrimaryState.all.map(state => "primary {state.name}")
       + ["error clock", "error stale", "error conflict", "error rewound"]
+      + ["dropped", "not dropped"]
   )
 }
 
@@ -695,6 +740,12 @@ test "a rival that has lost is never current, whatever the rivals do next" (seed
 
 test "each verdict agrees with the logs while primaries step down" (seed: u64) {
   _ = run_steps(draw_switchovers(seed, 60))
+}
+
+test "everything goes by the lines that remain, while some are dropped and come back" (seed: u64) {
+  for steps in [draw_steps(seed, 50), draw_contest(seed, 40)] {
+    _ = run_steps(with_drops(steps, seed +% 1))
+  }
 }
 
 test "a forgotten primary's late report doesn't take its branch back" {
