@@ -31,12 +31,15 @@ def report(*args, **options):
     return udp.recv(100).decode().strip()
 
 
-def ask(command):
+def ask(command, error=None):
     with socket.create_connection(("127.0.0.1", PORT), timeout=30) as connection:
         connection.sendall(f"auth {TOKEN}\n{command}\n".encode())
         lines = connection.makefile()
         assert lines.readline() == "ok 0\n"
         word, count = lines.readline().split()
+        if error:
+            assert (word, count) == ("error", error), f"{command}: {word} {count}"
+            return None
         assert word == "ok", f"{command}: {word} {count}"
         return [lines.readline().strip() for _ in range(int(count))]
 
@@ -95,6 +98,17 @@ def check_largest_failover():
     assert fleet[0] == f"{LARGEST} {verdict}", fleet[0]
 
 
+def check_largest_drop():
+    """Only the newest branch can go, once its primary has left it, and that makes room for one."""
+    for needed in (999, 1000):
+        ask(f"forget-branch {LARGEST} {branch(needed)}", error="needed")
+    assert report(LARGEST, NODES[0], f"replica {at(f'{branch(999)}/99900')}") == "ok"
+    *older, _ = ask(f"history {LARGEST}")
+    assert ask(f"forget-branch {LARGEST} {branch(1000)}") == []
+    assert ask(f"history {LARGEST}") == older[:-1] + [older[-1].replace("false", "true")]
+    assert report(LARGEST, NODES[0], f"primary {at(f'{branch(1001)}/1')}") == "ok"
+
+
 def report_fleet(clusters, offset):
     """Reports go out 50 at a time, which fit in the socket's buffer."""
     for first in range(0, clusters, 25):
@@ -121,6 +135,7 @@ def after_kill(server, date):
     check_largest_cluster()
     assert ask(f"date {LARGEST} {branch(1000)}/1") == date
     check_largest_failover()
+    check_largest_drop()
     assert ask(f"forget-node {LARGEST} {NODES[1]}") == []
     assert ask(f"forget-cluster {LARGEST}") == []
     assert len(ask("clusters")) == 2000
