@@ -70,7 +70,17 @@ fn Dates.mark_of(self, cluster: Name, branch: Branch, byte: Offset) -> Mark? {
   (try earlier.next()).value()
 }
 
+// This branch has no marks, and every other has just those that it had.
+pub spec fn Dates.is_without(self, before: Dates, cluster: Name, branch: Branch) -> Bool {
+  every key: MarkKey {
+    @marks.row(key)
+      == if key.0 == cluster and key.1 == branch { none } else { before.marks.row(key) }
+  }
+}
+
 pub fn Dates.forget_branch(edit self, cluster: Name, branch: Branch) {
+  claim @is_without(old self, cluster, branch)
+
   _ = @marks.remove_range(:under((cluster, branch)))
 }
 

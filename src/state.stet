@@ -124,6 +124,11 @@ pub spec fn State.origin_of(self, cluster: Name, branch: Branch) -> Position? {
   @branches.row((cluster, branch))?.origin
 }
 
+// The branch point that was confirmed, even if the branch has been dropped since.
+spec fn State.confirmed_origin(self, cluster: Name, branch: Branch) -> Position? {
+  @origin_of(cluster, branch) else @dropped.row((cluster, branch))?.origin
+}
+
 pub spec fn State.has_reached(self, cluster: Name, reached: Position) -> Bool {
   @branches.row((cluster, reached.branch)) is some(record) and reached.offset <= record.end
 }
@@ -169,7 +174,8 @@ spec fn State.is_newest(self, cluster: Name, branch: Branch) -> Bool {
 }
 
 spec fn State.has_lost(self, cluster: Name, branch: Branch) -> Bool {
-  @branches.row((cluster, branch))?.has_lost == true
+  key = (cluster, branch)
+  (@branches.row(key)?.has_lost else @dropped.row(key)?.has_lost) == true
 }
 
 spec fn State.is_rival(self, cluster: Name, branch: Branch) -> Bool {
@@ -177,7 +183,8 @@ spec fn State.is_rival(self, cluster: Name, branch: Branch) -> Bool {
 }
 
 pub spec fn State.was_rewound(self, cluster: Name, branch: Branch) -> Bool {
-  @branches.row((cluster, branch))?.is_rewound == true
+  key = (cluster, branch)
+  (@branches.row(key)?.is_rewound else @dropped.row(key)?.is_rewound) == true
 }
 
 pub spec fn State.has_primary(self, cluster: Name, branch: Branch) -> Bool {
@@ -192,6 +199,14 @@ spec fn State.keeps_verdicts(self, before: State) -> Bool {
   every cluster: Name, branch: Branch {
     @was_rewound(cluster, branch) == before.was_rewound(cluster, branch)
       and if before.has_lost(cluster, branch) { @has_lost(cluster, branch) }
+  }
+}
+
+spec fn State.keeps_branch_points(self, before: State) -> Bool {
+  every cluster: Name, branch: Branch {
+    if before.confirmed_origin(cluster, branch) is some(origin) {
+      @confirmed_origin(cluster, branch) == origin
+    }
   }
 }
 
@@ -433,7 +448,7 @@ pub fn State.forget_node(edit self, cluster: Name, node: Name, now: Moment) -> B
     if (old self).has_lost(name, branch) { @has_lost(name, branch) }
   }
 
-  claim @has_same_log(old self)
+  claim @has_same_log(old self) and @keeps_branch_points(old self)
   claim if (old self).nodes.row((cluster, node)) is some(latest) {
     @forgotten.row((cluster, node))?.sent_at == latest.sent_at
   }
@@ -467,8 +482,35 @@ pub fn State.forget_node(edit self, cluster: Name, node: Name, now: Moment) -> B
   true
 }
 
+spec fn State.is_needed(self, cluster: Name, branch: Branch) -> Bool {
+  @branches.count_under(cluster) == 1
+    or (any other: Branch { @origin_of(cluster, other)?.branch == branch })
+    or any node: Name {
+      @nodes.row((cluster, node))?.progress is some(latest)
+        and (latest.written.branch == branch
+          or latest.received.branch == branch
+          or latest.applied.branch == branch)
+    }
+}
+
 // Returns false if there's no such branch, or it's needed.
 pub fn State.forget_branch(edit self, cluster: Name, branch: Branch) -> Bool {
+  claim result
+    == ((old self).branches.row((cluster, branch)) is not none
+      and not (old self).is_needed(cluster, branch))
+
+  claim if not result { identical(self, old self) }
+
+  // Just that branch and its dates go. No node, priority or doubt changes.
+  claim identical(self, State { ..old self, branches: @branches, dates: @dates, dropped: @dropped })
+  claim @branches.differs_only_at((old self).branches, (cluster, branch))
+  claim if result { @branches.row((cluster, branch)) is none }
+  claim if result { @dates.is_without((old self).dates, cluster, branch) }
+
+  // What was settled stays so.
+  claim @keeps_verdicts(old self) and @keeps_branch_points(old self)
+  claim if (old self).is_valid() { @is_valid() }
+
   key = (cluster, branch)
   if not @branches.has(key) or @needs_branch(cluster, branch) { return false }
   @dropped.put(key, @rulings_on(key))
@@ -479,9 +521,21 @@ pub fn State.forget_branch(edit self, cluster: Name, branch: Branch) -> Bool {
 
 // A branch's inherited bytes are dated, and compared with others, through the one it starts from.
 fn State.needs_branch(self, cluster: Name, branch: Branch) -> Bool {
-  @branches.count_under(cluster) == 1
-    or @nodes.all().under(cluster).to_list().any(((_, node)) => node.progress.is_on(branch))
-    or @branches.all().under(cluster).to_list().any(((_, other)) => other.origin?.branch == branch)
+  claim result == @is_needed(cluster, branch)
+
+  nodes = @nodes.all().under(cluster).to_list()
+  branches = @branches.all().under(cluster).to_list()
+  prove every row in nodes {
+    row.0.0 == cluster and @nodes.row((cluster, row.0.1)) == row.1
+  }
+
+  prove every row in branches {
+    row.0.0 == cluster and @origin_of(cluster, row.0.1) == row.1.origin
+  }
+
+  branches.size == 1
+    or nodes.any(((_, node)) => node.progress.is_on(branch))
+    or branches.any(((_, other)) => other.origin?.branch == branch)
 }
 
 // Returns false if there's no such cluster.
@@ -550,10 +604,11 @@ spec fn State.is_rewound(self, report: Report) -> Bool {
       or @was_rewound(report.cluster, written.branch))
 }
 
-// It gives a branch another branch point than the stored one, or than it gives elsewhere.
+// It gives a branch another branch point than the confirmed one, or than it gives elsewhere.
 spec fn State.is_in_conflict(self, report: Report) -> Bool {
   any promotion in report.promotions {
-    (@origin_of(report.cluster, promotion.branch) is some(origin) and origin != promotion.origin)
+    (@confirmed_origin(report.cluster, promotion.branch) is some(origin)
+        and origin != promotion.origin)
       or any other in report.promotions {
         other.branch == promotion.branch and other.origin != promotion.origin
       }
@@ -601,6 +656,12 @@ pub fn State.receive(edit self, report: Report, now: Moment) -> Refusal? {
   // No report lifts that.
   claim every cluster: Name, branch: Branch {
     if (old self).was_rewound(cluster, branch) { @was_rewound(cluster, branch) }
+  }
+
+  // Nor does one move a branch point or revive a lost rival, even of a branch that was dropped.
+  claim @keeps_branch_points(old self)
+  claim every cluster: Name, branch: Branch {
+    if (old self).has_lost(cluster, branch) { @has_lost(cluster, branch) }
   }
 
   @record(report, now) catch reason {
@@ -695,7 +756,7 @@ fn State.record(edit self, report: Report, now: Moment) fails Refusal {
     }
   }
 
-  claim @keeps_verdicts(old self)
+  claim @keeps_verdicts(old self) and @keeps_branch_points(old self)
   claim if succeeds and (old self).is_valid() { @is_valid() }
 
   // A doubt ends just when its generation, or a higher one, is told of.
