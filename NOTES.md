@@ -26,7 +26,7 @@ README.md's "Limits" says what each of the first six costs.
 - A stranded copy is believed once it reports otherwise.
 - Nodes share one key.
 - The collector's clock is trusted not to step far back.
-- A branch ends at the furthest position that any node has reported on it. A primary's lower report never brings the head back.
+- A branch ends at the furthest position that any node has reported on it, since it was last dropped. A primary's lower report never brings the head back.
 - Thinning may spread a `+` after an hour.
 - What a deposed primary writes isn't in the current history, so it counts toward nobody's loss.
 - For a `+`, a branch's primary counts as heard only if its latest report says that it's writing that branch, and the branch isn't rewound. So does one that was just heard on an older generation, if the branch point is known and it tells of the bytes itself, as their primary. If a copy tells of them first, they get a `+`.

@@ -65,7 +65,7 @@ The reply is `ok` once the report is on disk. A node needn't wait for it. Otherw
 | `down` | It couldn't be saved. |
 
 ## Commands
-Each is one line, and the first must be `auth TOKEN`. The reply is `ok N` and N lines, or else `error missing` or `error down`. After `error denied`, `error busy` or `error malformed`, the connection closes.
+Each is one line, and the first must be `auth TOKEN`. The reply is `ok N` and N lines, or else `error missing`, `error needed` or `error down`. After `error denied`, `error busy` or `error malformed`, the connection closes.
 
 | Command | Result |
 |-|-|
@@ -77,6 +77,7 @@ Each is one line, and the first must be `auth TOKEN`. The reply is `ok N` and N 
 | `failover` | Each cluster's name and verdict line, in `clusters` order. |
 | `priority CLUSTER NODE N` | Sets how much you'd like a listed node promoted, from 0 (never) to 100. It's 50 at first, and again once the node or its cluster is forgotten. Like a removal, it's logged with your name, and confirmed once it's on disk. |
 | `forget-node CLUSTER NODE` | Stops listing a retired node, and lifts what its refused reports left behind. |
+| `forget-branch CLUSTER BRANCH` | Takes [a branch that was reported by mistake](#dropping-a-branch), and its dates, out of the history. |
 | `forget-cluster CLUSTER` | Removes a cluster and its history. |
 
 A node's health is the first of these that fits:
@@ -173,25 +174,49 @@ The **verdict** is the first of these that fits:
 
 **Rival promotions.** Branches that share the highest generation are rivals. Among several, one is current only if it alone still has its primary. A rival loses for good when its primary reports as a copy or is forgotten, while another still has its own. It's then no longer a rival, and is never current. The last rival left is current, with or without its primary.
 
+## Dropping a branch
+`forget-branch shop 9-c` takes that branch and its dates out of the history. Every command then goes by the branches that remain, and it no longer counts toward the 1,000. Nodes, priorities, other branches and any doubt stay as they are. The reply is `ok 0` once it's on disk, and it's logged with your name. It's `error missing` if there's no such cluster or branch, and `error needed` for any of these, which changes nothing and leaves the connection open:
+
+| It's needed because | What to do |
+|-|-|
+| It's the cluster's only branch. | Use `forget-cluster`, or wait for a report of the real one. |
+| A listed node's latest report has its WRITTEN, RECEIVED or APPLIED on it. | Put that node right and let it report, or use `forget-node`. |
+| Another branch's branch point is on it, so that one's older bytes are dated and compared through it. | If that one is a mistake too, drop it first. |
+
+An accepted report that names a dropped branch, even just in a promotion, brings it back, with the end that this report gives. Three things outlast the drop, until the cluster is forgotten:
+- **Its branch point can't be changed.** It's out of the history until a report repeats it, but a different one is still a `conflict`.
+- **A rival that had lost comes back lost.** Nor does dropping the winner make a loser current. If only losers are left in the highest generation, no branch is current until you drop those too, or promote a copy.
+- **A rewound branch stays rewound,** unless its primary is forgotten.
+
+### Recovering from a wrong generation
+A copy c has reported `9-c/500`, and now every node is `unknown`, or `stranded` if it gave a branch point too.
+1. Find the branch that never existed in `history shop`. It's usually the last line.
+2. Put c right, so that it names `9-c` in no position or promotion, and wait for its next report. If it's gone for good, use `forget-node shop c`.
+3. Send `forget-branch shop 9-c`. If there are several wrong branches, drop each, from the highest down.
+4. Check that `history shop` calls the real branch current, and look at `status shop`. A copy that's behind may have `catch_up=unknown` for its next 10 seconds of reports. If lines end with `refused=`, there's [a doubt](#after-a-failover) to settle too.
+
 ## Limits
 - **A promoted copy is taken to replay all that it has.** So lag is measured from what it has applied, and loss from the furthest of its three positions. One that takes over sooner loses more than `loss` says.
 - **A stranded copy is believed once it reports otherwise.** Nothing checks that it was really rewound or rebuilt.
 - **Nodes share one key.** Whoever has it can report for any node of any cluster.
 - **The collector's clock is trusted not to step far back.** After a step of two minutes, everyone is `silent` for two minutes, and then a dead copy is `healthy` for 10 seconds. A lag that spans the step is two minutes short.
-- **A primary's lower report never brings the head back.** A position that's wrongly too high makes every other copy lag, until the primary passes it, a promotion leaves it behind, or the cluster is forgotten.
+- **A primary's lower report never brings the head back.** A position that's wrongly too high makes every other copy lag, until the primary passes it, a promotion leaves it behind, or its branch or cluster is forgotten.
 - **Thinning may spread a `+` after an hour.** So with a `--max-lag` longer than that, a copy that's within it can be `unknown`.
 - **A primary that lost unreported bytes, and came back as a level copy, looks `stopped`.** So the verdict can be `safe` though those bytes are gone.
 - **`stopped` goes by the primary's latest accepted report,** which may be 10 seconds old. The collector doesn't keep it from writing again.
+- **A drop is taken on your word.** If the branch was real, the one before it may be current again until a node reports it, and copies that it stranded can be `healthy`.
+- **A drop doesn't undo what else the mistake did.** A wrong branch point may have lengthened a real branch, and that stays. A doubt that the wrong generation ended or prevented is only raised by the next refused report.
 
 ## What's proved
 **What's stored**, for any report:
 - An accepted report becomes its node's latest. The branches, their ends and their branch points are then exactly those that were known before or that it told of. No other node's report changes.
 - A report is refused if its stamp is over 10 seconds from the collector's clock, or is stale by its node's stored stamp. Forgetting a node or its cluster stores that stamp. A report that gives a branch another branch point, takes a primary back, or writes a rewound branch is refused too.
 - A refused report changes no node's positions, and no branch's end, branch point or dates. A stale one changes nothing. After any other refusal, no branch is current if the report named a higher generation than that branch's.
-- `error rewound` marks the branch, and the node if it's listed. No report lifts the branch's mark. An accepted report ends a doubt just when it names that generation or a higher one.
+- `error rewound` marks the branch, and the node if it's listed. No report or drop lifts the branch's mark. An accepted report ends a doubt just when it names that generation or a higher one.
 - Each of `clock`, `stale`, `conflict`, `rewound` and `full` is raised only for the reason in the table above.
 - No report changes a priority, and a node that's newly listed has 50. Setting one changes nothing else, and works just for a listed node.
-- No report or command moves a branch point, shortens a branch, brings back a rival that has lost, or removes a branch without the rest of its cluster's. That's also checked on every change.
+- A branch is dropped just when it exists and isn't [needed](#dropping-a-branch). That takes its row and all its dates out of the history, and changes no node, priority or doubt, and no other branch's row or stored dates. A drop that's refused changes nothing.
+- Short of forgetting the cluster, no report or command moves a branch point or lets a rival that has lost stop being lost, even if its branch is dropped and comes back. None shortens a branch that's in the history, or removes one that's needed. All that is also checked on every change.
 
 **What a node's status says**, for any stored rows:
 - It's judged by the stored branch points. The head is the stored end of the only branch of the highest generation that hasn't lost, or among several, of the only one that still has its primary. Otherwise, or in doubt, there's no head. So a rival that has lost is never current.
@@ -226,7 +251,8 @@ The proofs start from a report that has been read, and end at a status or a verd
 - Dates, each `+`, thinning, `loss` in seconds, `catch_up` and `stranded_bytes`, and the choice among the healths other than `healthy`, `stranded`, `rewound` and `silent`.
 - The choice between `writing` and `lost`, and among the verdicts other than `safe`. Also `replay_bytes`, the `excluded` lines, whatever is in `status` order, the fleet's lines, and that `failover` doesn't panic or change anything.
 - That a rival loses just when it should, which refusal a doubt names, and that a forgotten node's stamp is kept for long enough.
+- The choice between `error missing` and `error needed`, and that `date` answers as before for the branches that remain after a drop.
 - That a malformed report changes nothing. A test compares every stored row before and after each kind of refusal.
 - That a cluster is held to 100 nodes and 1,000 branches, and that what a report, a refusal, a priority or a forget has stored survives a crash or a power cut once it's answered.
 
-Every health, verdict, ranking, `+` and figure but `catch_up` is compared with a model whose nodes hold real logs. It draws late branch points, rival primaries, late and repeated reports, wrong clocks, conflicts, primaries that go back, silences, nodes that are promoted and rebuilt unheard, priorities, switchovers, and forgotten nodes and clusters. It also promotes each candidate, to see whom that strands. `catch_up` is compared with drawn speeds, through silences of the copy and of the primary.
+Every health, verdict, ranking, `+` and figure but `catch_up` is compared with a model whose nodes hold real logs. It draws late branch points, rival primaries, late and repeated reports, wrong clocks, conflicts, primaries that go back, silences, nodes that are promoted and rebuilt unheard, priorities, switchovers, forgotten nodes and clusters, and branches that are dropped and come back. It also promotes each candidate, to see whom that strands. `catch_up` is compared with drawn speeds, through silences of the copy and of the primary.
