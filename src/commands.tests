@@ -85,3 +85,23 @@ test "while rivals contest a generation, there's no primary and no candidate" {
     == ["none best=- primary=-"]
       + ["b", "c", "d"].map(node => "{node} excluded health=unknown priority=50")
 }
+
+test "a pace that was measured against a dropped branch isn't used" {
+  var state = State()
+  hear(edit state, 1, "a", "primary 1-a/900 1-a/0 1-a/0")
+  hear(edit state, 1, "c", "replica 9-c/500 9-c/500 9-c/500")
+  for at in 2..=3 {
+    hear(edit state, at, "c", "replica 1-a/900 1-a/900 1-a/{at}00")
+  }
+
+  some(:forget_branch(cluster, branch)) =
+    Command.parse("forget-branch shop 9-c") else panic("it's valid")
+  expect state.forget_branch(cluster, branch)
+  expect status_lines(state, "shop", second(3), 30s)[1].contains(" lag_bytes=600 catch_up=unknown ")
+
+  for at in 4..=14 {
+    hear(edit state, at, "c", "replica 1-a/900 1-a/900 1-a/{at * 10 + 300}")
+  }
+
+  expect status_lines(state, "shop", second(14), 30s)[1].contains(" lag_bytes=460 catch_up=46.000 ")
+}
