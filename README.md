@@ -208,42 +208,46 @@ A copy c has reported `9-c/500`, and now every node is `unknown`, or `stranded` 
 - **A drop doesn't undo what else the mistake did.** A wrong branch point may have lengthened a real branch, and that stays. A doubt that the wrong generation ended or prevented is only raised by the next refused report.
 
 ## What's proved
-**What's stored**, for any report:
-- An accepted report becomes its node's latest. The branches, their ends and their branch points are then exactly those that were known before or that it told of. No other node's report changes.
-- A report is refused if its stamp is over 10 seconds from the collector's clock, or is stale by its node's stored stamp. Forgetting a node or its cluster stores that stamp. A report that gives a branch another branch point, takes a primary back, or writes a rewound branch is refused too.
-- A refused report changes no node's positions, and no branch's end, branch point or dates. A stale one changes nothing. After any other refusal, no branch is current if the report named a higher generation than that branch's.
-- `error rewound` marks the branch, and the node if it's listed. No report or drop lifts the branch's mark. An accepted report ends a doubt just when it names that generation or a higher one.
-- Each of `clock`, `stale`, `conflict`, `rewound` and `full` is raised only for the reason in the table above.
-- No report changes a priority, and a node that's newly listed has 50. Setting one changes nothing else, and works just for a listed node.
-- A branch is dropped just when it exists and isn't [needed](#dropping-a-branch). That takes its row and all its dates out of the history, and changes no node, priority or doubt, and no other branch's row or stored dates. A drop that's refused changes nothing.
-- Short of forgetting the cluster, no report or command moves a branch point or lets a rival that has lost stop being lost, even if its branch is dropped and comes back. None shortens a branch that's in the history, or removes one that's needed. All that is also checked on every change.
+Here, the **head** is the end of the current branch, and what a node **has** is what its latest report says.
 
-**What a node's status says**, for any stored rows:
-- It's judged by the stored branch points. The head is the stored end of the only branch of the highest generation that hasn't lost, or among several, of the only one that still has its primary. Otherwise, or in doubt, there's no head. So a rival that has lost is never current.
+**What's stored**, for any report or command:
+- An accepted report becomes its node's latest. The branches, their ends and their branch points are then exactly those that were known before or that it told of. No other node's report changes.
+- A report is refused if its stamp is over 10 seconds from the collector's clock, or is `stale`. Forgetting a node or its cluster keeps its last stamp. A report that gives a branch another branch point is refused too.
+- A primary is refused if its branch is rewound, or it has written less than it said before. That's proved only of what it said as the primary, since the branch was last dropped. What it said as a copy, as when it stops for a switchover, isn't checked, which is [a known bug](REVIEWS.md).
+- A refused report changes no node's positions, and no branch's end, branch point or dates. A stale one changes nothing. After any other refusal, no branch stays current if the report named a higher generation.
+- `error rewound` marks the branch, and the node if it's listed. No report or drop lifts the branch's mark. An accepted report ends a doubt just when it names the doubt's generation or a higher one.
+- Each of `clock`, `stale`, `conflict`, `rewound` and `full` is given only for [its own reason](#reports).
+- No report changes a priority, and a node that's newly listed has 50. Setting one changes nothing else, and works just for a listed node.
+- A branch is dropped just when it exists and isn't [needed](#dropping-a-branch). That takes it and all its dates out of the history. It changes no node, priority or doubt, and nothing that's stored about another branch. A drop that's refused changes nothing.
+- Short of forgetting the cluster, nothing moves a branch point or revives a lost rival, even if its branch is dropped and comes back. Nothing shortens a branch that's in the history, or removes one that's needed. All that is also checked on every change.
+
+**What a node's status says**, whatever is stored:
+- It's judged by the current branch and the branch points in the history. The current branch is the one of the highest generation that hasn't lost. If there are several, it's the only one that still has its primary. Otherwise, or in doubt, none is current.
 - No copy is healthy while its cluster is in doubt, or the current branch is rewound.
-- Two positions are counted as sharing exactly the bytes that the same primary wrote. If no known promotions connect them, they aren't compared.
-- A copy that has any byte outside the current history is never called healthy, and so nor is one that went past a stored branch point on the way to the current branch. If its positions can be compared with the head and it isn't `rewound`, it's called stranded, and no other copy is.
+- Two positions are counted as sharing exactly the bytes that were written on the same branch. If no known promotions connect them, they aren't compared.
+- A copy that has any byte outside the current history is never called healthy. That includes one that went past a branch point that leads to the current branch. Just those copies are called stranded, unless they're `rewound` or can't be compared with the head.
 - A copy that has applied everything gets no lag, however long the primary has been idle. It's healthy if it has nothing else, it isn't `rewound`, its positions can be compared, and both it and the primary are reporting.
 - `lag_bytes` counts exactly the bytes of the current history that a copy hasn't applied, and `loss_bytes` those that it doesn't have.
 - `lag` is the age of the date that's found for the first byte that it hasn't applied. Whether that date and its `+` are right is only tested.
 - A healthy copy's lag is known, has no `+` and is within `--max-lag`, and both it and the primary have been heard in the last 10 seconds.
 
-**What a failover says**, for any stored rows:
-- It's `safe` just when the best candidate has every byte up to the head, and the primary has stopped. That is, it was heard in the last 10 seconds as a copy whose WRITTEN is the head, it has nothing outside the current history, and neither it nor its branch is rewound.
+**What a failover says**, whatever is stored:
+- It's `safe` just when the best candidate has every byte up to the head, and the primary has stopped. That is, the primary was heard in the last 10 seconds as a copy whose WRITTEN is the head, it has nothing outside the current history, and neither it nor its branch is rewound.
 - The candidates are just the nodes that [the rule](#choosing-a-copy-to-promote) allows, given their health. Each was heard in the last 10 seconds, has nothing outside the current history, and isn't `rewound`.
 - They're in order of `loss_bytes`, then priority, then the bytes to replay. So no priority puts one above another that loses less.
 - A candidate strands just the listed nodes that `status` would newly call `stranded`, once a branch of a higher generation that starts at the furthest of its positions is current.
 
-**Three more** depend on each branch reaching its own branch point, which is on an older one, and having dates for its bytes. That's proved of an empty store and of every change, but isn't checked of the rows that are read at startup.
-- With `loss_bytes=0`, a copy has every byte of the current history that's stored as reached, on whichever branch.
+**Three more** hold if the stored history is sound: each branch has dates for its bytes, and reaches its branch point, which is on an older branch. It's proved to start sound and stay so, but what's read from disk at startup isn't checked.
+- With `loss_bytes=0`, a copy has every byte of the current history that an accepted report told of, on whichever branch, unless that branch was dropped afterwards.
 - So does the best candidate, when the verdict is `safe`.
 - Judging a node never panics. That leaves out the store's own checks on its rows, and running out of stack, which is tested at 1,000 branches.
 
 **Who gets in:** no report is read, and no datagram is answered, unless its signature was verified. No command runs unless the connection gave a valid token. Nothing else in this program changes the stored rows, and `ok` is the reply to a report only if the store said that its change was saved.
 
-The proofs start from a report that has been read, and end at a status or a verdict that has yet to be printed. They take the store's word for its tables, and for saving a change whole or not at all. They also take three things on trust, and where one fails, a copy can wrongly be called healthy, or a failover safe:
+The proofs start from a report that has been read, and end at a status or a verdict that has yet to be printed. They take the store's word for its tables, and for saving a change whole or not at all. They also take four things on trust, and where one fails, a copy can wrongly be called healthy, or a failover safe:
 - **Each promotion is told of.** One that only refused reports tell of strands nobody, and raises a doubt only if its generation is new.
-- **A primary that loses bytes starts a new branch, or is refused as `rewound`.** If it has written as far again by its next report, the loss can't be seen.
+- **A primary never writes other bytes in place of ones that it lost, on the same branch.** Refusing it as `rewound` guards against that only in part. The loss is seen only if it reports less as the primary, and that report isn't refused for another reason. And the guard ends at the next promotion, when copies that hold the lost bytes and copies that hold the new ones look alike.
+- **A dropped branch was a mistake.** Its bytes count toward nobody's loss, and its branch point strands nobody.
 - **The collector's clock measures time.** If it's set back, every silence and lag that spans the change looks that much shorter.
 
 ## What's only tested
@@ -255,4 +259,4 @@ The proofs start from a report that has been read, and end at a status or a verd
 - That a malformed report changes nothing. A test compares every stored row before and after each kind of refusal.
 - That a cluster is held to 100 nodes and 1,000 branches, and that what a report, a refusal, a priority or a forget has stored survives a crash or a power cut once it's answered.
 
-Every health, verdict, ranking, `+` and figure but `catch_up` is compared with a model whose nodes hold real logs. It draws late branch points, rival primaries, late and repeated reports, wrong clocks, conflicts, primaries that go back, silences, nodes that are promoted and rebuilt unheard, priorities, switchovers, forgotten nodes and clusters, and branches that are dropped and come back. It also promotes each candidate, to see whom that strands. `catch_up` is compared with drawn speeds, through silences of the copy and of the primary.
+Every health, verdict, ranking, `+` and figure but `catch_up` is compared with a model whose nodes hold real logs. It draws late branch points, rival primaries, late and repeated reports, wrong clocks, conflicts, primaries that report less than before, silences, nodes that are promoted and rebuilt unheard, priorities, switchovers, forgotten nodes and clusters, and branches that are dropped and come back. It also promotes each candidate, to see whom that strands. None of its primaries really loses bytes and writes others there. `catch_up` is compared with drawn speeds, through silences of the copy and of the primary.
