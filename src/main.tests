@@ -933,3 +933,41 @@ test "forgetting a cluster leaves nothing of its dropped branches" {
     expect report("c", replica("9-c/500", "9-c=1-a/300")) == "ok"
   })
 }
+
+// ## A report that can't be saved
+
+fn fail_disk() {
+  scenarios.set_disk_fault(each(scenarios.DiskFault.full, :error))
+}
+
+fn mend_disk() {
+  scenarios.set_disk_fault(:ok)
+  wait(5s)  // The store tries the disk again in this time.
+}
+
+test "a promotion that can't be saved leaves its cluster in doubt until it's accepted" {
+  with_server(() => {
+    expect report("a", primary("1-a/600")) == "ok"
+    report_copies([("d", "1-a/600")])
+    fail_disk()
+    expect report("a", primary("1-a/700")) == "error down"
+    expect not ask("status shop").contains("refused=")
+
+    promotion = primary("2-b/900", "2-b=1-a/500")
+    expect report("b", promotion) == "error down"
+    in_doubt = "ok 2\na unknown refused=b:down\nd unknown refused=b:down"
+    expect ask("status shop") == in_doubt
+
+    mend_disk()
+    expect report("a", primary("1-a/700")) == "ok"
+    report_copies([("d", "1-a/600")])
+    expect ask("status shop") == in_doubt
+
+    expect report("b", promotion) == "ok"
+    expect status_in_bytes() == [
+      "a stranded stranded_bytes=200 loss_bytes=400",
+      "b primary",
+      "d stranded stranded_bytes=100 loss_bytes=400",
+    ]
+  })
+}
