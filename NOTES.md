@@ -19,6 +19,7 @@
 12. `strands` names exactly the nodes that `status` would newly call `stranded`, if that candidate were promoted at the furthest of its positions.
 13. Dropping a branch changes no node's positions or priority, and no other branch's end or dates.
 14. A `forget-branch` that's refused changes nothing, and one that's confirmed outlasts a crash.
+15. A new generation that can't be saved puts its cluster in doubt, so nothing there is `healthy` or `safe`.
 
 ## Other rules
 README.md's "Limits" says what each of the first six costs.
@@ -33,6 +34,7 @@ README.md's "Limits" says what each of the first six costs.
 - A rival's primary is the node in its name. Any accepted report of that node as a copy can make it lose, wherever its positions are, and even if it was never heard as the primary.
 - A rival primary that goes silent still contests its generation, until an operator forgets it.
 - A refused report for a cluster that doesn't exist leaves no doubt behind.
+- A cluster can have a saved doubt and one over `down` at once. The first with the highest generation is shown, and each ends by itself, so forgetting one's node can bring the other to light.
 - A node that's refused as rewound while it isn't listed stays unlisted, and `forget-node` still succeeds for it.
 - Forgetting a node keeps how far it had written. A report short of that is `rewound` again unless it's stale, even if it repeats the one that was refused.
 - A forgotten node or cluster comes back with its next report. The node's last accepted stamp still counts for `stale`, but only while it's within 10 seconds of the collector's clock. It stays on disk until a later forget finds it too old.

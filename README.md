@@ -168,7 +168,7 @@ The **verdict** is the first of these that fits:
 4. Shut a off by other means, and promote c at the furthest of its positions. `status shop` then calls a and d `stranded`, and they have to be rewound or rebuilt before they follow c.
 
 ## After a failover
-**A refused promotion.** A report that's refused as `clock`, `conflict`, `rewound` or `full`, and names a higher generation than any that its cluster knows, puts the cluster in doubt. No branch is then current, and every `status` line ends with `refused=NODE:ERROR`, from the first such report with the highest generation. The doubt ends when an accepted report tells of that generation or a higher one, or when that node or the cluster is forgotten. `forget-node` works even if the node isn't listed. A very old replay can't be told from a slow clock, so it may raise a doubt too.
+**A refused promotion.** A report that's refused as `clock`, `conflict`, `rewound`, `full` or `down`, and names a higher generation than any that its cluster knows, puts the cluster in doubt. No branch is then current, and every `status` line ends with `refused=NODE:ERROR`, from the first such report with the highest generation. The doubt ends when an accepted report tells of that generation or a higher one, or when that node or the cluster is forgotten. `forget-node` works even if the node isn't listed. A very old replay can't be told from a slow clock, so it may raise a doubt too. A stale report raises none, even if it gets `down`. A doubt over `down` is kept only in memory, so after a restart it takes the next such report to raise it again.
 
 **A primary that lost its log's end.** After one `error rewound`, every otherwise acceptable report as that branch's primary is `rewound` too, however far it has written, and the branch counts as having no primary. If the report was mistaken, forgetting the node or the cluster lifts this.
 

@@ -5,6 +5,7 @@ import ./failover { Candidate, Failover }
 import ./position { Branch, Name, Position }
 import ./state { database, Priority, State }
 import ./status { Figures, MaxLag, Span, Survey }
+import ./unsaved { state_of }
 
 pub type Command =
   | clusters
@@ -47,15 +48,15 @@ pub fn Command.parse(line: [u8]) -> Command? {
 
 pub fn Command.run(self, operator: Str, max_lag: MaxLag) -> List<Text> {
   match self {
-    :clusters => database.state().cluster_names().map(name => "{name}")
-    :status(cluster) => status_lines(database.state(), cluster, Clock.now(), max_lag)
-    :history(cluster) => history_lines(database.state(), cluster)
-    :date(cluster, reached) => [date_line(database.state(), cluster, reached)]
-    :failover(cluster) => failover_lines(database.state(), cluster, Clock.now(), max_lag)
+    :clusters => cluster_lines()
+    :status(cluster) => status_lines(state_of(cluster), cluster, Clock.now(), max_lag)
+    :history(cluster) => history_lines(state_of(cluster), cluster)
+    :date(cluster, reached) => [date_line(state_of(cluster), cluster, reached)]
+    :failover(cluster) => failover_lines(state_of(cluster), cluster, Clock.now(), max_lag)
     :fleet_failover => {
       // A large fleet takes a while, and reports that went unread meanwhile would look like
       // silence.
-      state = database.state()
+      state = unsaved.state_of_fleet()
       now = Clock.now()
       cores.compute(() => fleet_lines(state, now, max_lag)) else fail NoAnswer {}
     }
@@ -68,11 +69,13 @@ pub fn Command.run(self, operator: Str, max_lag: MaxLag) -> List<Text> {
       []
     }
     :forget_node(cluster, node) => {
+      has_unsaved_doubt = unsaved.has_raised_doubt(cluster, node)
       database.change(rules.no_caller(), (state, tx) => {
-        if not state.forget_node(cluster, node, tx.now) { fail Missing {} }
+        if not state.forget_node(cluster, node, tx.now, has_unsaved_doubt) { fail Missing {} }
         tx.log_after_commit("{operator} removed the node {node} from {cluster}")
       })
 
+      unsaved.forget_node(cluster, node)
       []
     }
     :forget_branch(cluster, branch) => {
@@ -90,10 +93,13 @@ pub fn Command.run(self, operator: Str, max_lag: MaxLag) -> List<Text> {
         tx.log_after_commit("{operator} removed the cluster {cluster}")
       })
 
+      unsaved.forget_cluster(cluster)
       []
     }
   }
 }
+
+pub fn cluster_lines() -> List<Text> { database.state().cluster_names().map(name => "{name}") }
 
 fn status_lines(state: State, cluster: Name, now: Moment, max_lag: MaxLag) -> List<Text> {
   if not state.has_cluster(cluster) { fail Missing {} }

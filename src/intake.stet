@@ -7,6 +7,7 @@ import server/rules
 import server/saved_state
 import ./report { Report }
 import ./state { database, Refusal, State }
+import ./unsaved
 
 const max_datagram_size = 8_192
 
@@ -55,14 +56,24 @@ fn handle_datagram(socket: net.Socket, key: keys.Key, datagram: Datagram) {
 fn respond(body: [u8]) -> Text {
   claim if result == "ok" { saved_state.Database<State>.change<Refusal?> returned none }
 
+  // If the store gives no answer, for whatever reason, the report gets to raise its doubt.
+  claim result == "error malformed"
+    or saved_state.Database<State>.change<Refusal?> returned _
+    or unsaved.raise_doubt called
+
   report = Report.parse(body) else return "error malformed"
-  refusal = database.change(
-    rules.no_caller(),
-    (state, tx) => state.receive(report, tx.now),
-  ) catch e {
+  arrived_at = Clock.now()  // A save can be slow to fail, and a stale report would then look late.
+
+  // Near the memory limit a save can be stopped partway, and that has to count as failing too.
+  refusal = tasks.isolated(() => {
+    database.change(rules.no_caller(), (state, tx) => state.receive(report, tx.now))
+  }) catch e {
+    unsaved.raise_doubt(report, arrived_at)
     Log.line("can't save a report: {e}")
     return "error down"
   }
 
-  if refusal is some(reason) { "error {reason.name}" } else { "ok" }
+  if refusal is some(reason) { return "error {reason.name}" }
+  unsaved.settle_doubt(report)
+  "ok"
 }

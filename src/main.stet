@@ -14,12 +14,21 @@ import ./intake
 import ./state { database }
 import ./status { MaxLag }
 import ./talk
+import ./unsaved { Unsaved, UnsavedDoubts }
 
 // These are the only ways to the stored rows, so none skips the check of a signature or a token.
 claim never uses saved_state.Database.change except [intake.respond, commands.Command.run]
-claim never uses saved_state.Database.state except [commands.Command.run]
+claim never uses saved_state.Database.state except [commands.Command.run, unsaved.raise_doubt]
 claim never uses intake.respond except [intake.handle_datagram]
 claim never uses commands.Command.run except [talk.handle_connection]
+claim never uses unsaved.raise_doubt except [intake.respond]
+
+// No command reads more than a cluster's name without the doubt that couldn't be saved.
+claim never uses saved_state.Database.state except [
+  unsaved.state_of,
+  unsaved.state_of_fleet,
+  commands.cluster_lines,
+]
 
 data Options is cli.Cli {
   reports: net.Address,   // where nodes send their reports, over UDP
@@ -62,7 +71,7 @@ fn main() {
   key = report_key()
   tokens = config.tokens_from_env("TOKENS")
   data: Path = options.data?.path() else "data"
-  with saved_state.Store = database.open_in(data) {
+  with saved_state.Store = database.open_in(data), Unsaved = UnsavedDoubts() {
     database.upkeep().run(() => serve(options, key, tokens))
   }
 }

@@ -187,7 +187,8 @@ test "what the disk has no room for is neither confirmed nor shown" {
     expect report("a", primary("1-a/400"), skew: -5s) == "error stale"
     expect ask("forget-cluster shop") == "error down"
     expect ask("priority shop a 80") == "error down"
-    expect ask("history shop") == "ok 1\n1-a origin=- end=400 current=true"
+    expect ask("history shop") == "ok 1\n1-a origin=- end=400 current=false"
+    expect ask("status shop") == "ok 1\na unknown refused=b:down"
   })
 }
 
@@ -256,6 +257,7 @@ test "whatever fails, a promotion is saved whole or not at all, and a confirmed 
     expect report("a", "primary 1-a/400 1-a/0 1-a/0") == "ok"
     reply = simulate(() => report("b", "primary 2-b/550 1-a/500 1-a/500 2-b=1-a/500"))
 
+    cut_power()  // This leaves just what was saved.
     listing = ask("history shop")
     was_saved =
       listing == "ok 2\n1-a origin=- end=500 current=false\n2-b origin=1-a/500 end=550 current=true"
@@ -433,7 +435,8 @@ test "whatever fails, a refusal's doubt and marks are saved together, and before
     datagram = signed(stamped("a", primary("1-a/150", "2-b=1-a/100")))
     replies = simulate(() => tasks.map_index(2, i => send_datagram("sender{i}", datagram)))
 
-    wait(11s)  // Recovering from a fault takes a minute, so have the node go silent in every run.
+    cut_power()  // This leaves just what was saved.
+    wait(11s)    // Recovering from a fault takes a minute, so have the node go silent in every run.
     listing = ask("status shop")
     was_saved = listing == "ok 1\na rewound refused=a:rewound"
     was_dropped =
@@ -972,6 +975,75 @@ test "a promotion that can't be saved leaves its cluster in doubt until it's acc
   })
 }
 
+test "a stale report raises no doubt, even while the store takes no change at all" {
+  with_server(() => {
+    expect report("a", primary("1-a/600")) == "ok"
+    overtaken = signed(stamped("b", primary("2-b/900", "2-b=1-a/500")))
+    report_copies([("b", "1-a/600")])
+    scenarios.set_disk_fault(:error)
+    expect report("a", primary("1-a/700")) == "error down"
+    expect send_datagram("b", overtaken) == "error down"
+    expect status_in_bytes() == ["a primary", "b healthy lag_bytes=0 loss_bytes=0"]
+  })
+}
+
+test "a promotion that can't be saved leaves no doubt for a cluster that doesn't exist yet" {
+  with_server(() => {
+    fail_disk()
+    expect report("b", primary("2-b/900", "2-b=1-a/500")) == "error down"
+    mend_disk()
+    expect report("a", primary("1-a/600")) == "ok"
+    expect status_in_bytes() == ["a primary"]
+  })
+}
+
+fn fail_to_save_promotion() {
+  expect report("a", primary("1-a/600")) == "ok"
+  fail_disk()
+  expect report("b", primary("2-b/900", "2-b=1-a/500")) == "error down"
+  mend_disk()
+}
+
+test "a node that only an unsaved doubt names can be forgotten, once" {
+  with_server(() => {
+    fail_to_save_promotion()
+    since = checkpoint()
+    expect ask("forget-node shop b") == "ok 0"
+    expect since.log_lines().any(line => line.replace(`"`, "").contains("ann removed the node b "))
+    expect status_in_bytes() == ["a primary"]
+    expect ask("forget-node shop b") == "error missing"
+  })
+}
+
+test "an unsaved doubt that has ended doesn't return when its generation is dropped" {
+  with_server(() => {
+    fail_to_save_promotion()
+    drop_after(replica("2-b/900"), "2-b")
+    expect status_in_bytes() == ["a primary", "c healthy lag_bytes=0 loss_bytes=0"]
+  })
+}
+
+test "when nodes tell of a promotion at once and the disk fails, it's either saved or in doubt" {
+  with_server(() => {
+    expect report("a", primary("1-a/600")) == "ok"
+    scenarios.set_disk_fault(:error_after(each(0, 1, 2)), optional: true)
+    replies = simulate(only: [], () => {
+      tasks.map_index(3, i => {
+        wait(i * 1ms)
+        report("n{i}", replica("2-b/900", "2-b=1-a/500"))
+      })
+    })
+
+    line = status_in_bytes()[0]
+    if replies.has("ok") {
+      expect line == "a stranded stranded_bytes=100 loss_bytes=400"
+    } else {
+      expect replies.all(reply => reply == "error down")
+      expect line.starts_with("a unknown refused=n") and line.ends_with(":down")
+    }
+  })
+}
+
 type Sender = b | c
 type Promoted = Int where 1 <= it <= 4
 type Stamp = timely | skewed | overtaken
@@ -1063,7 +1135,9 @@ fn Told.check(self) {
   }
 
   expect ask("history shop").contains("current=true") == @doubts.is_empty()
-  expect ask("failover").lines() == ["ok 2", "mail none best=- primary=a:lost", "shop {verdict}"]
+  expect ask("failover").lines()[..] is ["ok 2", mail, shop]
+    and mail.starts_with("mail none best=- primary=a:")
+    and shop == "shop {verdict}"
 }
 
 test "a cluster is in doubt just while a refused generation is open, whatever the disk does" (

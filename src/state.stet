@@ -20,7 +20,7 @@ fn is_timely(stamp: Moment, now: Moment) -> Bool { (stamp - now).abs() <= max_cl
 const max_silence = 10s
 
 // Why a report wasn't recorded. README.md explains each.
-pub type Refusal = clock | stale | conflict | rewound | full
+pub type Refusal = clock | stale | conflict | rewound | full | down
 
 // How much an operator would like a node promoted. At 0, it's never a candidate.
 pub type Priority = Int where 0 <= it <= 100
@@ -59,6 +59,9 @@ data Rulings { origin: Position? = none, has_lost: Bool = false, is_rewound: Boo
 
 // A refused report that named a higher generation than its cluster knows.
 pub data Doubt { node: Name, reason: Refusal, generation: Generation }
+
+// The report is one that has been accepted.
+pub fn Doubt.is_settled_by(self, report: Report) -> Bool { report.generation() >= @generation }
 
 // What's left of a forgotten node, so that a late or repeated report doesn't bring it back.
 data Forgotten { sent_at: Moment }
@@ -264,6 +267,25 @@ pub inline fn State.history(self, cluster: Name) -> History {
   History(promotions)
 }
 
+// Returns none if there's no such cluster.
+fn State.newest_generation(self, cluster: Name) -> Generation? {
+  claim if result is some(generation) {
+    any newest: Branch {
+      @is_newest(cluster, newest) and newest.generation == generation
+    }
+  }
+
+  claim every branch: Branch {
+    if @branches.row((cluster, branch)) is not none {
+      result is some(generation) and branch.generation <= generation
+    }
+  }
+
+  var newest_first = @branches.all().under(cluster).reversed()
+  (_, newest) = (try newest_first.next()).key()
+  newest.generation
+}
+
 // Returns the end of the current history. There's none while the cluster is in doubt, nor among
 // several rivals unless just one of them still has its primary.
 pub fn State.head(self, cluster: Name) -> Position? {
@@ -422,9 +444,16 @@ pub fn State.set_priority(edit self, cluster: Name, node: Name, priority: Priori
 // ## Forgetting
 
 // The history keeps what the node reported. Returns false if there's nothing to forget.
-pub fn State.forget_node(edit self, cluster: Name, node: Name, now: Moment) -> Bool {
+pub fn State.forget_node(
+  edit self,
+  cluster: Name,
+  node: Name,
+  now: Moment,
+  has_unsaved_doubt: Bool = false,
+) -> Bool {
   claim result
     == ((old self).nodes.row((cluster, node)) is not none
+      or has_unsaved_doubt
       or (old self).doubts.row(cluster)?.node == node
       or any branch: Branch {
         branch.primary == node and (old self).was_rewound(cluster, branch)
@@ -457,9 +486,8 @@ pub fn State.forget_node(edit self, cluster: Name, node: Name, now: Moment) -> B
   has_raised_doubt = @doubts.get(cluster)?.node == node
   keys = @branches.all().under(cluster).keys() + @dropped.all().under(cluster).keys()
   rewound = keys.filter(key => key.1.primary == node and @is_marked_rewound(cluster, key.1))
-  if not @nodes.has((cluster, node)) and not has_raised_doubt and rewound.is_empty() {
-    return false
-  }
+  was_refused = has_raised_doubt or has_unsaved_doubt or not rewound.is_empty()
+  if not @nodes.has((cluster, node)) and not was_refused { return false }
 
   if @nodes.get((cluster, node)) is some(latest) {
     @nodes.remove((cluster, node))
@@ -682,12 +710,58 @@ fn State.raise_doubt(edit self, report: Report, reason: Refusal) {
       (old self).doubts.row(report.cluster)
     }
 
-  var newest_first = @branches.all().under(report.cluster).reversed()
-  (_, newest) = (newest_first.next() else return).key()
+  if @new_doubt(report, reason) is some(doubt) { @doubts.put(report.cluster, doubt) }
+}
+
+fn State.new_doubt(self, report: Report, reason: Refusal) -> Doubt? {
+  claim result
+    == if @is_outranked_by(report) {
+      Doubt { node: report.node, reason, generation: report.generation() }
+    } else {
+      none
+    }
+
   generation = report.generation()
-  if generation <= newest.generation { return }
-  if @doubts.get(report.cluster) is some(earlier) and generation <= earlier.generation { return }
-  @doubts.put(report.cluster, Doubt { node: report.node, reason, generation })
+  if generation <= try @newest_generation(report.cluster) { return none }
+  if @doubts.get(report.cluster) is some(earlier) and generation <= earlier.generation {
+    return none
+  }
+
+  Doubt { node: report.node, reason, generation }
+}
+
+// Returns the doubt that a report raises if it can't be saved.
+pub fn State.doubt_if_unsaved(self, report: Report, now: Moment) -> Doubt? {
+  spec is_stale = (report.sent_at - now).abs() <= 10s and @is_overtaken(report, now)
+  claim result
+    == if @is_outranked_by(report) and not is_stale {
+      Doubt { node: report.node, reason: :down, generation: report.generation() }
+    } else {
+      none
+    }
+
+  doubt = try @new_doubt(report, :down)
+  @check_sender(report, now) catch reason {
+    if reason is :stale { return none }
+  }
+
+  doubt
+}
+
+// This is for a copy of the state that's only read. The report may have been saved after all, and
+// then there's no doubt. A stored one of the same generation came later, so this takes its place.
+pub fn State.add_unsaved_doubt(edit self, cluster: Name, doubt: Doubt) {
+  claim identical(self, State { ..old self, doubts: @doubts })
+  claim @doubts.differs_only_at((old self).doubts, cluster)
+  claim if (old self).doubts.row(cluster) is not none { @doubts.row(cluster) is not none }
+  claim every branch: Branch {
+    if @is_current(cluster, branch) { doubt.generation <= branch.generation }
+  }
+
+  newest = @newest_generation(cluster) else return
+  if doubt.generation <= newest { return }
+  if @doubts.get(cluster) is some(stored) and doubt.generation < stored.generation { return }
+  @doubts.put(cluster, doubt)
 }
 
 // A primary that goes on reporting is refused every second, so this writes only what's new.
@@ -821,9 +895,7 @@ fn State.record(edit self, report: Report, now: Moment) fails Refusal {
     for (_, branch) in @branches.all().under(cluster).keys() { @dates.thin(cluster, branch, now) }
   }
 
-  if @doubts.get(cluster) is some(doubt) and report.generation() >= doubt.generation {
-    @doubts.remove(cluster)
-  }
+  if @doubts.get(cluster) is some(doubt) and doubt.is_settled_by(report) { @doubts.remove(cluster) }
 
   previous = @nodes.get((cluster, report.node))
   @nodes.put((cluster, report.node), Node {

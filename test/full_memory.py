@@ -1,7 +1,7 @@
 #!/usr/bin/env python3
 """Fills the built server's memory, and then promotes copies where that can't be saved."""
+import contextlib
 import hmac
-import itertools
 import os
 import socket
 import subprocess
@@ -13,7 +13,8 @@ TOKEN = "0123456789abcdef0123456789abcdef"
 COMMAND = [os.environ["PROGRAM"], "--reports", f"127.0.0.1:{PORT}", "--listen", f"127.0.0.1:{PORT}"]
 ENV = {**os.environ, "REPORT_KEY": KEY, "TOKENS": f"ann:{TOKEN}", "STET_MEMORY": "32M"}
 
-FLEET = [f"fleet-{i}" for i in range(12_000)]
+LONG = "n" * 64
+BALLAST = []
 IDLE = [
     ("x", "a", "primary", "1-a/600"),
     ("x", "d", "replica", "1-a/600"),
@@ -26,26 +27,30 @@ PROMOTIONS = [
     ("y", "b", "primary", "2-b/900", "2-b=1-a/600"),
 ]
 
-udp = socket.socket(type=socket.SOCK_DGRAM)
-udp.settimeout(30)
 
-
-def send(cluster, node, role, at, promotions=""):
+def datagram(cluster, node, role, at, promotions=""):
     body = f"{cluster} {node} {time.time_ns() // 1_000_000} {role} {at} {at} {at} {promotions}"
-    signature = hmac.new(KEY.encode(), body.encode(), "sha256").hexdigest()
-    udp.sendto(f"{signature} {body}".encode(), ("127.0.0.1", PORT))
+    return f"{hmac.new(KEY.encode(), body.encode(), 'sha256').hexdigest()} {body}".encode()
 
 
 def replies_to(reports):
-    """Reports go out 50 at a time, which fit in the socket's buffer."""
+    """Reports go out 50 at a time, which fit in the socket's buffer. At its memory limit the
+    server may stop any task, so a datagram can be lost there as it can on a network."""
     time.sleep(0.001)  # A node's reports need different stamps.
     replies = set()
     for first in range(0, len(reports), 50):
         batch = reports[first : first + 50]
-        for report in batch:
-            send(*report)
-        replies.update(udp.recv(100).decode().strip() for _ in batch)
+        with socket.socket(type=socket.SOCK_DGRAM) as udp, contextlib.suppress(TimeoutError):
+            udp.settimeout(2)
+            for report in batch:
+                udp.sendto(datagram(*report), ("127.0.0.1", PORT))
+            replies.update(udp.recv(100).decode().strip() for _ in batch)
     return replies
+
+
+def repeat_until(reply, reports):
+    for report in reports:
+        assert any(replies_to([report]) == {reply} for _ in range(10)), (report, reply)
 
 
 def ask(command):
@@ -58,30 +63,38 @@ def ask(command):
         return [lines.readline().strip() for _ in range(int(count))]
 
 
-def fleet_at(offset):
-    return [(cluster, "a", "primary", f"1-a/{offset}") for cluster in FLEET]
+def new_clusters(count):
+    BALLAST.extend([f"{len(BALLAST) + i:064}" for i in range(count)])
+    return [(cluster, LONG, "primary", f"1-{LONG}/1") for cluster in BALLAST[-count:]]
+
+
+def promotions(clusters):
+    return [(cluster, LONG, "primary", f"2-{LONG}/9") for cluster in clusters]
 
 
 def fill_memory():
-    """Long names fill most of it quickly, and then the fleet writes until no report fits."""
-    assert replies_to([("y", "a", "primary", "1-a/600")]) == {"ok"}
-    assert replies_to(IDLE + COPIES + fleet_at(1)) == {"ok"}
-    node = "n" * 64
-    for first in itertools.count(0, 500):
-        ballast = [(f"{i:064}", node, "primary", f"1-{node}/1") for i in range(first, first + 500)]
-        if replies_to(ballast) == {"error down"}:
+    """The store frees some after it has written its rows out, so this goes on until it stays full."""
+    repeat_until("ok", [("y", "a", "primary", "1-a/600"), ("z", "a", "primary", "1-a/600")])
+    repeat_until("ok", IDLE + COPIES)
+    for _ in range(20):
+        while replies_to(new_clusters(500)) != {"error down"}:
+            assert len(BALLAST) < 200_000
+        time.sleep(3)
+        if "error down" in replies_to(new_clusters(500)):
             break
-    assert any(replies_to(fleet_at(offset)) == {"error down"} for offset in range(2, 50))
+
+    # Doubts take memory too, so with these the store is well over its limit.
+    replies_to(promotions(BALLAST[:2_000]))
 
 
 def check_promotions():
-    assert replies_to(IDLE) == {"ok"}
+    repeat_until("ok", IDLE)
     assert ask("failover y")[0].startswith("safe ")
-    assert replies_to(PROMOTIONS) == {"error down"}
-    assert replies_to(IDLE) == {"ok"}
+    repeat_until("error down", PROMOTIONS)
+    repeat_until("ok", IDLE)
     assert "d unknown refused=b:down" in ask("status x"), ask("status x")
     assert ask("failover y")[0] == "none best=- primary=- refused=b:down"
-    assert "refused=" not in ask(f"failover {FLEET[0]}")[0]
+    assert "refused=" not in ask("failover z")[0]
 
 
 if __name__ == "__main__":
