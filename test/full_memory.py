@@ -54,11 +54,14 @@ def repeat_until(reply, reports):
 
 
 def ask(command):
+    """Returns none for `error down`."""
     with socket.create_connection(("127.0.0.1", PORT), timeout=30) as connection:
         connection.sendall(f"auth {TOKEN}\n{command}\n".encode())
         lines = connection.makefile()
         assert lines.readline() == "ok 0\n"
         word, count = lines.readline().split()
+        if (word, count) == ("error", "down"):
+            return None
         assert word == "ok", f"{command}: {word} {count}"
         return [lines.readline().strip() for _ in range(int(count))]
 
@@ -97,6 +100,21 @@ def check_promotions():
     assert "refused=" not in ask("failover z")[0]
 
 
+def check_flood_of_promotions():
+    """Each is in doubt, until there's no room for doubts. Then nothing else is vouched for."""
+    for first in range(2_000, len(BALLAST), 500):
+        replies_to(promotions(BALLAST[first : first + 500]))
+        lines = ask(f"status {BALLAST[first + 499]}")
+        if lines is None:
+            break
+        assert lines[0].endswith(f" refused={LONG}:down"), (first, lines)
+
+    assert ask("status z") is None and ask("failover z") is None and ask("failover") is None
+    assert ask("failover y")[0] == "none best=- primary=- refused=b:down"
+    time.sleep(11)
+    assert "refused=" not in ask("failover z")[0]
+
+
 if __name__ == "__main__":
     # It logs each report that it can't save.
     with subprocess.Popen(
@@ -106,5 +124,6 @@ if __name__ == "__main__":
             assert server.stdout.readline().startswith(b"listening")
             fill_memory()
             check_promotions()
+            check_flood_of_promotions()
         finally:
             server.kill()
