@@ -34,6 +34,7 @@ README.md's "Limits" says what each of the first six costs.
 - A rival's primary is the node in its name. Any accepted report of that node as a copy can make it lose, wherever its positions are, and even if it was never heard as the primary.
 - A rival primary that goes silent still contests its generation, until an operator forgets it.
 - A refused report for a cluster that doesn't exist leaves no doubt behind.
+- If memory is too full even for a doubt, rule 15 outranks leaving other clusters alone, and README.md's "Limits" says which commands give `error down`.
 - A cluster can have a saved doubt and one over `down` at once. The first with the highest generation is shown, and each ends by itself, so forgetting one's node can bring the other to light.
 - A node that's refused as rewound while it isn't listed stays unlisted, and `forget-node` still succeeds for it.
 - Forgetting a node keeps how far it had written. A report short of that is `rewound` again unless it's stale, even if it repeats the one that was refused.

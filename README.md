@@ -204,6 +204,7 @@ A copy c has reported `9-c/500`, and now every node is `unknown`, or `stranded` 
 - **Thinning may spread a `+` after an hour.** So with a `--max-lag` longer than that, a copy that's within it can be `unknown`.
 - **A primary that lost unreported bytes, and came back as a level copy, looks `stopped`.** So the verdict can be `safe` though those bytes are gone.
 - **`stopped` goes by the primary's latest accepted report,** which may be 10 seconds old. The collector doesn't keep it from writing again.
+- **Doubts over `down` need memory too.** With `STET_MEMORY=32M` and the store full, there's room for some 8,000 at least. For 10 seconds after one doesn't fit, nobody knows which cluster it was for. So `failover` alone gives `error down`, and so do `status`, `history`, `date` and `failover` for any cluster that has no such doubt.
 - **A drop is taken on your word.** If the branch was real, the one before it may be current again until a node reports it, and copies that it stranded can be `healthy`.
 - **A drop doesn't undo what else the mistake did.** A wrong branch point may have lengthened a real branch, and that stays. A doubt that the wrong generation ended or prevented is only raised by the next refused report.
 

@@ -27,6 +27,7 @@ claim never uses unsaved.raise_doubt except [intake.respond]
 claim never uses saved_state.Database.state except [
   unsaved.state_of,
   unsaved.state_of_fleet,
+  unsaved.raise_doubt,
   commands.cluster_lines,
 ]
 

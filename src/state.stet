@@ -17,7 +17,7 @@ const max_clock_difference = 10s
 fn is_timely(stamp: Moment, now: Moment) -> Bool { (stamp - now).abs() <= max_clock_difference }
 
 // A node that hasn't been heard for longer than this is silent.
-const max_silence = 10s
+pub const max_silence = 10s
 
 // Why a report wasn't recorded. README.md explains each.
 pub type Refusal = clock | stale | conflict | rewound | full | down

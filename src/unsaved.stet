@@ -1,32 +1,52 @@
 // The doubts over promotions that couldn't be saved. The store can't take these either, so they're
 // kept in memory, and added to its rows whenever an operator reads them.
+import tasks
 import ./position { Name }
 import ./report { Report }
-import ./state { database, Doubt, State }
+import ./state { database, Doubt, max_silence, State }
 
-pub type UnsavedDoubts { by_cluster: Map<Name, Doubt> = Map() }
+pub type UnsavedDoubts {
+  by_cluster: Map<Name, Doubt> = Map(),
+  missed_at: MonotonicTime? = none,  // when there was last no room for one
+}
 
 pub fn UnsavedDoubts.new() -> UnsavedDoubts { UnsavedDoubts {} }
 
-pub shared port Unsaved = UnsavedDoubts { get, all, put, remove }
+pub shared port Unsaved = UnsavedDoubts { get, all, raise, remove, note_miss, has_missed_any }
 
 fn UnsavedDoubts.get(self, cluster: Name) -> Doubt? { @by_cluster.get(cluster) }
 
 fn UnsavedDoubts.all(self) -> Map<Name, Doubt> { @by_cluster }
 
-fn UnsavedDoubts.put(edit self, cluster: Name, doubt: Doubt) { @by_cluster[cluster] = doubt }
+fn UnsavedDoubts.raise(edit self, cluster: Name, doubt: Doubt) {
+  if @by_cluster.get(cluster) is some(earlier) and doubt.generation <= earlier.generation { return }
+  @by_cluster[cluster] = doubt
+}
 
 fn UnsavedDoubts.remove(edit self, cluster: Name) { _ = @by_cluster.swap_remove(cluster) }
 
-// What's stored, with this cluster's unsaved doubt.
+fn UnsavedDoubts.note_miss(edit self, now: MonotonicTime) { @missed_at = now }
+
+// A node that isn't silent would have told of its promotion again by now.
+fn UnsavedDoubts.has_missed_any(self, now: MonotonicTime) -> Bool {
+  @missed_at is some(at) and now - at <= max_silence
+}
+
+// What's stored, with this cluster's unsaved doubt. Fails if that may have been missed.
 pub fn state_of(cluster: Name) -> State {
   var state = copy database.state().value
-  if Unsaved.get(cluster) is some(doubt) { state.add_unsaved_doubt(cluster, doubt) }
+  if Unsaved.get(cluster) is some(doubt) {
+    state.add_unsaved_doubt(cluster, doubt)
+  } else if Unsaved.has_missed_any(Clock.monotonic()) {
+    fail NoAnswer {}
+  }
+
   state
 }
 
-// What's stored, with every unsaved doubt.
+// What's stored, with every unsaved doubt. Fails if any may have been missed.
 pub fn state_of_fleet() -> State {
+  if Unsaved.has_missed_any(Clock.monotonic()) { fail NoAnswer {} }
   var state = copy database.state().value
   for cluster, doubt in Unsaved.all() { state.add_unsaved_doubt(cluster, doubt) }
   state
@@ -34,8 +54,11 @@ pub fn state_of_fleet() -> State {
 
 // The report arrived at `now`, and couldn't be saved.
 pub fn raise_doubt(report: Report, now: Moment) {
-  if state_of(report.cluster).doubt_if_unsaved(report, now) is some(doubt) {
-    Unsaved.put(report.cluster, doubt)
+  doubt = database.state().doubt_if_unsaved(report, now) else return
+
+  // The runtime stops this if memory is too full even for a doubt.
+  tasks.isolated(() => Unsaved.raise(report.cluster, doubt)) catch tasks.StopReport(_) {
+    Unsaved.note_miss(Clock.monotonic())
   }
 }
 
