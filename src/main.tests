@@ -1153,3 +1153,30 @@ test "a cluster is in doubt just while a refused generation is open, whatever th
     }
   })
 }
+
+// ## A primary that loses bytes
+
+test "a primary that stops and comes back short is refused, even after a kill" {
+  with_server(() => {
+    expect report("a", primary("1-a/600")) == "ok"
+    report_copies([("a", "1-a/620"), ("b", "1-a/620")])
+    scenarios.kill()
+    scenarios.start([])
+    for end in [610, 620] { expect report("a", primary("1-a/{end}")) == "error rewound" }
+    report_copies([("b", "1-a/620")])
+    expect status_in_bytes() == ["a rewound", "b orphaned lag_bytes=0 loss_bytes=0"]
+    report_copies([("a", "1-a/620")])
+    expect failover_in_bytes()[0] == "risky best=b primary=a:rewound"
+  })
+}
+
+test "a switchover can be called off, and what a copy says isn't held against the primary" {
+  with_server(() => {
+    expect report("a", primary("1-a/600")) == "ok"
+    report_copies([("a", "1-a/620"), ("b", "1-a/620")])
+    expect report("a", primary("1-a/620")) == "ok"
+    expect status_in_bytes() == ["a primary", "b healthy lag_bytes=0 loss_bytes=0"]
+    report_copies([("b", "1-a/700")])
+    expect report("a", primary("1-a/650")) == "ok"
+  })
+}
