@@ -1,0 +1,130 @@
+// Runs a cluster whose primary really loses the end of its log, and writes other bytes there. It
+// knows none of the collector's rules, and only compares what's vouched for with the logs.
+import random
+import ./failover { Failover }
+import ./helpers { report_from, second }
+import ./position { Name }
+import ./state { State }
+import ./status { Survey }
+
+type Amount = Int where 1 <= it <= 3
+type Index = Int where 0 <= it <= 2
+
+type Step = write(Amount) | write_and_stop(Amount) | stream(to: Index) | lose(Amount)
+
+type Machine { name: Name, branch: Text = "1-a", log: List<Int> = [] }
+
+type Cluster {
+  state: State = State(),
+  machines: List<Machine> = [Machine { name: "a" }, Machine { name: "b" }, Machine { name: "c" }],
+  primary: Index = 0,
+  bytes_written: Int = 0,  // so that every byte is different
+  sent: Int = 0,
+  has_lost_bytes: Bool = false,
+}
+
+fn is_start_of(part: [Int], whole: [Int]) -> Bool { whole.first_items(part.size) == part }
+
+// No time passes, so nobody is silent.
+fn Cluster.report(edit self, index: Index, role: Str) {
+  machine = @machines[index]
+  end = "{machine.branch}/{machine.log.size}"
+  @sent += 1
+  report = report_from(machine.name, second(0) + @sent * 1ms, "{role} {end} {end} {end}")
+  refusal = @state.receive(report, second(0))
+  expect refusal is none or (refusal == :rewound and @has_lost_bytes)
+}
+
+fn Cluster.write(edit self, count: Amount) {
+  for i in 0..count { @machines[@primary].log.push(@bytes_written + i) }
+  @bytes_written += count
+}
+
+// The primary reports after each step, so whatever it loses, it had told of.
+fn Cluster.take_step(edit self, step: Step) {
+  source = copy @machines[@primary]
+  match step {
+    :write(count) => {
+      @write(count)
+      @report(@primary, "primary")
+    }
+    :write_and_stop(count) => {
+      @write(count)
+      @report(@primary, "replica")
+    }
+    :stream(to) => {
+      if to == @primary { return }
+
+      // A copy asks for what comes after its own end, and can't tell if the rest has changed.
+      edit machine = @machines[to]
+      machine.log.extend(source.log[min(machine.log.size, source.log.size)..])
+      @report(to, "replica")
+    }
+    :lose(count) => {
+      if count > source.log.size { return }
+      @machines[@primary].log.truncate(source.log.size - count)
+      @has_lost_bytes = true
+      @report(@primary, "primary")
+    }
+  }
+}
+
+// Returns how many copies were vouched for.
+fn Cluster.check(self) -> Int {
+  survey = Survey(@state, "shop", second(0), 30s)
+  failover = Failover(survey)
+  real_log = @machines[@primary].log
+  var vouched_for = 0
+  for machine in @machines {
+    node = @state.nodes.get(("shop", machine.name)) else continue
+    if survey.status_of(node).health == :healthy {
+      expect is_start_of(machine.log, real_log)
+      vouched_for += 1
+    }
+
+    if failover.verdict() == :safe and failover.candidates[0].name == machine.name {
+      expect machine.log == real_log
+      vouched_for += 1
+    }
+  }
+
+  vouched_for
+}
+
+fn run_steps(steps: [Step]) -> Int {
+  var cluster = Cluster {}, vouched_for = 0
+  for step in steps {
+    cluster.take_step(step)
+    vouched_for += cluster.check()
+  }
+
+  vouched_for
+}
+
+fn draw_steps(seed: u64) -> List<Step> {
+  var rng = random.new(seed), steps = List<Step>()
+  for _ in 0..30 {
+    count: Amount = rng.below(3) + 1
+    index: Index = rng.below(3)
+    steps.push(match rng.below(10) {
+      0..=1 => :write(count)
+      2..=3 => :write_and_stop(count)
+      4 => :lose(count)
+      else => :stream(index)
+    })
+  }
+
+  steps
+}
+
+test "no copy is healthy, or safe to promote, with a byte that the primary has lost" (
+  steps: List<Step>,
+) {
+  _ = run_steps(steps)
+}
+
+test "the same holds through longer runs, which do vouch for copies" {
+  var vouched_for = 0
+  for seed in 0..300 { vouched_for += run_steps(draw_steps(u64(seed))) }
+  expect vouched_for > 300
+}
