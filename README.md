@@ -60,7 +60,7 @@ The reply is `ok` once the report is on disk. A node needn't wait for it. Otherw
 | `clock` | UNIX_MS is over 10 seconds from the collector's clock. |
 | `stale` | UNIX_MS isn't later than in this node's last accepted report. If the node or its cluster has been forgotten, that stamp counts only while it's within 10 seconds of the collector's clock. |
 | `conflict` | It gives a branch a different branch point than before. |
-| `rewound` | A primary has written less than it said before, or was once refused for that on this branch. It has to start a new branch. |
+| `rewound` | A primary has written less than it gave as WRITTEN on this branch before, as the primary or as a copy, or the branch is [marked as rewound](#after-a-failover). It has to start a new branch. |
 | `full` | The cluster would have over 100 nodes or 1,000 branches. |
 | `down` | It couldn't be saved. |
 
@@ -214,7 +214,7 @@ Here, the **head** is the end of the current branch, and what a node **has** is 
 **What's stored**, for any report or command:
 - An accepted report becomes its node's latest. The branches, their ends and their branch points are then exactly those that were known before or that it told of. No other node's report changes.
 - A report is refused if its stamp is over 10 seconds from the collector's clock, or is `stale`. Forgetting a node or its cluster keeps its last stamp. A report that gives a branch another branch point is refused too.
-- A primary is refused if its branch is rewound, or it has written less than it said before. That's proved only of what it said as the primary, since the branch was last dropped. What it said as a copy, as when it stops for a switchover, isn't checked, which is [a known bug](REVIEWS.md).
+- A primary is refused if its branch is rewound, or it has written less than it said before. That covers each WRITTEN on that branch in its own accepted reports, in either role, since the branch was last dropped. Other nodes' reports don't count.
 - A refused report changes no node's positions, and no branch's end, branch point or dates. A stale one changes nothing. After any other refusal, no branch stays current if the report named a higher generation.
 - `error rewound` marks the branch, and the node if it's listed. No report or drop lifts the branch's mark. An accepted report ends a doubt just when it names the doubt's generation or a higher one.
 - Each of `clock`, `stale`, `conflict`, `rewound` and `full` is given only for [its own reason](#reports).

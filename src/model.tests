@@ -68,7 +68,7 @@ type Knowledge {
   priorities: Map<Who, Int> = Map(),
   parents: Map<Line, Line> = Map(),
   logs: Map<Line, List<Int>> = Map(),  // the longest on each line
-  written: Map<Line, Int> = Map(),     // the most that each line's primary has reported
+  written: Map<Line, Int> = Map(),     // the most that each line's own node has said that it wrote
   lost: Set<Line> = Set(),
   rewound: Set<Line> = Set(),
   doubt: Doubt? = none,
@@ -252,7 +252,10 @@ fn Knowledge.learn(edit self, datagram: Datagram, now: Int) {
   }
 
   @learn_log(machine.line, machine.log, now, from_primary: machine.is_primary)
-  if machine.is_primary { @written[machine.line] = machine.log.size }
+  if machine.line.primary == datagram.who {
+    @written[machine.line] = max(@written.get(machine.line) else 0, machine.applied)  // its WRITTEN
+  }
+
   @heard[datagram.who] = Heard { datagram, at: now }
   @stamps[datagram.who] = datagram.sent_at
   if not machine.is_primary { @give_way(datagram.who) }

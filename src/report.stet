@@ -26,6 +26,9 @@ pub fn Report.own_branch(self) -> Branch? {
   if @role is :primary { @progress.written.branch } else { none }
 }
 
+// Whether its WRITTEN is on a branch that's named for the node, as a primary's always is.
+pub fn Report.is_on_own_branch(self) -> Bool { @progress.written.branch.primary == @node }
+
 // The report shows that this position's branch has got at least that far.
 pub spec fn Report.reaches(self, reached: Position) -> Bool {
   reached.is_up_to(@progress.written)
@@ -81,9 +84,7 @@ pub fn Report.parse(bytes: [u8]) -> Report? {
   }
 
   // If two primaries wrote on one branch, its offsets would stand for two different logs.
-  if report.role is :primary and report.progress.written.branch.primary != report.node {
-    return none
-  }
+  if report.role is :primary and not report.is_on_own_branch() { return none }
 
   report
 }

@@ -48,7 +48,7 @@ fn Node.is_writing(self, branch: Branch) -> Bool {
 pub data BranchRecord {
   origin: Position? = none,
   end: Offset = 0,           // the furthest that any node has reported
-  written: Offset = 0,       // the furthest that its own primary has reported
+  written: Offset = 0,       // the furthest WRITTEN from the node in its name, in either role
   has_lost: Bool = false,    // its primary gave way to a rival's
   is_rewound: Bool = false,  // its primary lost bytes, and may since have written others there
 }
@@ -625,11 +625,19 @@ spec fn State.is_overtaken(self, report: Report, now: Moment) -> Bool {
     and (last.sent_at - now).abs() <= 10s
 }
 
-spec fn State.is_rewound(self, report: Report) -> Bool {
+// Its WRITTEN is on the node's own branch, and short of what the node has given there before.
+spec fn State.is_short(self, report: Report) -> Bool {
   written = report.progress.written
+  latest = @nodes.row((report.cluster, report.node))?.progress.written else written
+  written.branch.primary == report.node
+    and @branches.row((report.cluster, written.branch)) is some(record)
+    and (written.offset < record.written
+      or (latest.branch == written.branch and written.offset < latest.offset))
+}
+
+spec fn State.is_rewound(self, report: Report) -> Bool {
   report.role is :primary
-    and (written.offset < @written_on(report.cluster, written.branch)
-      or @was_rewound(report.cluster, written.branch))
+    and (@is_short(report) or @was_rewound(report.cluster, report.progress.written.branch))
 }
 
 // It gives a branch another branch point than the confirmed one, or than it gives elsewhere.
@@ -809,14 +817,11 @@ fn State.record(edit self, report: Report, now: Moment) fails Refusal {
   claim if succeeds {
     every name: Name, branch: Branch {
       is_its_own = name == report.cluster
-        and report.role is :primary
+        and branch.primary == report.node
         and branch == report.progress.written.branch
+      said = (old self).written_on(name, branch)
       @written_on(name, branch)
-        == if is_its_own {
-          report.progress.written.offset
-        } else {
-          (old self).written_on(name, branch)
-        }
+        == if is_its_own { max(said, report.progress.written.offset) } else { said }
     }
   }
 
@@ -888,7 +893,7 @@ fn State.record(edit self, report: Report, now: Moment) fails Refusal {
   @extend_branch(cluster, report.progress.written, now, own_branch)
   @extend_branch(cluster, report.progress.received, now, own_branch)
   @extend_branch(cluster, report.progress.applied, now, own_branch)
-  if report.role is :primary { @advance_primary(cluster, report.progress.written) }
+  if report.is_on_own_branch() { @advance_primary(cluster, report.progress.written) }
 
   // A branch that has stopped growing no longer thins itself, so each new branch prompts that.
   if @branches.count_under(cluster) > branch_count {
@@ -922,13 +927,26 @@ fn State.check_report(self, report: Report, now: Moment) fails Refusal {
   @check_sender(report, now)
   if @has_conflict(report) { fail :conflict }
 
-  written = report.progress.written
-  own = if report.role is :primary { @record_for((report.cluster, written.branch)) } else { none }
-  if own is some(record) and written.offset < record.written { fail :rewound }
+  if report.role is :primary and @falls_short(report) { fail :rewound }
 
   branch_count = @branches.count_under(report.cluster) + @new_branches(report).size
   if branch_count > max_branches_per_cluster { fail :full }
-  if own?.is_rewound == true { fail :rewound }
+  if report.own_branch() is some(branch) and @is_marked_rewound(report.cluster, branch) {
+    fail :rewound
+  }
+}
+
+fn State.falls_short(self, report: Report) -> Bool {
+  claim result == @is_short(report)
+
+  if not report.is_on_own_branch() { return false }
+  written = report.progress.written
+  record = @branches.get((report.cluster, written.branch)) else return false
+  if written.offset < record.written { return true }
+
+  // A branch's row that an older build saved leaves out what its node said as a copy.
+  latest = @nodes.get((report.cluster, report.node))?.progress.written else return false
+  latest.branch == written.branch and written.offset < latest.offset
 }
 
 fn State.has_conflict(self, report: Report) -> Bool {

@@ -139,6 +139,26 @@ test "a primary can't go back on its branch, though a copy can" {
   expect hear(edit state, 3, "a", "primary 1-a/99 1-a/0 1-a/0") fails :rewound
 }
 
+test "only a node's WRITTEN on its own branch counts as what it has said there" {
+  var state = State()
+  hear(edit state, 1, "a", "replica 1-a/100 1-a/900 1-a/900")
+  hear(edit state, 2, "a", "replica 1-z/900 1-a/900 1-a/900")
+  hear(edit state, 3, "b", "replica 1-a/900 1-a/900 1-a/900")
+  if each(false, true) {
+    hear(edit state, 4, "a", "primary 1-a/100 1-a/0 1-a/0")
+  } else {
+    expect hear(edit state, 4, "a", "primary 1-a/99 1-a/0 1-a/0") fails :rewound
+  }
+}
+
+test "a primary that stopped under an older build can't come back short" {
+  var state = State()
+  hear(edit state, 1, "a", "replica 1-a/620 1-a/620 1-a/620")
+  key: (Name, Branch) = ("shop", Branch { generation: 1, primary: "a" })
+  expect state.branches.update(key, record => { record.written = 600 })
+  expect hear(edit state, 2, "a", "primary 1-a/610 1-a/610 1-a/610") fails :rewound
+}
+
 test "a rewound branch outlasts its primary's other reports, and yields to other refusals" {
   var state = State()
   for n in 1..=1_000 { hear(edit state, n, "a", "primary {n}-a/9 1-a/0 1-a/0") }
