@@ -1180,3 +1180,31 @@ test "a switchover can be called off, and what a copy says isn't held against th
     expect report("a", primary("1-a/650")) == "ok"
   })
 }
+
+test "a primary that shows its loss as a copy has its branch marked, until it's forgotten" {
+  with_server(() => {
+    expect report("a", primary("1-a/600")) == "ok"
+    report_copies([("b", "1-a/600"), ("a", "1-a/500")])
+    cut_power()
+    expect failover_in_bytes()[0] == "risky best=b primary=a:rewound"
+    expect status_in_bytes()
+      == ["a orphaned lag_bytes=100 loss_bytes=100", "b orphaned lag_bytes=0 loss_bytes=0"]
+    expect report("a", primary("1-a/600")) == "error rewound"
+
+    expect ask("forget-node shop a") == "ok 0"
+    expect report("a", primary("1-a/600")) == "ok"
+    expect status_in_bytes() == ["a primary", "b healthy lag_bytes=0 loss_bytes=0"]
+  })
+}
+
+test "an old primary that's being rebuilt doesn't mark its branch" {
+  with_server(() => {
+    expect report("a", primary("1-a/600")) == "ok"
+    report_copies([("c", "1-a/600")])
+    expect report("a", replica("1-a/300", "2-b=1-a/600")) == "ok"
+    expect report("b", primary("2-b/600", "2-b=1-a/600")) == "ok"
+    report_copies([("a", "1-a/400")])
+    expect status_in_bytes()[2] == "c healthy lag_bytes=0 loss_bytes=0"
+    expect stored_rows().all(row => not row.value.contains(`rewound":true`))
+  })
+}
