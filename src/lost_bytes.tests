@@ -4,13 +4,14 @@ import random
 import ./failover { Failover }
 import ./helpers { report_from, second }
 import ./position { Name }
+import ./report { Role }
 import ./state { State }
 import ./status { Survey }
 
 type Amount = Int where 1 <= it <= 3
 type Index = Int where 0 <= it <= 2
 
-type Step = write(Amount) | write_and_stop(Amount) | stream(to: Index) | lose(Amount)
+type Step = write(Amount) | write_and_stop(Amount) | stream(to: Index) | lose(Amount, back_as: Role)
 
 type Machine { name: Name, branch: Text = "1-a", log: List<Int> = [] }
 
@@ -26,11 +27,11 @@ type Cluster {
 fn is_start_of(part: [Int], whole: [Int]) -> Bool { whole.first_items(part.size) == part }
 
 // No time passes, so nobody is silent.
-fn Cluster.report(edit self, index: Index, role: Str) {
+fn Cluster.report(edit self, index: Index, role: Role) {
   machine = @machines[index]
   end = "{machine.branch}/{machine.log.size}"
   @sent += 1
-  report = report_from(machine.name, second(0) + @sent * 1ms, "{role} {end} {end} {end}")
+  report = report_from(machine.name, second(0) + @sent * 1ms, "{role.name} {end} {end} {end}")
   refusal = @state.receive(report, second(0))
   expect refusal is none or (refusal == :rewound and @has_lost_bytes)
 }
@@ -46,11 +47,11 @@ fn Cluster.take_step(edit self, step: Step) {
   match step {
     :write(count) => {
       @write(count)
-      @report(@primary, "primary")
+      @report(@primary, :primary)
     }
     :write_and_stop(count) => {
       @write(count)
-      @report(@primary, "replica")
+      @report(@primary, :replica)
     }
     :stream(to) => {
       if to == @primary { return }
@@ -58,13 +59,13 @@ fn Cluster.take_step(edit self, step: Step) {
       // A copy asks for what comes after its own end, and can't tell if the rest has changed.
       edit machine = @machines[to]
       machine.log.extend(source.log[min(machine.log.size, source.log.size)..])
-      @report(to, "replica")
+      @report(to, :replica)
     }
-    :lose(count) => {
+    :lose(count, back_as) => {
       if count > source.log.size { return }
       @machines[@primary].log.truncate(source.log.size - count)
       @has_lost_bytes = true
-      @report(@primary, "primary")
+      @report(@primary, back_as)
     }
   }
 }
@@ -109,7 +110,7 @@ fn draw_steps(seed: u64) -> List<Step> {
     steps.push(match rng.below(10) {
       0..=1 => :write(count)
       2..=3 => :write_and_stop(count)
-      4 => :lose(count)
+      4 => :lose(count, Role.all[rng.below(2)])
       else => :stream(index)
     })
   }

@@ -689,7 +689,13 @@ pub fn State.receive(edit self, report: Report, now: Moment) -> Refusal? {
       and @nodes.row((report.cluster, report.node))?.is_rewound != false
   }
 
-  // No report lifts that.
+  // Once a node has shown that it lost bytes, in either role, its branch is current only if marked.
+  claim if result is none and (old self).is_short(report) {
+    own = report.progress.written.branch
+    @was_rewound(report.cluster, own) or not @is_newest(report.cluster, own)
+  }
+
+  // No report lifts a mark.
   claim every cluster: Name, branch: Branch {
     if (old self).was_rewound(cluster, branch) { @was_rewound(cluster, branch) }
   }
