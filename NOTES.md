@@ -38,6 +38,7 @@ README.md's "Limits" says what each of the first six costs.
 - A cluster can have a saved doubt and one over `down` at once. The first with the highest generation is shown, and each ends by itself, so forgetting one's node can bring the other to light.
 - A node that's refused as rewound while it isn't listed stays unlisted, and `forget-node` still succeeds for it.
 - Forgetting a node keeps how far it had written. A report short of that is `rewound` again unless it's stale, even if it repeats the one that was refused.
+- A doubt's generation isn't known to its cluster, and a rival's isn't higher. So neither keeps a short report as a copy from marking its branch.
 - In data that an older build saved, what a branch's node said as a copy is known only from its latest report.
 - A forgotten node or cluster comes back with its next report. The node's last accepted stamp still counts for `stale`, but only while it's within 10 seconds of the collector's clock. It stays on disk until a later forget finds it too old.
 - A branch that another branch starts from is `needed`, since that one's older bytes are dated and compared through it. A branch that only a report's promotions name can be dropped.

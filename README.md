@@ -170,7 +170,7 @@ The **verdict** is the first of these that fits:
 ## After a failover
 **A refused promotion.** A report that's refused as `clock`, `conflict`, `rewound`, `full` or `down`, and names a higher generation than any that its cluster knows, puts the cluster in doubt. No branch is then current, and every `status` line ends with `refused=NODE:ERROR`, from the first such report with the highest generation. The doubt ends when an accepted report tells of that generation or a higher one, or when that node or the cluster is forgotten. `forget-node` works even if the node isn't listed. A very old replay can't be told from a slow clock, so it may raise a doubt too. A stale report raises none, even if it gets `down`. A doubt over `down` is kept only in memory, so after a restart it takes the next such report to raise it again.
 
-**A primary that lost its log's end.** After one `error rewound`, every otherwise acceptable report as that branch's primary is `rewound` too, however far it has written, and the branch counts as having no primary. If the report was mistaken, forgetting the node or the cluster lifts this.
+**A primary that lost its log's end.** After one `error rewound`, every otherwise acceptable report as that branch's primary is `rewound` too, however far it has written, and the branch counts as having no primary. The node in a branch's name marks it as rewound in the same way if it reports as a copy, with less WRITTEN on it than it gave before. That report is still accepted. It marks nothing if the cluster knows a higher generation, from that report or before, since an old primary that's being rebuilt reports just so. If the report was mistaken, forgetting the node or the cluster lifts this.
 
 **Rival promotions.** Branches that share the highest generation are rivals. Among several, one is current only if it alone still has its primary. A rival loses for good when its primary reports as a copy or is forgotten, while another still has its own. It's then no longer a rival, and is never current. The last rival left is current, with or without its primary.
 
@@ -216,7 +216,7 @@ Here, the **head** is the end of the current branch, and what a node **has** is 
 - A report is refused if its stamp is over 10 seconds from the collector's clock, or is `stale`. Forgetting a node or its cluster keeps its last stamp. A report that gives a branch another branch point is refused too.
 - A primary is refused if its branch is rewound, or it has written less than it said before. That covers each WRITTEN on that branch in its own accepted reports, in either role, since the branch was last dropped. Other nodes' reports don't count.
 - A refused report changes no node's positions, and no branch's end, branch point or dates. A stale one changes nothing. After any other refusal, no branch stays current if the report named a higher generation.
-- `error rewound` marks the branch, and the node if it's listed. No report or drop lifts the branch's mark. An accepted report ends a doubt just when it names the doubt's generation or a higher one.
+- `error rewound` marks the branch, and the node if it's listed. An accepted report marks a branch just when it's from the node in its name, gives less WRITTEN there than that node said before, and no higher generation is known. No report or drop lifts the branch's mark. An accepted report ends a doubt just when it names the doubt's generation or a higher one.
 - Each of `clock`, `stale`, `conflict`, `rewound` and `full` is given only for [its own reason](#reports).
 - No report changes a priority, and a node that's newly listed has 50. Setting one changes nothing else, and works just for a listed node.
 - A branch is dropped just when it exists and isn't [needed](#dropping-a-branch). That takes it and all its dates out of the history. It changes no node, priority or doubt, and nothing that's stored about another branch. A drop that's refused changes nothing.

@@ -56,11 +56,17 @@ test "an idle primary is writing as long as it's heard, and an empty log has no 
 
 test "a primary has stopped only if it says that it wrote the head itself, on that branch" {
   var state = State()
-  hear(edit state, 0, "b", "primary 2-b/500 2-b/500 2-b/500 2-b=1-a/500")
+  hear(edit state, 0, "b", "primary 2-b/499 2-b/500 2-b/500 2-b=1-a/500")
   hear(edit state, 20, "c", "replica 2-b/500 2-b/500 2-b/500")
-  written = each("2-b/500", "2-b/499", "1-a/500", "1-a/501")
+  (written, expected) = each(
+    ("2-b/500", "stopped"),
+    ("2-b/499", "lost"),
+    ("2-b/498", "rewound"),
+    ("1-a/500", "lost"),
+    ("1-a/501", "lost"),
+  )
   hear(edit state, 20, "b", "replica {written} 2-b/500 2-b/500")
-  expect primary_state_at(state, 20) == if written == "2-b/500" { "stopped" } else { "lost" }
+  expect primary_state_at(state, 20) == expected
   expect failover_at(state, 20).verdict() == if written == "2-b/500" { :safe } else { :risky }
 }
 

@@ -194,9 +194,11 @@ fn World.mistaken(self, who: Who, telling: Telling, mistake: Mistake) -> Datagra
     :slow_clock => datagram.sent_at -= 11
     :two_branch_points => datagram.has_conflict = machine.line != first_line
     :short_log => {
-      if machine.is_primary and @known.written.get(machine.line) is some(size) and size > 0 {
+      if machine.line.primary == who
+          and @known.written.get(machine.line) is some(size)
+          and size > 0 {
         datagram.machine.log.truncate(size - 1)
-        datagram.machine.applied = size - 1
+        datagram.machine.applied = datagram.machine.log.size
       }
     }
   }
@@ -253,7 +255,11 @@ fn Knowledge.learn(edit self, datagram: Datagram, now: Int) {
 
   @learn_log(machine.line, machine.log, now, from_primary: machine.is_primary)
   if machine.line.primary == datagram.who {
-    @written[machine.line] = max(@written.get(machine.line) else 0, machine.applied)  // its WRITTEN
+    // A report's WRITTEN is what the machine has applied.
+    said = @written.get(machine.line) else 0
+    is_replaced = @logs.any((line, _) => line.generation > machine.line.generation)
+    if machine.applied < said and not is_replaced { @rewound.add(machine.line) }
+    @written[machine.line] = max(said, machine.applied)
   }
 
   @heard[datagram.who] = Heard { datagram, at: now }

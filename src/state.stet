@@ -780,14 +780,20 @@ pub fn State.add_unsaved_doubt(edit self, cluster: Name, doubt: Doubt) {
 
 // A primary that goes on reporting is refused every second, so this writes only what's new.
 fn State.mark_rewound(edit self, report: Report) {
-  branch_key = (report.cluster, report.progress.written.branch)
-  if @branches.get(branch_key) is some(record) and not record.is_rewound {
-    @branches.put(branch_key, BranchRecord { ..record, is_rewound: true })
-  }
-
+  @mark_branch_rewound((report.cluster, report.progress.written.branch))
   node_key = (report.cluster, report.node)
   if @nodes.get(node_key) is some(node) and not node.is_rewound {
     @nodes.put(node_key, Node { ..node, is_rewound: true })
+  }
+}
+
+fn State.mark_branch_rewound(edit self, key: (Name, Branch)) {
+  claim @branches.differs_only_at((old self).branches, key)
+  claim @branches.row(key)
+    == (old self).branches.row(key).map(record => BranchRecord { ..record, is_rewound: true })
+
+  if @branches.get(key) is some(record) and not record.is_rewound {
+    @branches.put(key, BranchRecord { ..record, is_rewound: true })
   }
 }
 
@@ -841,7 +847,22 @@ fn State.record(edit self, report: Report, now: Moment) fails Refusal {
     }
   }
 
-  claim @keeps_verdicts(old self) and @keeps_branch_points(old self)
+  // A branch is marked just when its own node falls short, and no higher generation is known.
+  claim if succeeds {
+    every name: Name, branch: Branch {
+      shows_loss = name == report.cluster
+        and branch == report.progress.written.branch
+        and (old self).is_short(report)
+        and @is_newest(name, branch)
+      @was_rewound(name, branch) == ((old self).was_rewound(name, branch) or shows_loss)
+    }
+  }
+
+  claim every name: Name, branch: Branch {
+    if (old self).has_lost(name, branch) { @has_lost(name, branch) }
+  }
+
+  claim @keeps_branch_points(old self)
   claim if succeeds and (old self).is_valid() { @is_valid() }
 
   // A doubt ends just when its generation, or a higher one, is told of.
@@ -872,6 +893,7 @@ fn State.record(edit self, report: Report, now: Moment) fails Refusal {
 
   cluster = report.cluster
   @check_report(report, now)
+  is_back_short = report.role is :replica and @falls_short(report)
   branch_count = @branches.count_under(cluster)
   for done, promotion in report.promotions {
     invariant every name: Name, reached: Position {
@@ -900,6 +922,12 @@ fn State.record(edit self, report: Report, now: Moment) fails Refusal {
   @extend_branch(cluster, report.progress.received, now, own_branch)
   @extend_branch(cluster, report.progress.applied, now, own_branch)
   if report.is_on_own_branch() { @advance_primary(cluster, report.progress.written) }
+
+  // Once there's a higher generation, that's just an old primary that's being rebuilt.
+  written_branch = report.progress.written.branch
+  if is_back_short and @newest_generation(cluster) == written_branch.generation {
+    @mark_branch_rewound((cluster, written_branch))
+  }
 
   // A branch that has stopped growing no longer thins itself, so each new branch prompts that.
   if @branches.count_under(cluster) > branch_count {

@@ -131,7 +131,7 @@ test "a branch point can come late or twice, but can't be changed" {
   expect hear(edit state, 4, "c", moved) fails :conflict
 }
 
-test "a primary can't go back on its branch, though a copy can" {
+test "a primary can't go back on its branch, though it's still heard as a copy" {
   var state = State()
   hear(edit state, 1, "a", "primary 1-a/100 1-a/0 1-a/0")
   hear(edit state, 2, "a", "replica 1-a/50 1-a/50 1-a/50")
@@ -149,6 +149,25 @@ test "only a node's WRITTEN on its own branch counts as what it has said there" 
   } else {
     expect hear(edit state, 4, "a", "primary 1-a/99 1-a/0 1-a/0") fails :rewound
   }
+}
+
+test "a doubt or a rival doesn't excuse a short copy, and only an accepted report marks a branch" {
+  var state = State()
+  hear(edit state, 1, "a", "primary 1-a/600 1-a/0 1-a/0")
+  branch = Branch { generation: 1, primary: "a" }
+  if each(false, true) {
+    hear(edit state, 1, "c", "primary 1-c/9 1-c/9 1-c/9")
+  } else {
+    doubted = report_from("c", second(99), "primary 2-c/9 2-c/9 2-c/9")
+    expect state.receive(doubted, second(1)) == :clock
+  }
+
+  short = "replica 1-a/599 1-a/600 1-a/600"
+  expect hear(edit state, 1, "a", short) fails :stale
+  hear(edit state, 2, "b", short)
+  expect not state.is_marked_rewound("shop", branch)
+  hear(edit state, 2, "a", short)
+  expect state.is_marked_rewound("shop", branch)
 }
 
 test "a primary that stopped under an older build can't come back short" {
