@@ -1208,3 +1208,30 @@ test "an old primary that's being rebuilt doesn't mark its branch" {
     expect stored_rows().all(row => not row.value.contains(`rewound":true`))
   })
 }
+
+test "after a promotion, a copy isn't vouched for until it has left the rewound branch" {
+  with_server(() => {
+    expect report("a", primary("1-a/600")) == "ok"
+    report_copies([("b", "1-a/600"), ("c", "1-a/500")])
+    expect report("a", primary("1-a/500")) == "error rewound"
+    report_copies([("c", "1-a/600")])
+    expect report("c", primary("2-c/600", "2-c=1-a/600")) == "ok"
+    expect ask("status shop").lines()[2]
+      == "b unknown lag=0.000 lag_bytes=0 catch_up=0.000 loss=0.000 loss_bytes=0"
+
+    report_copies([("c", "2-c/600")])
+    expect failover_in_bytes()[0] == "risky best=b primary=c:stopped"
+    for held in ["2-c/600 2-c/600 1-a/600", "2-c/600 1-a/600 2-c/600", "1-a/600 2-c/600 2-c/600"] {
+      expect report("b", "replica {held}") == "ok"
+      expect failover_in_bytes()[0] == "risky best=b primary=c:stopped"
+    }
+
+    if each(false, true) {
+      report_copies([("b", "2-c/600")])
+    } else {
+      expect ask("forget-node shop a") == "ok 0"
+    }
+
+    expect failover_in_bytes()[0] == "safe best=b primary=c:stopped"
+  })
+}
