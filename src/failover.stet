@@ -237,6 +237,13 @@ pub proof fn safe_means_stopped_and_level(survey: Survey) {
   }
 }
 
+// Rule 16.
+pub proof fn safe_means_no_lost_bytes(survey: Survey) {
+  claim if Failover(survey) returns failover and failover.verdict() is :safe {
+    failover.candidates.first() is some(best) and not survey.may_hold_lost_bytes(best.node)
+  }
+}
+
 // Rule 10, for each byte of the current history that anyone has reported, on whichever branch.
 pub proof fn safe_means_nothing_is_lacking(survey: Survey, known: Position, byte: Offset) {
   require survey.state.is_valid()

@@ -11,7 +11,13 @@ import ./status { Survey }
 type Amount = Int where 1 <= it <= 3
 type Index = Int where 0 <= it <= 2
 
-type Step = write(Amount) | write_and_stop(Amount) | stream(to: Index) | lose(Amount, back_as: Role)
+type Step =
+  | write(Amount)
+  | write_and_stop(Amount)
+  | stop
+  | stream(to: Index)
+  | lose(Amount, back_as: Role)
+  | promote(Index)
 
 type Machine { name: Name, branch: Text = "1-a", log: List<Int> = [] }
 
@@ -19,6 +25,8 @@ type Cluster {
   state: State = State(),
   machines: List<Machine> = [Machine { name: "a" }, Machine { name: "b" }, Machine { name: "c" }],
   primary: Index = 0,
+  inherited: Int = 0,  // how much of its log the primary had when it was promoted
+  promotions: List<Text> = [],
   bytes_written: Int = 0,  // so that every byte is different
   sent: Int = 0,
   has_lost_bytes: Bool = false,
@@ -31,7 +39,8 @@ fn Cluster.report(edit self, index: Index, role: Role) {
   machine = @machines[index]
   end = "{machine.branch}/{machine.log.size}"
   @sent += 1
-  report = report_from(machine.name, second(0) + @sent * 1ms, "{role.name} {end} {end} {end}")
+  rest = "{role.name} {end} {end} {end} {@promotions.join(" ")}"
+  report = report_from(machine.name, second(0) + @sent * 1ms, rest)
   refusal = @state.receive(report, second(0))
   expect refusal is none or (refusal == :rewound and @has_lost_bytes)
 }
@@ -53,19 +62,33 @@ fn Cluster.take_step(edit self, step: Step) {
       @write(count)
       @report(@primary, :replica)
     }
+    :stop => @report(@primary, :replica)
     :stream(to) => {
       if to == @primary { return }
 
-      // A copy asks for what comes after its own end, and can't tell if the rest has changed.
+      // A copy is rebuilt to follow a new branch. Otherwise it asks for what comes after its own
+      // end, and can't tell if the rest has changed.
       edit machine = @machines[to]
+      if machine.branch != source.branch { machine.log.clear() }
+      machine.branch = source.branch
       machine.log.extend(source.log[min(machine.log.size, source.log.size)..])
       @report(to, :replica)
     }
     :lose(count, back_as) => {
-      if count > source.log.size { return }
+      // README.md's "Limits" says what a loss of inherited bytes can hide.
+      if count > source.log.size - @inherited { return }
       @machines[@primary].log.truncate(source.log.size - count)
       @has_lost_bytes = true
       @report(@primary, back_as)
+    }
+    :promote(index) => {
+      edit machine = @machines[index]
+      branch = "{@promotions.size + 2}-{machine.name}"
+      @promotions.push("{branch}={machine.branch}/{machine.log.size}")
+      machine.branch = branch
+      @inherited = machine.log.size
+      @primary = index
+      @report(index, :primary)
     }
   }
 }
@@ -107,10 +130,12 @@ fn draw_steps(seed: u64) -> List<Step> {
   for _ in 0..30 {
     count: Amount = rng.below(3) + 1
     index: Index = rng.below(3)
-    steps.push(match rng.below(10) {
+    steps.push(match rng.below(12) {
       0..=1 => :write(count)
       2..=3 => :write_and_stop(count)
       4 => :lose(count, Role.all[rng.below(2)])
+      5 => :promote(index)
+      6 => :stop
       else => :stream(index)
     })
   }

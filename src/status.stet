@@ -67,6 +67,12 @@ pub inline fn Survey.new(state: State, cluster: Name, now: Moment, max_lag: MaxL
   Survey { state, cluster, history: state.history(cluster), head, primary, now, max_lag }
 }
 
+pub spec fn Survey.may_hold_lost_bytes(self, node: Node) -> Bool {
+  @state.was_rewound(@cluster, node.progress.written.branch)
+    or @state.was_rewound(@cluster, node.progress.received.branch)
+    or @state.was_rewound(@cluster, node.progress.applied.branch)
+}
+
 pub inline fn Survey.status_of(self, node: Node) -> Status {
   // Every byte that a healthy copy has is in the current history, from the same writer.
   claim if result.health is :healthy {
@@ -93,6 +99,9 @@ pub inline fn Survey.status_of(self, node: Node) -> Status {
   claim if @head is some(head) and @state.was_rewound(@cluster, head.branch) {
     result.health is not :healthy
   }
+
+  // Nor is a copy that may hold bytes which a primary lost, however many promotions ago.
+  claim if @may_hold_lost_bytes(node) { result.health is not :healthy }
 
   // Silence never looks like health.
   claim if result.health is :healthy {
