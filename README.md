@@ -92,7 +92,7 @@ A node's health is the first of these that fits:
 | `deposed` | It says that it's the primary, but of an older branch. |
 | `orphaned` | The current primary is silent, has stepped down or is refused as `rewound`, and may have written more than anyone has reported. |
 | `lagging` | Its lag is over `--max-lag`, which is 30s by default. |
-| `unknown` | It lacks bytes whose age isn't known, so its lag may be over that. |
+| `unknown` | It lacks bytes whose age isn't known, so its lag may be over that. Or it has a position on a branch that's [marked as rewound](#after-a-failover). |
 | `healthy` | None of the above. |
 
 | Figure | Meaning |
@@ -133,7 +133,7 @@ The **verdict** is the first of these that fits:
 | `none` | There's no candidate. |
 | `hold` | The primary is `writing`, so it has to be stopped first. |
 | `wait` | The primary isn't `rewound`, and the best candidate would strand a node that isn't `silent`, so it can still fetch bytes from there. |
-| `safe` | The primary is `stopped`. |
+| `safe` | The primary is `stopped`, and the best candidate has no position on a branch that's marked as rewound. |
 | `risky` | None of the above. More may be lost than the figures say, and the old primary has to be shut off by other means. |
 
 ### A planned switchover
@@ -172,6 +172,8 @@ The **verdict** is the first of these that fits:
 
 **A primary that lost its log's end.** After one `error rewound`, every otherwise acceptable report as that branch's primary is `rewound` too, however far it has written, and the branch counts as having no primary. The node in a branch's name marks it as rewound in the same way if it reports as a copy, with less WRITTEN on it than it gave before. That report is still accepted. It marks nothing if the cluster knows a higher generation, from that report or before, since an old primary that's being rebuilt reports just so. If the report was mistaken, forgetting the node or the cluster lifts this.
 
+The mark outlasts the next promotion, since positions can't show whether a copy has the bytes that were lost or the ones that were written in their place. While a copy has any of its three positions on that branch, it's `unknown` where it would be `healthy`. It keeps its figures and its place among the candidates, but if it's the best, the verdict is `risky` where it would be `safe`. Rebuild it from the new primary.
+
 **Rival promotions.** Branches that share the highest generation are rivals. Among several, one is current only if it alone still has its primary. A rival loses for good when its primary reports as a copy or is forgotten, while another still has its own. It's then no longer a rival, and is never current. The last rival left is current, with or without its primary.
 
 ## Dropping a branch
@@ -198,6 +200,9 @@ A copy c has reported `9-c/500`, and now every node is `unknown`, or `stranded` 
 ## Limits
 - **A promoted copy is taken to replay all that it has.** So lag is measured from what it has applied, and loss from the furthest of its three positions. One that takes over sooner loses more than `loss` says.
 - **A stranded copy is believed once it reports otherwise.** Nothing checks that it was really rewound or rebuilt.
+- **A copy on a rewound branch is believed once it reports only later branches.** Nothing checks that it was rebuilt, and it may have just carried on with the wrong bytes.
+- **Forgetting a rewound primary lifts the mark,** even if you forgot it for another reason. Copies that hold the lost bytes can then be `healthy`, and a failover `safe`.
+- **Only the primary's own branch is marked.** If it also lost bytes that it had inherited, a copy that's still on an older branch can be `healthy` with those after the next promotion.
 - **Nodes share one key.** Whoever has it can report for any node of any cluster.
 - **The collector's clock is trusted not to step far back.** After a step of two minutes, everyone is `silent` for two minutes, and then a dead copy is `healthy` for 10 seconds. A lag that spans the step is two minutes short.
 - **A primary's lower report never brings the head back.** A position that's wrongly too high makes every other copy lag, until the primary passes it, a promotion leaves it behind, or its branch or cluster is forgotten.
@@ -224,16 +229,16 @@ Here, the **head** is the end of the current branch, and what a node **has** is 
 
 **What a node's status says**, whatever is stored:
 - It's judged by the current branch and the branch points in the history. The current branch is the one of the highest generation that hasn't lost. If there are several, it's the only one that still has its primary. Otherwise, or in doubt, none is current.
-- No copy is healthy while its cluster is in doubt, or the current branch is rewound.
+- No copy is healthy while its cluster is in doubt, the current branch is rewound, or it has a position on a rewound branch.
 - Two positions are counted as sharing exactly the bytes that were written on the same branch. If no known promotions connect them, they aren't compared.
 - A copy that has any byte outside the current history is never called healthy. That includes one that went past a branch point that leads to the current branch. Just those copies are called stranded, unless they're `rewound` or can't be compared with the head.
-- A copy that has applied everything gets no lag, however long the primary has been idle. It's healthy if it has nothing else, it isn't `rewound`, its positions can be compared, and both it and the primary are reporting.
+- A copy that has applied everything gets no lag, however long the primary has been idle. It's healthy if it has nothing else, it isn't `rewound`, its positions can be compared and none is on a rewound branch, and both it and the primary are reporting.
 - `lag_bytes` counts exactly the bytes of the current history that a copy hasn't applied, and `loss_bytes` those that it doesn't have.
 - `lag` is the age of the date that's found for the first byte that it hasn't applied. Whether that date and its `+` are right is only tested.
 - A healthy copy's lag is known, has no `+` and is within `--max-lag`, and both it and the primary have been heard in the last 10 seconds.
 
 **What a failover says**, whatever is stored:
-- It's `safe` just when the best candidate has every byte up to the head, and the primary has stopped. That is, the primary was heard in the last 10 seconds as a copy whose WRITTEN is the head, it has nothing outside the current history, and neither it nor its branch is rewound.
+- It's `safe` just when the best candidate has every byte up to the head and no position on a rewound branch, and the primary has stopped. That is, the primary was heard in the last 10 seconds as a copy whose WRITTEN is the head, it has nothing outside the current history, and neither it nor its branch is rewound.
 - The candidates are just the nodes that [the rule](#choosing-a-copy-to-promote) allows, given their health. Each was heard in the last 10 seconds, has nothing outside the current history, and isn't `rewound`.
 - They're in order of `loss_bytes`, then priority, then the bytes to replay. So no priority puts one above another that loses less.
 - A candidate strands just the listed nodes that `status` would newly call `stranded`, once a branch of a higher generation that starts at the furthest of its positions is current.

@@ -28,7 +28,7 @@ pub table Verdict | word: Str {
 pub data Member { name: Name, node: Node, status: Status }
 
 // A copy that may be promoted.
-pub data Candidate { name: Name, node: Node, figures: Figures }
+pub data Candidate { name: Name, node: Node, figures: Figures, is_on_rewound_branch: Bool }
 
 pub data Failover {
   primary: Primary?,            // none if no branch is current
@@ -84,6 +84,10 @@ pub fn Failover.new(survey: Survey) -> Failover {
       and not candidate.node.is_rewound
   }
 
+  claim every candidate in result.candidates {
+    candidate.is_on_rewound_branch == survey.may_hold_lost_bytes(candidate.node)
+  }
+
   claim result.primary?.name == survey.head?.branch.primary
   claim if survey.head is some(head) {
     (result.primary?.state == :stopped) == has_stopped(survey, head)
@@ -124,14 +128,16 @@ pub fn Failover.verdict(self) -> Verdict {
 
   can_fetch_more = @stranded_by(best).any(member => member.status.health is not :silent)
   if state != :rewound and can_fetch_more { return :wait }
-  if state == :stopped { :safe } else { :risky }
+  if state == :stopped and not best.is_on_rewound_branch { :safe } else { :risky }
 }
 
 fn Member.as_candidate(self, survey: Survey) -> Candidate? {
   if @node.priority == 0 or survey.head?.branch.primary == @name { return none }
   match @status.health {
     :healthy | :lagging | :orphaned | :unknown => {
-      Candidate { name: @name, node: @node, figures: try @status.figures }
+      figures = try @status.figures
+      is_on_rewound_branch = survey.is_on_rewound_branch(@node)
+      Candidate { name: @name, node: @node, figures, is_on_rewound_branch }
     }
     :rewound | :stranded | :silent | :primary | :deposed => none
   }
@@ -217,13 +223,14 @@ spec fn Candidate.outranks(self, other: Candidate) -> Bool {
 
 // ## When it's safe
 
-// Rule 10, and that a switchover that loses nothing is always called safe.
+// Rule 10, and that a switchover that's known to lose nothing is always called safe.
 pub proof fn safe_means_stopped_and_level(survey: Survey) {
   claim if Failover(survey) returns failover {
     (failover.verdict() is :safe)
       == (survey.head is some(head)
         and has_stopped(survey, head)
         and failover.candidates.first() is some(best)
+        and not survey.may_hold_lost_bytes(best.node)
         and every byte in 0..head.offset {
           has_byte(survey.history, best.node.progress, head, byte)
         })

@@ -70,6 +70,22 @@ test "a primary has stopped only if it says that it wrote the head itself, on th
   expect failover_at(state, 20).verdict() == if written == "2-b/500" { :safe } else { :risky }
 }
 
+test "a copy on a rewound branch keeps its place, and only the best one makes a failover risky" {
+  var state = State()
+  for (at, end) in [(0, 600), (1, 500)] {
+    hear(edit state, at, "a", "replica 1-a/{end} 1-a/{end} 1-a/{end}")
+  }
+
+  hear(edit state, 2, "b", "replica 1-a/600 1-a/600 1-a/600")
+  for node in ["c", "d"] {
+    hear(edit state, 2, node, "replica 2-c/600 2-c/600 2-c/600 2-c=1-a/600")
+  }
+
+  expect ranking(state, 2) == "b d a" and failover_at(state, 2).verdict() == :risky
+  expect state.set_priority("shop", "d", 51)
+  expect ranking(state, 2) == "d b a" and failover_at(state, 2).verdict() == :safe
+}
+
 test "it's no longer safe once a copy tells of more than the stopped primary wrote" {
   var state = State()
   for node in ["a", "b"] { hear(edit state, 0, node, "replica 1-a/600 1-a/600 1-a/600") }

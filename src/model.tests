@@ -470,9 +470,10 @@ fn World.health_of(self, who: Who, machine: Machine, current: Line) -> Health {
     return :orphaned
   }
 
-  if machine.applied == log.size { return :healthy }
+  within_limit: Health = if @known.rewound.has(machine.line) { :unknown } else { :healthy }
+  if machine.applied == log.size { return within_limit }
   if @now - @known.second_of(current, machine.applied) > max_lag { return :lagging }
-  if @known.was_watched(current, machine.applied) { :healthy } else { :unknown }
+  if @known.was_watched(current, machine.applied) { within_limit } else { :unknown }
 }
 
 // ## Choosing a copy to promote
@@ -553,6 +554,7 @@ fn World.verdict(self) -> Verdict {
   match (@primary_state(current), has_source) {
     (:writing, _) => :hold
     (:stopped | :lost, true) => :wait
+    (:stopped, false) if @known.rewound.has(@known.machine_of(best).line) => :risky
     (:stopped, false) => :safe
     (:rewound, _) | (:lost, false) => :risky
   }

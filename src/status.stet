@@ -4,6 +4,7 @@ import ./dates { Date }
 import ./history { History }
 import ./pace { CatchUp }
 import ./position { Branch, Name, Offset, Position }
+import ./report { Progress }
 import ./standing { both_have, can_be_placed, has_byte, is_on_course, is_part_of, Standing }
 import ./state { Node, State }
 
@@ -122,9 +123,11 @@ pub inline fn Survey.status_of(self, node: Node) -> Status {
     }
   }
 
-  // It's healthy too, as long as it has nothing else, and both it and the primary are reporting.
+  // It's healthy too, as long as it has nothing else, is on no rewound branch, and both it and the
+  // primary are reporting.
   claim if @head is some(head) and @primary is some(primary) and node.role is :replica {
     if not node.is_rewound
+        and not @may_hold_lost_bytes(node)
         and can_be_placed(@history, node.progress, head)
         and is_on_course(@history, node.progress, head)
         and is_part_of(@history, head, node.progress.applied)
@@ -245,7 +248,18 @@ fn Survey.health_of(self, node: Node, measured: Figures?) -> Health {
 
   if not (@primary is some(primary) and primary.is_reporting(@now)) { return :orphaned }
   lag = figures.lag else return :unknown
-  if lag.time > @max_lag { :lagging } else if lag.may_be_longer { :unknown } else { :healthy }
+  if lag.time > @max_lag { return :lagging }
+  if lag.may_be_longer or @is_on_rewound_branch(node) { :unknown } else { :healthy }
+}
+
+// Positions there can't show whether it has the bytes that were lost, or the ones in their place.
+pub fn Survey.is_on_rewound_branch(self, node: Node) -> Bool {
+  claim result == @may_hold_lost_bytes(node)
+
+  Progress { written, received, applied } = node.progress
+  @state.is_marked_rewound(@cluster, written.branch)
+    or @state.is_marked_rewound(@cluster, received.branch)
+    or @state.is_marked_rewound(@cluster, applied.branch)
 }
 
 // How long the oldest byte that hasn't been applied has waited. The age of the last one that has

@@ -119,6 +119,22 @@ test "until a branch point is reported, the old branch's copies aren't judged" {
   expect status_at(state, 2, "b").health == :healthy and lag_at(state, 2, "b") == no_time
 }
 
+test "any position on a rewound branch makes a healthy copy unknown, and a lagging one stays so" {
+  var state = State()
+  hear_both(edit state, 0, 600, 600)
+  hear(edit state, 1, "a", "replica 1-a/500 1-a/500 1-a/500")
+  hear(edit state, 2, "c", "primary 2-c/600 2-c/600 2-c/600 2-c=1-a/600")
+  held = each("1-a/600 2-c/600 2-c/600", "2-c/600 1-a/600 2-c/600", "2-c/600 2-c/600 1-a/600")
+  hear(edit state, 3, "b", "replica {held}")
+  expect status_at(state, 3, "b").health == :unknown and lag_at(state, 3, "b") == no_time
+
+  for at in [4, 40] { hear(edit state, at, "c", "primary 2-c/700 2-c/700 2-c/700") }
+  hear(edit state, 40, "b", "replica {held}")
+  expect status_at(state, 40, "b").health == :lagging
+  hear(edit state, 41, "b", "replica 2-c/700 2-c/700 2-c/700")
+  expect status_at(state, 41, "b").health == :healthy
+}
+
 test "a clock that's set back gives no lag rather than a negative one" {
   var state = State()
   hear_both(edit state, 0, 100, 100)
