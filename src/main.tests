@@ -1235,3 +1235,35 @@ test "after a promotion, a copy isn't vouched for until it has left the rewound 
     expect failover_in_bytes()[0] == "safe best=b primary=c:stopped"
   })
 }
+
+// ## A primary that's being heard
+
+test "a primary with a position left from before its promotion is writing until it's silent" {
+  with_server(() => {
+    promoted = "primary 2-b/500 1-a/520 1-a/500 2-b=1-a/500"
+    expect report("a", primary("1-a/500")) == "ok"
+    for pause in [0s, 11s] {
+      wait(pause)
+      expect report("b", promoted) == "ok"
+      report_copies([("c", "2-b/500")])
+    }
+
+    expect status_in_bytes()[1].starts_with("b stranded ")
+    expect failover_in_bytes()[0] == "hold best=c primary=b:writing"
+    wait(11s)
+    report_copies([("c", "2-b/500")])
+    expect failover_in_bytes()[0] == "risky best=c primary=b:lost"
+  })
+}
+
+test "a primary that goes on reporting isn't lost when the collector's clock steps back" {
+  with_server(() => {
+    expect report("a", primary("1-a/600")) == "ok"
+    report_copies([("b", "1-a/600")])
+    wait(3s)
+    expect report("a", primary("1-a/700")) == "ok"
+    scenarios.move_clock(-2s)
+    expect report("a", primary("1-a/800"), skew: 2s) == "ok"
+    expect failover_in_bytes()[0] == "hold best=b primary=a:writing"
+  })
+}
