@@ -21,6 +21,7 @@
 14. A `forget-branch` that's refused changes nothing, and one that's confirmed outlasts a crash.
 15. A new generation that can't be saved puts its cluster in doubt, so nothing there is `healthy` or `safe`.
 16. A copy with a position on a rewound branch is never `healthy`, and never the best of a `safe` verdict.
+17. A node that's being heard as the current branch's primary is never `lost`.
 
 ## Other rules
 README.md's "Limits" says what each of the first six costs.

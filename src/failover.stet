@@ -95,6 +95,15 @@ pub fn Failover.new(survey: Survey) -> Failover {
         == survey.state.was_rewound(survey.cluster, head.branch)
   }
 
+  // Rule 17, whatever else its report says, and even if the clock has been set back since.
+  claim if survey.head is some(head) and listed_node(survey, head.branch.primary) is some(node) {
+    if node.role is :primary
+        and node.progress.written.branch == head.branch
+        and survey.now - node.heard_at <= 10s {
+      result.primary?.state != :lost
+    }
+  }
+
   members = survey.state.nodes.all().under(survey.cluster).to_list().map(row => {
     ((_, name), node) = row
     Member { name, node, status: survey.status_of(node) }
