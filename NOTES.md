@@ -47,7 +47,7 @@ README.md's "Limits" says what each of the first six costs.
 - A dropped branch comes back with new dates, and with no branch point until a report repeats the old one. How far its primary had written is dropped with its end, so a shorter log isn't `rewound`.
 - If a drop leaves only lost rivals in the highest generation, no branch is current.
 - `catch_up` is `unknown` if the pace that it would go by starts or ends at a time when the copy was past the head or the head was on a branch that's now dropped, or if the first bytes to appear since that pace began have a `+`.
-- If the collector's clock is set back, a node that was heard "in the future" is silent, and a lag that began there is `unknown`.
+- If the collector's clock is set back, a node that was heard "in the future" is silent, and a lag that began there is `unknown`. If it was heard as the current branch's primary, it's still `writing` (rule 17).
 - A head with no date, as of an empty log, or with one "in the future", doesn't make its primary `writing`.
 - A priority is written in digits alone, so `007` is 7 and `+7` is `malformed`. One that's malformed is refused as that even if its node is missing.
 - `failover` alone judges every cluster as it was when the command began.

@@ -119,7 +119,7 @@ The **primary** is the node in the current branch's name, listed or not. Its sta
 |-|-|
 | `rewound` | That branch is marked as rewound. |
 | `stopped` | Its health is `orphaned`, and its WRITTEN is the current branch's end, named on that very branch. |
-| `writing` | Its health is `primary`, or the head's date is within the last 10 seconds, as when it's cut off from the collector but not from its copies. |
+| `writing` | It was heard in the last 10 seconds, and its latest report is as that branch's primary, whatever its health. Or the head's date is within the last 10 seconds, as when it's cut off from the collector but not from its copies. |
 | `lost` | None of the above. |
 
 A **candidate** is a copy that's `healthy`, `lagging`, `orphaned`, or `unknown` with figures. The primary is never one, nor is a node with priority 0. Candidates rank by least `loss_bytes`, then highest priority, then least `replay_bytes`, then `status` order.
@@ -210,6 +210,7 @@ A copy c has reported `9-c/500`, and now every node is `unknown`, or `stranded` 
 - **A primary that lost unreported bytes, and came back as a level copy, looks `stopped`.** So the verdict can be `safe` though those bytes are gone.
 - **`stopped` goes by the primary's latest accepted report,** which may be 10 seconds old. The collector doesn't keep it from writing again.
 - **Doubts over `down` need memory too.** With `STET_MEMORY=32M` and the store full, there's room for some 8,000 at least. For 10 seconds after one doesn't fit, nobody knows which cluster it was for. So `failover` alone gives `error down`, and so do `status`, `history`, `date` and `failover` for any cluster that has no such doubt.
+- **A node is heard only when its report is accepted.** A primary whose reports all get `down` or `clock` goes `silent`, and is `lost` once its branch stops growing. Check it by other means before you act on `risky`.
 - **A drop is taken on your word.** If the branch was real, the one before it may be current again until a node reports it, and copies that it stranded can be `healthy`.
 - **A drop doesn't undo what else the mistake did.** A wrong branch point may have lengthened a real branch, and that stays. A doubt that the wrong generation ended or prevented is only raised by the next refused report.
 
@@ -239,6 +240,7 @@ Here, the **head** is the end of the current branch, and what a node **has** is 
 
 **What a failover says**, whatever is stored:
 - It's `safe` just when the best candidate has every byte up to the head and no position on a rewound branch, and the primary has stopped. That is, the primary was heard in the last 10 seconds as a copy whose WRITTEN is the head, it has nothing outside the current history, and neither it nor its branch is rewound.
+- The primary is never `lost` if it was heard in the last 10 seconds, and its latest accepted report is as the current branch's primary.
 - The candidates are just the nodes that [the rule](#choosing-a-copy-to-promote) allows, given their health. Each was heard in the last 10 seconds, has nothing outside the current history, and isn't `rewound`.
 - They're in order of `loss_bytes`, then priority, then the bytes to replay. So no priority puts one above another that loses less.
 - A candidate strands just the listed nodes that `status` would newly call `stranded`, once a branch of a higher generation that starts at the furthest of its positions is current.
@@ -259,7 +261,7 @@ The proofs start from a report that has been read, and end at a status or a verd
 ## What's only tested
 - Reading and writing the protocol's text, passing each node and the time to be judged, and what a stranger is told on TCP.
 - Dates, each `+`, thinning, `loss` in seconds, `catch_up` and `stranded_bytes`, and the choice among the healths other than `healthy`, `stranded`, `rewound` and `silent`.
-- The choice between `writing` and `lost`, and among the verdicts other than `safe`. Also `replay_bytes`, the `excluded` lines, whatever is in `status` order, the fleet's lines, and that `failover` doesn't panic or change anything.
+- The rest of the choice between `writing` and `lost`, and that among the verdicts other than `safe`. Also `replay_bytes`, the `excluded` lines, whatever is in `status` order, the fleet's lines, and that `failover` doesn't panic or change anything.
 - That a rival loses just when it should, which refusal a doubt names, and that a forgotten node's stamp is kept for long enough.
 - The choice between `error missing` and `error needed`, and that `date` answers as before for the branches that remain after a drop.
 - That a malformed report changes nothing. A test compares every stored row before and after each kind of refusal.

@@ -3,7 +3,7 @@ import ./history { Promotion }
 import ./position { Name, Offset, Position }
 import ./report { Progress }
 import ./standing { can_be_placed, has_byte, is_on_course, promotion_cuts_the_history }
-import ./state { Node }
+import ./state { max_silence, Node }
 import ./status { Figures, Status, Survey }
 
 // A primary counts as writing for this long after its branch last grew, whoever told of that.
@@ -121,9 +121,14 @@ pub fn Failover.new(survey: Survey) -> Failover {
 fn primary_state(survey: Survey, head: Position) -> PrimaryState {
   if survey.state.is_marked_rewound(survey.cluster, head.branch) { return :rewound }
   if survey.state.nodes.get((survey.cluster, head.branch.primary)) is some(node) {
-    health = survey.status_of(node).health
-    if health is :orphaned and node.progress.written == head { return :stopped }
-    if health is :primary { return :writing }
+    // If the clock has been set back, a report from the future may have come just now.
+    if node.is_writing(head.branch) and survey.now - node.heard_at <= max_silence {
+      return :writing
+    }
+
+    if survey.status_of(node).health is :orphaned and node.progress.written == head {
+      return :stopped
+    }
   }
 
   date = survey.state.date_of(survey.cluster, survey.history, head) else return :lost

@@ -1,5 +1,6 @@
 import ./helpers { hear, second }
 import ./state { State }
+import ./status { Health }
 
 fn failover_at(state: State, at: Int) -> Failover {
   Failover(Survey(state, "shop", second(at), 30s))
@@ -51,6 +52,23 @@ test "an idle primary is writing as long as it's heard, and an empty log has no 
   hear(edit state, 0, "b", "replica 1-a/0 1-a/0 1-a/0")
   expect primary_state_at(state, 0) == "lost"
   hear(edit state, 20, "a", "primary 1-a/0 1-a/0 1-a/0")
+  expect [30, 31].map(at => primary_state_at(state, at)) == ["writing", "lost"]
+}
+
+test "a primary that's heard is writing, whatever its health" {
+  var state = State()
+  (health, received) =
+    each((Health.stranded, "1-b/520"), (:unknown, "1-z/5"), (:rewound, "1-b/500"))
+  hear(edit state, 0, "b", "primary 1-b/500 1-b/500 1-b/500")
+  for at in [1, 20] {
+    hear(edit state, at, "b", "primary 2-b/500 {received} 2-b/500 2-b=1-b/500")
+  }
+
+  if health == :rewound {
+    expect hear(edit state, 21, "b", "primary 1-b/400 1-b/400 1-b/400") fails :rewound
+  }
+
+  expect failover_at(state, 30).members[0].status.health == health
   expect [30, 31].map(at => primary_state_at(state, at)) == ["writing", "lost"]
 }
 

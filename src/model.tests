@@ -544,7 +544,8 @@ fn World.primary_state(self, current: Line) -> PrimaryState {
   }
 
   has_grown = end > 0 and @now - @known.second_of(current, end - 1) <= 10
-  if health == :primary or has_grown { :writing } else { :lost }
+  is_heard_writing = @known.says_it_writes(current) and @known.is_heard(current.primary, @now)
+  if is_heard_writing or has_grown { :writing } else { :lost }
 }
 
 fn World.verdict(self) -> Verdict {

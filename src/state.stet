@@ -41,7 +41,7 @@ pub data Node {
 // A report from the future means that the clock was set back, so its age isn't known.
 pub fn Node.is_reporting(self, now: Moment) -> Bool { 0s <= now - @heard_at <= max_silence }
 
-fn Node.is_writing(self, branch: Branch) -> Bool {
+pub fn Node.is_writing(self, branch: Branch) -> Bool {
   @role is :primary and @progress.written.branch == branch
 }
 
