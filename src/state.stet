@@ -486,6 +486,11 @@ pub fn State.forget_node(
   has_raised_doubt = @doubts.get(cluster)?.node == node
   keys = @branches.all().under(cluster).keys() + @dropped.all().under(cluster).keys()
   rewound = keys.filter(key => key.1.primary == node and @is_marked_rewound(cluster, key.1))
+  prove every name: Name, branch: Branch {
+    rewound.has((name, branch))
+      == (name == cluster and branch.primary == node and @was_rewound(name, branch))
+  }
+
   was_refused = has_raised_doubt or has_unsaved_doubt or not rewound.is_empty()
   if not @nodes.has((cluster, node)) and not was_refused { return false }
 
@@ -923,12 +928,6 @@ fn State.record(edit self, report: Report, now: Moment) fails Refusal {
   @extend_branch(cluster, report.progress.applied, now, own_branch)
   if report.is_on_own_branch() { @advance_primary(cluster, report.progress.written) }
 
-  // Once there's a higher generation, that's just an old primary that's being rebuilt.
-  written_branch = report.progress.written.branch
-  if is_back_short and @newest_generation(cluster) == written_branch.generation {
-    @mark_branch_rewound((cluster, written_branch))
-  }
-
   // A branch that has stopped growing no longer thins itself, so each new branch prompts that.
   if @branches.count_under(cluster) > branch_count {
     for (_, branch) in @branches.all().under(cluster).keys() { @dates.thin(cluster, branch, now) }
@@ -948,6 +947,22 @@ fn State.record(edit self, report: Report, now: Moment) fails Refusal {
   })
 
   if report.role is :replica { @give_way(cluster, report.node) }
+  prove @keeps_verdicts(old self) and @keeps_branch_points(old self)
+  if is_back_short { @note_loss(cluster, report.progress.written.branch) }
+}
+
+// The branch's own node has reported less than before, as a copy. If there's a higher generation,
+// that's just an old primary that's being rebuilt.
+fn State.note_loss(edit self, cluster: Name, own: Branch) {
+  claim every name: Name, branch: Branch {
+    is_marked = name == cluster and branch == own and @is_newest(name, branch)
+    @was_rewound(name, branch) == ((old self).was_rewound(name, branch) or is_marked)
+      and @has_lost(name, branch) == (old self).has_lost(name, branch)
+  }
+
+  claim @has_same_log(old self) and @keeps_branch_points(old self)
+
+  if @newest_generation(cluster) == own.generation { @mark_branch_rewound((cluster, own)) }
 }
 
 fn State.pace_after(self, previous: Pace?, report: Report, now: Moment) -> Pace? {
