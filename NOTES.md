@@ -1,8 +1,8 @@
 # Notes
 
 ## Open questions
-- **Should dropping a branch also erase its branch point, its loss to a rival and its `rewound` mark?** The ticket says that a later report brings a dropped branch back. If it came back blank, that report could move a confirmed branch point, make a lost rival current, or have copies healthy under a rewound primary. So rules 7, 8 and 9 win, and those three outlast the drop. The cost is that a real promotion can't use a dropped branch's name with another branch point, and has to take a higher generation.
-- **Should a branch that has a branch point be droppable at all?** It is, since a promotion can be reported by mistake too. Its parent may then be the current history again, so a copy that only this branch point stranded can be healthy. Rule 3 is read as being about the branch points that lead to the current branch.
+- **Should a refused report count as hearing the primary?** It doesn't, as it doesn't for `silent`. So with memory full, a busy primary that only gets `error down` is `lost` after 10 seconds, and a copy that's stuck, and so still gets `ok`, can be the best of a `risky` verdict. Rule 17 is read as being about accepted reports.
+- **Should a loss of inherited bytes mark the older branch too?** It doesn't. If 2-c starts at `1-a/600`, falls back to 400 and writes other bytes, then after a promotion from there a copy at `1-a/600` is `healthy`. Marking 1-a would catch that, but would also hold back copies that are short of the loss, and refuse a.
 
 ## Rules that must always hold
 1. A copy that has everything from an idle primary shows no lag.
@@ -43,6 +43,7 @@ README.md's "Limits" says what each of the first six costs.
 - A doubt's generation isn't known to its cluster, and a rival's isn't higher. So neither keeps a short report as a copy from marking its branch.
 - In data that an older build saved, what a branch's node said as a copy is known only from its latest report.
 - A forgotten node or cluster comes back with its next report. The node's last accepted stamp still counts for `stale`, but only while it's within 10 seconds of the collector's clock. It stays on disk until a later forget finds it too old.
+- A branch with a branch point can be dropped. Its parent may then be the current history again, so rule 3 is about the branch points that lead to the current branch.
 - A branch that another branch starts from is `needed`, since that one's older bytes are dated and compared through it. A branch that only a report's promotions name can be dropped.
 - A dropped branch comes back with new dates, and with no branch point until a report repeats the old one. How far its primary had written is dropped with its end, so a shorter log isn't `rewound`.
 - If a drop leaves only lost rivals in the highest generation, no branch is current.

@@ -209,9 +209,9 @@ A copy c has reported `9-c/500`, and now every node is `unknown`, or `stranded` 
 - **Thinning may spread a `+` after an hour.** So with a `--max-lag` longer than that, a copy that's within it can be `unknown`.
 - **A primary that lost unreported bytes, and came back as a level copy, looks `stopped`.** So the verdict can be `safe` though those bytes are gone.
 - **`stopped` goes by the primary's latest accepted report,** which may be 10 seconds old. The collector doesn't keep it from writing again.
-- **Doubts over `down` need memory too.** With `STET_MEMORY=32M` and the store full, there's room for some 8,000 at least. For 10 seconds after one doesn't fit, nobody knows which cluster it was for. So `failover` alone gives `error down`, and so do `status`, `history`, `date` and `failover` for any cluster that has no such doubt.
+- **Doubts over `down` need memory too.** With `STET_MEMORY=32M` and the store full, there's room for about 8,000 with the longest names, and more with short ones. For 10 seconds after one doesn't fit, nobody knows which cluster it was for. So `failover` alone gives `error down`, and so do `status`, `history`, `date` and `failover` for any cluster that has no such doubt.
 - **A node is heard only when its report is accepted.** A primary whose reports all get `down` or `clock` goes `silent`, and is `lost` once its branch stops growing. Check it by other means before you act on `risky`.
-- **A drop is taken on your word.** If the branch was real, the one before it may be current again until a node reports it, and copies that it stranded can be `healthy`.
+- **A drop is taken on your word.** If the branch was real, the one before it may be current again until a node reports it, and copies that it stranded can be `healthy`, or the best of a `safe` verdict.
 - **A drop doesn't undo what else the mistake did.** A wrong branch point may have lengthened a real branch, and that stays. A doubt that the wrong generation ended or prevented is only raised by the next refused report.
 
 ## What's proved
@@ -221,7 +221,8 @@ Here, the **head** is the end of the current branch, and what a node **has** is 
 - An accepted report becomes its node's latest. The branches, their ends and their branch points are then exactly those that were known before or that it told of. No other node's report changes.
 - A report is refused if its stamp is over 10 seconds from the collector's clock, or is `stale`. Forgetting a node or its cluster keeps its last stamp. A report that gives a branch another branch point is refused too.
 - A primary is refused if its branch is rewound, or it has written less than it said before. That covers each WRITTEN on that branch in its own accepted reports, in either role, since the branch was last dropped. Other nodes' reports don't count.
-- A refused report changes no node's positions, and no branch's end, branch point or dates. A stale one changes nothing. After any other refusal, no branch stays current if the report named a higher generation.
+- A refused report changes no node's positions, and no branch's end, branch point or dates. A stale one changes nothing. After any other refusal but `down`, no branch stays current if the report named a higher generation.
+- A report that the store gives no answer to is passed on to raise a doubt. It has one just when it isn't stale, and names a higher generation than its cluster knows or has a saved doubt over. With that doubt added to the rows, no lower branch is current. Keeping it in memory, adding it for each command and ending it are only tested.
 - `error rewound` marks the branch, and the node if it's listed. An accepted report marks a branch just when it's from the node in its name, gives less WRITTEN there than that node said before, and no higher generation is known. No report or drop lifts the branch's mark. An accepted report ends a doubt just when it names the doubt's generation or a higher one.
 - Each of `clock`, `stale`, `conflict`, `rewound` and `full` is given only for [its own reason](#reports).
 - No report changes a priority, and a node that's newly listed has 50. Setting one changes nothing else, and works just for a listed node.
@@ -254,7 +255,7 @@ Here, the **head** is the end of the current branch, and what a node **has** is 
 
 The proofs start from a report that has been read, and end at a status or a verdict that has yet to be printed. They take the store's word for its tables, and for saving a change whole or not at all. They also take four things on trust, and where one fails, a copy can wrongly be called healthy, or a failover safe:
 - **Each promotion is told of.** One that only refused reports tell of strands nobody, and raises a doubt only if its generation is new.
-- **A primary never writes other bytes in place of ones that it lost, on the same branch.** Refusing it as `rewound` guards against that only in part. The loss is seen only if it reports less as the primary, and that report isn't refused for another reason. And the guard ends at the next promotion, when copies that hold the lost bytes and copies that hold the new ones look alike.
+- **A primary never writes other bytes in place of ones that it lost, on the same branch.** The `rewound` mark guards against that only in part. The loss is seen only if it gives less WRITTEN on that branch than before, in a report that's saved and isn't refused for another reason, and as a copy only until there's a higher generation. [The limits](#limits) say where the guard ends.
 - **A dropped branch was a mistake.** Its bytes count toward nobody's loss, and its branch point strands nobody.
 - **The collector's clock measures time.** If it's set back, every silence and lag that spans the change looks that much shorter.
 
@@ -267,4 +268,4 @@ The proofs start from a report that has been read, and end at a status or a verd
 - That a malformed report changes nothing. A test compares every stored row before and after each kind of refusal.
 - That a cluster is held to 100 nodes and 1,000 branches, and that what a report, a refusal, a priority or a forget has stored survives a crash or a power cut once it's answered.
 
-Every health, verdict, ranking, `+` and figure but `catch_up` is compared with a model whose nodes hold real logs. It draws late branch points, rival primaries, late and repeated reports, wrong clocks, conflicts, primaries that report less than before, silences, nodes that are promoted and rebuilt unheard, priorities, switchovers, forgotten nodes and clusters, and branches that are dropped and come back. It also promotes each candidate, to see whom that strands. None of its primaries really loses bytes and writes others there. `catch_up` is compared with drawn speeds, through silences of the copy and of the primary.
+Every health, verdict, ranking, `+` and figure but `catch_up` is compared with a model whose nodes hold real logs. It draws late branch points, rival primaries, late and repeated reports, wrong clocks, conflicts, primaries that report less than before, silences, nodes that are promoted and rebuilt unheard, priorities, switchovers, forgotten nodes and clusters, and branches that are dropped and come back. It also promotes each candidate, to see whom that strands. In a second model they really do lose bytes and write others there, and no copy that holds a lost one may be `healthy` or `safe`. Doubts are compared with the replies through drawn disk faults, and tried on the built server with its memory full. `catch_up` is compared with drawn speeds, through silences of the copy and of the primary.
