@@ -200,7 +200,7 @@ A copy c has reported `9-c/500`, and now every node is `unknown`, or `stranded` 
 ## Limits
 - **A promoted copy is taken to replay all that it has.** So lag is measured from what it has applied, and loss from the furthest of its three positions. One that takes over sooner loses more than `loss` says.
 - **A stranded copy is believed once it reports otherwise.** Nothing checks that it was really rewound or rebuilt.
-- **A copy on a rewound branch is believed once it reports only later branches.** Nothing checks that it was rebuilt, and it may have just carried on with the wrong bytes.
+- **A copy on a rewound branch is believed once it reports only later branches.** Nothing checks that it was rebuilt, and it may have just carried on with the wrong bytes. That includes one that was promoted itself, if another is then promoted from the same rewound branch.
 - **Forgetting a rewound primary lifts the mark,** even if you forgot it for another reason. Copies that hold the lost bytes can then be `healthy`, and a failover `safe`.
 - **Only the primary's own branch is marked.** If it also lost bytes that it had inherited, a copy that's still on an older branch can be `healthy` with those after the next promotion.
 - **Nodes share one key.** Whoever has it can report for any node of any cluster.
@@ -268,4 +268,4 @@ The proofs start from a report that has been read, and end at a status or a verd
 - That a malformed report changes nothing. A test compares every stored row before and after each kind of refusal.
 - That a cluster is held to 100 nodes and 1,000 branches, and that what a report, a refusal, a priority or a forget has stored survives a crash or a power cut once it's answered.
 
-Every health, verdict, ranking, `+` and figure but `catch_up` is compared with a model whose nodes hold real logs. It draws late branch points, rival primaries, late and repeated reports, wrong clocks, conflicts, primaries that report less than before, silences, nodes that are promoted and rebuilt unheard, priorities, switchovers, forgotten nodes and clusters, and branches that are dropped and come back. It also promotes each candidate, to see whom that strands. In a second model they really do lose bytes and write others there, and no copy that holds a lost one may be `healthy` or `safe`. Doubts are compared with the replies through drawn disk faults, and tried on the built server with its memory full. `catch_up` is compared with drawn speeds, through silences of the copy and of the primary.
+Every health, verdict, ranking, `+` and figure but `catch_up` is compared with a model whose nodes hold real logs. It draws late branch points, rival primaries, late and repeated reports, wrong clocks, conflicts, primaries that report less than before, silences, nodes that are promoted and rebuilt unheard, priorities, switchovers, forgotten nodes and clusters, and branches that are dropped and come back. It also promotes each candidate, to see whom that strands. In a second model they really do lose bytes and write others there, and no copy that holds a lost one may be `healthy` or `safe`, short of [the limits](#limits). Doubts are compared with the replies through drawn disk faults, and tried on the built server with its memory full. `catch_up` is compared with drawn speeds, through silences of the copy and of the primary.

@@ -19,7 +19,7 @@ type Step =
   | lose(Amount, back_as: Role)
   | promote(Index)
 
-type Machine { name: Name, branch: Text = "1-a", log: List<Int> = [] }
+type Machine { name: Name, branch: Text = "1-a", ancestors: List<Text> = [], log: List<Int> = [] }
 
 type Cluster {
   state: State = State(),
@@ -29,7 +29,7 @@ type Cluster {
   promotions: List<Text> = [],
   bytes_written: Int = 0,  // so that every byte is different
   sent: Int = 0,
-  has_lost_bytes: Bool = false,
+  rewound: Set<Text> = Set(),  // the branches that have really lost bytes
 }
 
 fn is_start_of(part: [Int], whole: [Int]) -> Bool { whole.first_items(part.size) == part }
@@ -42,7 +42,7 @@ fn Cluster.report(edit self, index: Index, role: Role) {
   rest = "{role.name} {end} {end} {end} {@promotions.join(" ")}"
   report = report_from(machine.name, second(0) + @sent * 1ms, rest)
   refusal = @state.receive(report, second(0))
-  expect refusal is none or (refusal == :rewound and @has_lost_bytes)
+  expect refusal is none or (refusal == :rewound and @rewound.has(machine.branch))
 }
 
 fn Cluster.write(edit self, count: Amount) {
@@ -71,6 +71,7 @@ fn Cluster.take_step(edit self, step: Step) {
       edit machine = @machines[to]
       if machine.branch != source.branch { machine.log.clear() }
       machine.branch = source.branch
+      machine.ancestors = source.ancestors
       machine.log.extend(source.log[min(machine.log.size, source.log.size)..])
       @report(to, :replica)
     }
@@ -78,14 +79,14 @@ fn Cluster.take_step(edit self, step: Step) {
       // README.md's "Limits" says what a loss of inherited bytes can hide.
       if count > source.log.size - @inherited { return }
       @machines[@primary].log.truncate(source.log.size - count)
-      @has_lost_bytes = true
+      @rewound.add(source.branch)
       @report(@primary, back_as)
     }
     :promote(index) => {
       edit machine = @machines[index]
       branch = "{@promotions.size + 2}-{machine.name}"
       @promotions.push("{branch}={machine.branch}/{machine.log.size}")
-      machine.branch = branch
+      machine.ancestors.push(replace(edit machine.branch, branch))
       @inherited = machine.log.size
       @primary = index
       @report(index, :primary)
@@ -97,10 +98,18 @@ fn Cluster.take_step(edit self, step: Step) {
 fn Cluster.check(self) -> Int {
   survey = Survey(@state, "shop", second(0), 30s)
   failover = Failover(survey)
-  real_log = @machines[@primary].log
+  primary = @machines[@primary]
+  real_log = primary.log
   var vouched_for = 0
   for machine in @machines {
     node = @state.nodes.get(("shop", machine.name)) else continue
+
+    // A copy is believed once it reports only later branches. So one that a second promotion from
+    // the rewound branch has passed by may still have the other bytes.
+    is_passed_by = machine.branch != primary.branch and not primary.ancestors.has(machine.branch)
+    is_believed = is_passed_by and not @rewound.has(machine.branch)
+    if is_believed and machine.ancestors.any(branch => @rewound.has(branch)) { continue }
+
     if survey.status_of(node).health == :healthy {
       expect is_start_of(machine.log, real_log)
       vouched_for += 1

@@ -1126,18 +1126,20 @@ fn Told.hear(edit self, node: Sender, generation: Int, reply: Str) {
 
 fn Told.check(self) {
   verdict = failover_in_bytes()[0]
+  fleet = ask("failover")
+  ["ok 2", mail, shop] = fleet.lines()[..] else panic("there are two clusters")
+  expect mail.starts_with("mail none best=- primary=a:") and not mail.contains("refused=")
   if @doubts.min_by(doubt => -doubt.generation) is some(doubt) {
     refused = " refused={doubt.node.name}:{doubt.error}"
     expect status_in_bytes().all(line => line.ends_with(refused) and not line.contains("healthy"))
-    expect verdict == "none best=- primary=-{refused}"
+    expect verdict == "none best=- primary=-{refused}" and shop == "shop {verdict}"
   } else {
-    expect not (ask("status shop") + verdict).contains("refused=")
+    // The two verdicts can differ, since a node may go silent between the commands.
+    expect verdict.contains(" primary=a:") and shop.contains(" primary=a:")
+    expect not (ask("status shop") + verdict + shop).contains("refused=")
   }
 
   expect ask("history shop").contains("current=true") == @doubts.is_empty()
-  expect ask("failover").lines()[..] is ["ok 2", mail, shop]
-    and mail.starts_with("mail none best=- primary=a:")
-    and shop == "shop {verdict}"
 }
 
 test "a cluster is in doubt just while a refused generation is open, whatever the disk does" (
