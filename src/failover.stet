@@ -70,13 +70,14 @@ pub fn Failover.new(survey: Survey) -> Failover {
     every i in 0..j { not result.candidates[j].outranks(result.candidates[i]) }
   }
 
-  // Rule 11.
+  // So no priority puts a candidate above one that loses less.
   claim every j in 0..result.candidates.size {
     every i in 0..j {
       result.candidates[i].figures.loss_bytes <= result.candidates[j].figures.loss_bytes
     }
   }
 
+  // A stranded, silent or rewound node is never a candidate.
   claim every candidate in result.candidates {
     survey.head is some(head)
       and is_on_course(survey.history, candidate.node.progress, head)
@@ -95,7 +96,8 @@ pub fn Failover.new(survey: Survey) -> Failover {
         == survey.state.was_rewound(survey.cluster, head.branch)
   }
 
-  // Rule 17, whatever else its report says, and even if the clock has been set back since.
+  // A node that's being heard as the current branch's primary is never lost, whatever else its
+  // report says, and even if the clock has been set back since.
   claim if survey.head is some(head) and listed_node(survey, head.branch.primary) is some(node) {
     if node.role is :primary
         and node.progress.written.branch == head.branch
@@ -237,7 +239,8 @@ spec fn Candidate.outranks(self, other: Candidate) -> Bool {
 
 // ## When it's safe
 
-// Rule 10, and that a switchover that's known to lose nothing is always called safe.
+// A failover is safe just when the primary is still reporting that it has stopped, and the best
+// candidate has every byte up to the head and no position on a rewound branch.
 pub proof fn safe_means_stopped_and_level(survey: Survey) {
   claim if Failover(survey) returns failover {
     (failover.verdict() is :safe)
@@ -258,14 +261,15 @@ pub proof fn safe_means_stopped_and_level(survey: Survey) {
   }
 }
 
-// Rule 16.
+// A copy with a position on a rewound branch is never the best of a safe verdict.
 pub proof fn safe_means_no_lost_bytes(survey: Survey) {
   claim if Failover(survey) returns failover and failover.verdict() is :safe {
     failover.candidates.first() is some(best) and not survey.may_hold_lost_bytes(best.node)
   }
 }
 
-// Rule 10, for each byte of the current history that anyone has reported, on whichever branch.
+// When it's safe, the best candidate has each byte of the current history that anyone has reported,
+// on whichever branch.
 pub proof fn safe_means_nothing_is_lacking(survey: Survey, known: Position, byte: Offset) {
   require survey.state.is_valid()
   require survey.state.has_reached(survey.cluster, known) and byte < known.offset
@@ -292,7 +296,9 @@ proof fn loss_is_from_the_furthest(survey: Survey, node: Node, head: Position, l
   claim head.offset - loss_bytes == furthest_offset(node.progress)
 }
 
-// Rule 12. `after` is the cluster once the promotion is current, however much it has written since.
+// A candidate strands exactly the nodes that `status` would newly call stranded, if it were
+// promoted at the furthest of its positions. `after` is the cluster once that promotion is current,
+// however much it has written since.
 pub proof fn strands_is_what_status_would_say(
   before: Survey,
   after: Survey,

@@ -175,7 +175,8 @@ pub inline fn Survey.status_of(self, node: Node) -> Status {
   Status { health: @health_of(node, figures), figures }
 }
 
-// Rule 3 in the spec's own words, for each stored branch point on the way to the current branch.
+// A copy that went past a branch point on the old history is never called healthy. That's the
+// spec's own rule, for each stored branch point on the way to the current branch.
 pub proof fn past_a_branch_point_is_not_healthy(
   survey: Survey,
   node: Node,
@@ -196,7 +197,8 @@ pub proof fn past_a_branch_point_is_not_healthy(
   }
 }
 
-// Rule 4, for each byte of the current history that anyone has reported, on whichever branch.
+// A copy whose promotion is said to lose nothing has each byte of the current history that anyone
+// has reported, on whichever branch.
 pub proof fn no_loss_means_nothing_is_lacking(
   survey: Survey,
   node: Node,
