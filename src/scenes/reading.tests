@@ -1,0 +1,60 @@
+// What an operator reads of the clusters, their history and their copies.
+import server/scenarios { wait }
+import ./steps {
+  ask, cut_power, primary, replica, report, send_datagram, signed, status_in_bytes, with_server,
+}
+
+with scenarios
+
+test "an operator sees each cluster once" {
+  with_server(() => {
+    expect ask("clusters") == "ok 0"
+    for node in ["shop a", "shop2 a", "mail a", "shop b"] {
+      body = "{node} {Clock.now().ms()} replica 1-p/5 1-p/5 1-p/5"
+      expect send_datagram("node", signed(body)) == "ok"
+    }
+
+    expect ask("clusters") == "ok 3\nmail\nshop\nshop2"
+  })
+}
+
+test "an operator reads the branching history" {
+  with_server(() => {
+    expect ask("history shop") == "error missing"
+    expect report("a", "primary 1-a/600 1-a/0 1-a/0") == "ok"
+    expect report("b", "primary 2-b/550 1-a/500 1-a/500 2-b=1-a/500") == "ok"
+    expect ask("history shop").lines()
+      == ["ok 2", "1-a origin=- end=600 current=false", "2-b origin=1-a/500 end=550 current=true"]
+  })
+}
+
+test "an operator watches a copy fall behind the limit" {
+  with_server(() => {
+    expect ask("status shop") == "error missing"
+    expect report("a", "primary 1-a/100 1-a/100 1-a/100") == "ok"
+    expect report("b", "replica 1-a/100 1-a/100 1-a/100") == "ok"
+    expect report("a", "primary 1-a/200 1-a/200 1-a/200") == "ok"
+    expect ask("status shop").starts_with("ok 2\na primary\nb healthy lag=0.")
+    wait(3s)
+    expect ask("status shop").starts_with("ok 2\na primary\nb lagging lag=3.")
+  })
+}
+
+test "the loser of two rival promotions doesn't take over when the winner steps down" {
+  with_server(() => {
+    expect report("b", primary("2-b/600", "2-b=1-a/500")) == "ok"
+    expect report("c", primary("2-c/520", "2-c=1-a/500")) == "ok"
+    expect report("d", replica("2-b/550", "2-b=1-a/500")) == "ok"
+    expect status_in_bytes() == ["b unknown", "c unknown", "d unknown"]
+
+    expect report("c", replica("2-c/520")) == "ok"
+    cut_power()
+    expect report("b", replica("2-b/600")) == "ok"
+    b = "b orphaned lag_bytes=0 loss_bytes=0"
+    d = "d orphaned lag_bytes=50 loss_bytes=50"
+    expect status_in_bytes() == [b, "c stranded stranded_bytes=20 loss_bytes=100", d]
+
+    expect report("c", primary("2-c/530")) == "ok"
+    expect status_in_bytes() == [b, "c stranded stranded_bytes=30 loss_bytes=100", d]
+  })
+}
