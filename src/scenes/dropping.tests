@@ -2,8 +2,8 @@
 import tasks
 import server/scenarios { checkpoint, stored_rows, write_bytes }
 import ./steps {
-  ask, cut_power, drop_after, failover_in_bytes, history_lines, primary, replica, report,
-  report_copies, status_in_bytes, test_token, with_server,
+  ask, cut_power, drop_after, failover_in_bytes, history_lines, kill_and_restart, primary, replica,
+  report, report_copies, status_in_bytes, test_token, with_server,
 }
 
 with scenarios
@@ -54,8 +54,7 @@ test "the other branches, their dates and the priorities outlast a drop and a ki
     expect ask("forget-node shop d") == "ok 0"
     expect ask("forget-branch shop 9-d") == "ok 0"
 
-    scenarios.kill()
-    scenarios.start([])
+    kill_and_restart()
     expect report("b", promoted) == "ok"
     report_copies([("a", "2-b/600"), ("c", "2-b/600")])
     expect date.starts_with("ok 1\n") and ask("date shop 2-b/600") == date

@@ -76,14 +76,13 @@ test "after a power cut, a confirmed report can't be repeated, nor its branch po
   with_server(() => {
     datagram = signed(stamped("b", "primary 2-b/550 1-a/500 1-a/500 2-b=1-a/500"))
     expect send_datagram("b", datagram) == "ok"
-    scenarios.power_loss()
-    scenarios.start([])
+    cut_power()
     expect_no_change(datagram, "error stale")
     expect_no_change(signed(stamped("c", "replica 2-b/9 2-b/9 2-b/9 2-b=1-a/9")), "error conflict")
   })
 }
 
-test "what the disk has no room for is neither confirmed nor shown" {
+test "what the disk has no room for isn't confirmed, and leaves nothing but a doubt" {
   with_server(() => {
     expect report("a", "primary 1-a/400 1-a/400 1-a/400") == "ok"
     scenarios.set_disk_fault(:full)

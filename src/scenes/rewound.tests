@@ -2,8 +2,8 @@
 import tasks
 import server/scenarios { stored_rows, wait }
 import ./steps {
-  ask, cut_power, drop_after, expect_no_change, failover_in_bytes, primary, replica, report,
-  report_copies, send_datagram, signed, stamped, status_in_bytes, with_server,
+  ask, cut_power, drop_after, expect_no_change, failover_in_bytes, kill_and_restart, primary,
+  replica, report, report_copies, send_datagram, signed, stamped, status_in_bytes, with_server,
 }
 
 with scenarios
@@ -31,8 +31,7 @@ test "a primary that stops and comes back short is refused, even after a kill" {
   with_server(() => {
     expect report("a", primary("1-a/600")) == "ok"
     report_copies([("a", "1-a/620"), ("b", "1-a/620")])
-    scenarios.kill()
-    scenarios.start([])
+    kill_and_restart()
     for end in [610, 620] { expect report("a", primary("1-a/{end}")) == "error rewound" }
     report_copies([("b", "1-a/620")])
     expect status_in_bytes() == ["a rewound", "b orphaned lag_bytes=0 loss_bytes=0"]

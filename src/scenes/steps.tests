@@ -29,6 +29,12 @@ pub fn with_server(scenario: fn()) {
   )
 }
 
+pub fn kill_and_restart() {
+  scenarios.kill()
+  scenarios.start([])
+}
+
+// This restarts it too, but without what hadn't been synced.
 pub fn cut_power() {
   scenarios.power_loss()
   scenarios.start([])
@@ -78,21 +84,18 @@ pub fn ask(command: Str) -> Text {
   (reply.strip_prefix("ok 0\n") else panic("the token was refused")).trim_end()
 }
 
-// The status lines, without the figures that are in seconds.
-pub fn status_in_bytes() -> List<Text> {
-  ask("status shop").lines()[1..].map(line => {
+// The lines that answer a command, without the figures that are in seconds.
+fn lines_in_bytes(command: Str) -> List<Text> {
+  ask(command).lines()[1..].map(line => {
     line.words().filter(word => word.cut('=').0 is not "lag" | "catch_up" | "loss").join(" ")
   })
 }
 
-// The lines of `failover shop`, without each loss in seconds.
-pub fn failover_in_bytes() -> List<Text> {
-  ask("failover shop").lines()[1..].map(line => {
-    line.words().filter(word => not word.starts_with("loss=")).join(" ")
-  })
-}
+pub fn status_in_bytes() -> List<Text> { lines_in_bytes("status shop") }
 
-pub fn history_lines() -> List<Text> { ask("history shop").lines()[1..].map(line => "{line}") }
+pub fn failover_in_bytes() -> List<Text> { lines_in_bytes("failover shop") }
+
+pub fn history_lines() -> List<Text> { lines_in_bytes("history shop") }
 
 // Drops a branch that c told of before it was put right.
 pub fn drop_after(mistake: Str, branch: Str) {
@@ -110,8 +113,7 @@ pub fn tables_changed_by(datagram: Str, reply: Str) -> List<Text> {
   expect before.any(row => row.table.contains("marks"))
   expect send_datagram("refused", datagram) == reply
   after = stored_rows()
-  scenarios.kill()
-  scenarios.start([])
+  kill_and_restart()
   expect stored_rows() == after
 
   var earlier = Map.of(before, row => ((row.table, row.key), row.value)), changed = List<Text>()
