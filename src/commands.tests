@@ -1,4 +1,4 @@
-import ./helpers { hear, second }
+import ./helpers { hear, primary, replica, second }
 
 test "an operator asks when the log reached a position" {
   var state = State()
@@ -16,9 +16,7 @@ fn ask_date(state: State, text: Str) -> Text {
 
 test "after a primary dies, each copy shows what promoting it would lose" {
   var state = State()
-  for at in 1..=5 {
-    hear(edit state, at, "a", "primary 1-a/{at}00 1-a/{at}00 1-a/{at}00")
-  }
+  for at in 1..=5 { hear(edit state, at, "a", primary("1-a/{at}00")) }
 
   hear(edit state, 6, "b", "replica 1-a/520 1-a/550 1-a/400")
   for at in [15, 20] { hear(edit state, at, "b", "replica 1-a/550 1-a/550 1-a/400") }
@@ -29,8 +27,8 @@ test "after a primary dies, each copy shows what promoting it would lose" {
     "c orphaned lag=19.000+ lag_bytes=500 catch_up=unknown loss=3.000 loss_bytes=350",
   ]
 
-  hear(edit state, 21, "c", "primary 2-c/210 2-c/210 2-c/210 2-c=1-a/200")
-  hear(edit state, 23, "c", "primary 2-c/550 2-c/550 2-c/550")
+  hear(edit state, 21, "c", primary("2-c/210", "2-c=1-a/200"))
+  hear(edit state, 23, "c", primary("2-c/550"))
   expect status_lines(state, "shop", second(23), 30s) == [
     "a stranded stranded_bytes=300 loss=2.000 loss_bytes=350",
     "b stranded stranded_bytes=350 loss=2.000 loss_bytes=350",
@@ -67,7 +65,7 @@ test "a candidate's loss is printed as its status gives it" {
   var state = State()
   for at in 1..=3 { hear(edit state, at, "a", "primary 1-a/{at}00 1-a/0 1-a/0") }
   hear(edit state, 3, "b", "replica 1-a/0 1-a/150 1-a/20")
-  hear(edit state, 3, "c", "replica 1-a/50 1-a/50 1-a/50")
+  hear(edit state, 3, "c", replica("1-a/50"))
   expect failover_lines(state, "shop", second(4), 30s) == [
     "hold best=b primary=a:writing",
     "b candidate loss=1.000 loss_bytes=150 replay_bytes=130 strands=a priority=50",
@@ -80,7 +78,7 @@ test "while rivals contest a generation, there's no primary and no candidate" {
   var state = State()
   hear(edit state, 1, "b", "primary 2-b/510 1-a/500 1-a/500 2-b=1-a/500")
   hear(edit state, 1, "c", "primary 2-c/520 1-a/500 1-a/500 2-c=1-a/500")
-  hear(edit state, 1, "d", "replica 1-a/500 1-a/500 1-a/500")
+  hear(edit state, 1, "d", replica("1-a/500"))
   expect failover_lines(state, "shop", second(1), 30s)
     == ["none best=- primary=-"]
       + ["b", "c", "d"].map(node => "{node} excluded health=unknown priority=50")
@@ -89,7 +87,7 @@ test "while rivals contest a generation, there's no primary and no candidate" {
 test "a pace that was measured against a dropped branch isn't used" {
   var state = State()
   hear(edit state, 1, "a", "primary 1-a/900 1-a/0 1-a/0")
-  hear(edit state, 1, "c", "replica 9-c/500 9-c/500 9-c/500")
+  hear(edit state, 1, "c", replica("9-c/500"))
   for at in 2..=3 {
     hear(edit state, at, "c", "replica 1-a/900 1-a/900 1-a/{at}00")
   }

@@ -2,7 +2,7 @@
 // hears only their positions, and has to say what comparing the logs themselves says.
 import random
 import ./failover { Failover, PrimaryState, Verdict }
-import ./helpers { report_from, second }
+import ./helpers { primary, report_from, second }
 import ./position { Branch, Name }
 import ./report { Report }
 import ./state { Doubt, Priority, Refusal, State }
@@ -519,7 +519,7 @@ fn World.stranded_by_promoting(self, state: State, candidate: Who) -> List<Name>
   machine = @known.machine_of(candidate)
   line = Line { generation: @newest_lines[0].generation + 1, primary: candidate }
   end = "{line.text()}/{machine.log.size}"
-  rest = "primary {end} {end} {end} {line.text()}={machine.line.text()}/{machine.log.size}"
+  rest = primary("{end}", "{line.text()}={machine.line.text()}/{machine.log.size}")
   var after = copy state
   expect after.receive(report_from(candidate.name, second(@now + 1), rest), second(@now)) is none
   Who.all

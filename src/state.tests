@@ -1,20 +1,20 @@
-import ./helpers { hear, report_from, second }
+import ./helpers { hear, primary, replica, report_from, second }
 
 fn head_text(state: State) -> Text { state.head("shop").map(head => "{head}") else "contested" }
 
 test "a report that's repeated or overtaken is refused" {
   var state = State()
-  hear(edit state, 5, "b", "replica 1-a/9 1-a/9 1-a/9")
-  late = report_from("b", second(each(4, 5)), "replica 1-a/1 1-a/1 1-a/1")
+  hear(edit state, 5, "b", replica("1-a/9"))
+  late = report_from("b", second(each(4, 5)), replica("1-a/1"))
   expect state.record(late, second(6)) fails :stale
   expect state.nodes.get(("shop", "b"))?.heard_at == second(5)
 }
 
 test "a report from a wrong clock is refused, and doesn't block the next one" {
   var state = State()
-  wrong = report_from("b", second(each(89, 111, 99_999_999_999)), "replica 1-a/1 1-a/1 1-a/1")
+  wrong = report_from("b", second(each(89, 111, 99_999_999_999)), replica("1-a/1"))
   expect state.record(wrong, second(100)) fails :clock
-  state.record(report_from("b", second(each(90, 110)), "replica 1-a/1 1-a/1 1-a/1"), second(100))
+  state.record(report_from("b", second(each(90, 110)), replica("1-a/1")), second(100))
 }
 
 fn forget_either_way(edit state: State, at: Int, node: Name) {
@@ -27,17 +27,17 @@ fn forget_either_way(edit state: State, at: Int, node: Name) {
 
 test "a forgotten node's stamp counts only within ten seconds of the collector's clock" {
   var state = State()
-  hear(edit state, 100, "b", "replica 1-a/9 1-a/9 1-a/9")
+  hear(edit state, 100, "b", replica("1-a/9"))
   forget_either_way(edit state, 100, "b")
-  expect hear(edit state, each(90, 100), "b", "replica 1-a/9 1-a/9 1-a/9") fails :stale
-  for at in [89, 90] { hear(edit state, at, "b", "replica 1-a/9 1-a/9 1-a/9") }
+  expect hear(edit state, each(90, 100), "b", replica("1-a/9")) fails :stale
+  for at in [89, 90] { hear(edit state, at, "b", replica("1-a/9")) }
 }
 
 test "forgetting drops just the stamps that are too old to count" {
   var state = State()
   nodes: List<(Int, Name)> = [(0, "b"), (1, "c"), (11, "d")]
   for (at, node) in nodes {
-    hear(edit state, at, node, "replica 1-a/9 1-a/9 1-a/9")
+    hear(edit state, at, node, replica("1-a/9"))
     forget_either_way(edit state, at, node)
   }
 
@@ -46,9 +46,9 @@ test "forgetting drops just the stamps that are too old to count" {
 
 test "a full cluster takes no new node, and still hears its own" {
   var state = State()
-  for i in 0..100 { hear(edit state, 1, "n{i}", "replica 1-a/1 1-a/1 1-a/1") }
-  expect hear(edit state, 2, "extra", "replica 1-a/1 1-a/1 1-a/1") fails :full
-  hear(edit state, 2, "n0", "replica 1-a/2 1-a/2 1-a/2")
+  for i in 0..100 { hear(edit state, 1, "n{i}", replica("1-a/1")) }
+  expect hear(edit state, 2, "extra", replica("1-a/1")) fails :full
+  hear(edit state, 2, "n0", replica("1-a/2"))
 }
 
 test "a promotion moves the head to its branch, however far the old primary goes on" {
@@ -109,12 +109,12 @@ test "a refused report raises a doubt wherever it names the generation, but not 
   )
   refused = report_from("c", second(99), "replica {named}")
   expect state.receive(refused, second(1)) == :clock and state.cluster_names() == []
-  hear(edit state, 2, "a", "primary 1-a/9 1-a/9 1-a/9")
+  hear(edit state, 2, "a", primary("1-a/9"))
   expect head_text(state) == "1-a/9"
   expect state.receive(refused, second(3)) == :clock
   expect state.doubts.get("shop") == Doubt { node: "c", reason: :clock, generation: 3 }
 
-  hear(edit state, 4, "z", "primary 2-z/9 2-z/9 2-z/9")
+  hear(edit state, 4, "z", primary("2-z/9"))
   expect state.head("shop") is none
   hear(edit state, 5, "d", "replica {named}")
   expect head_text(state).starts_with("3-b/")
@@ -122,19 +122,17 @@ test "a refused report raises a doubt wherever it names the generation, but not 
 
 test "a branch point can come late or twice, but can't be changed" {
   var state = State()
-  hear(edit state, 1, "c", "replica 2-b/510 2-b/510 2-b/510")
-  for at in [2, 3] {
-    hear(edit state, at, "c", "replica 2-b/510 2-b/510 2-b/510 2-b=1-a/500")
-  }
+  hear(edit state, 1, "c", replica("2-b/510"))
+  for at in [2, 3] { hear(edit state, at, "c", replica("2-b/510", "2-b=1-a/500")) }
 
-  moved = "replica 2-b/510 2-b/510 2-b/510 2-b={each("1-a/501", "1-z/500")}"
+  moved = replica("2-b/510", each("2-b=1-a/501", "2-b=1-z/500"))
   expect hear(edit state, 4, "c", moved) fails :conflict
 }
 
 test "a primary can't go back on its branch, though it's still heard as a copy" {
   var state = State()
   hear(edit state, 1, "a", "primary 1-a/100 1-a/0 1-a/0")
-  hear(edit state, 2, "a", "replica 1-a/50 1-a/50 1-a/50")
+  hear(edit state, 2, "a", replica("1-a/50"))
   if each(false, true) { expect state.forget_node("shop", "a", second(2)) }
   expect hear(edit state, 3, "a", "primary 1-a/99 1-a/0 1-a/0") fails :rewound
 }
@@ -143,7 +141,7 @@ test "only a node's WRITTEN on its own branch counts as what it has said there" 
   var state = State()
   hear(edit state, 1, "a", "replica 1-a/100 1-a/900 1-a/900")
   hear(edit state, 2, "a", "replica 1-z/900 1-a/900 1-a/900")
-  hear(edit state, 3, "b", "replica 1-a/900 1-a/900 1-a/900")
+  hear(edit state, 3, "b", replica("1-a/900"))
   if each(false, true) {
     hear(edit state, 4, "a", "primary 1-a/100 1-a/0 1-a/0")
   } else {
@@ -156,9 +154,9 @@ test "a doubt or a rival doesn't excuse a short copy, and only an accepted repor
   hear(edit state, 1, "a", "primary 1-a/600 1-a/0 1-a/0")
   branch = Branch { generation: 1, primary: "a" }
   if each(false, true) {
-    hear(edit state, 1, "c", "primary 1-c/9 1-c/9 1-c/9")
+    hear(edit state, 1, "c", primary("1-c/9"))
   } else {
-    doubted = report_from("c", second(99), "primary 2-c/9 2-c/9 2-c/9")
+    doubted = report_from("c", second(99), primary("2-c/9"))
     expect state.receive(doubted, second(1)) == :clock
   }
 
@@ -172,10 +170,10 @@ test "a doubt or a rival doesn't excuse a short copy, and only an accepted repor
 
 test "a primary that stopped under an older build can't come back short" {
   var state = State()
-  hear(edit state, 1, "a", "replica 1-a/620 1-a/620 1-a/620")
+  hear(edit state, 1, "a", replica("1-a/620"))
   key: (Name, Branch) = ("shop", Branch { generation: 1, primary: "a" })
   expect state.branches.update(key, record => { record.written = 600 })
-  expect hear(edit state, 2, "a", "primary 1-a/610 1-a/610 1-a/610") fails :rewound
+  expect hear(edit state, 2, "a", primary("1-a/610")) fails :rewound
 }
 
 test "a rewound branch outlasts its primary's other reports, and yields to other refusals" {
@@ -207,13 +205,13 @@ test "a primary that's rewound while it isn't listed can still be forgotten" {
 
 test "a cluster has room for a thousand branches" {
   var state = State()
-  for n in 1..=1_000 { hear(edit state, n, "a", "primary {n}-a/1 {n}-a/1 {n}-a/1") }
+  for n in 1..=1_000 { hear(edit state, n, "a", primary("{n}-a/1")) }
   expect hear(edit state, 1_001, "a", "primary 1001-a/1 1-a/1 1-a/1") fails :full
 }
 
 test "a dropped branch leaves room for another" {
   var state = State()
-  for n in 1..=1_000 { hear(edit state, n, "a", "primary {n}-a/1 {n}-a/1 {n}-a/1") }
+  for n in 1..=1_000 { hear(edit state, n, "a", primary("{n}-a/1")) }
   expect state.forget_branch("shop", Branch { generation: 7, primary: "a" })
   hear(edit state, 1_001, "a", "primary 1001-a/1 1-a/1 1-a/1")
   expect hear(edit state, 1_002, "a", "primary 1001-a/1 7-a/1 1-a/1") fails :full
@@ -241,7 +239,7 @@ test "nor does that rule let a drop, or a branch's return, undo what was settled
   var before = State()
   hear(edit before, 1, "c", "primary 2-c/520 1-a/500 1-a/500")
   hear(edit before, 1, "b", "replica 2-b/510 1-a/500 1-a/500 2-b=1-a/500")
-  hear(edit before, 2, "b", "replica 1-a/500 1-a/500 1-a/500")
+  hear(edit before, 2, "b", replica("1-a/500"))
   key: (Name, Branch) = ("shop", Branch { generation: 2, primary: "b" })
   change = each("drop blank", "erase", "move", "revive", "drop the parent")
   if not change.starts_with("drop") { expect before.forget_branch("shop", key.1) }
@@ -265,7 +263,7 @@ test "a primary can start a dropped branch again with a shorter log, whose dates
   var state = State()
   hear(edit state, 1, "c", "primary 9-c/100 1-a/0 1-a/0")
   hear(edit state, 2, "c", "primary 9-c/500 1-a/0 1-a/0")
-  hear(edit state, 3, "c", "replica 1-a/0 1-a/0 1-a/0")
+  hear(edit state, 3, "c", replica("1-a/0"))
   expect state.forget_branch("shop", Branch { generation: 9, primary: "c" })
   hear(edit state, 4, "c", "primary 9-c/200 1-a/0 1-a/0")
   expect head_text(state) == "9-c/200"
@@ -282,7 +280,7 @@ test "a position keeps the date of the first report that reached it, through a p
     hear(edit state, at, "a", "primary 1-a/{end} 1-a/0 1-a/0")
   }
 
-  hear(edit state, 5, "b", "replica 1-a/200 1-a/200 1-a/200")
+  hear(edit state, 5, "b", replica("1-a/200"))
   hear(edit state, 6, "b", "primary 2-b/250 1-a/200 1-a/200 2-b=1-a/200")
   expect date_at(state, each("1-a/101", "1-a/200", "2-b/200"))?.at == second(2)
   expect date_at(state, "1-a/201") == Date { at: second(4), is_late: false }
@@ -311,7 +309,7 @@ test "dates stay in order when the clock is set back" {
 test "a later promotion thins the dates of a branch that ended long ago" {
   var state = State()
   for at in 1..=50 { hear(edit state, at, "a", "primary 1-a/{at} 1-a/0 1-a/0") }
-  hear(edit state, 9_000, "b", "primary 2-b/50 2-b/50 2-b/50 2-b=1-a/50")
+  hear(edit state, 9_000, "b", primary("2-b/50", "2-b=1-a/50"))
   expect state.dates.marks.size() == 3
   expect date_at(state, "2-b/49")?.at == second(1) and date_at(state, "2-b/50")?.at == second(50)
 }

@@ -1,4 +1,4 @@
-import ./helpers { hear, second }
+import ./helpers { hear, primary, replica, second }
 
 fn status_at(state: State, at: Int, name: Name) -> Status {
   node = state.nodes.get(("shop", name)) else panic("the node has reported")
@@ -11,8 +11,8 @@ fn lag_at(state: State, at: Int, name: Name) -> Span? {
 
 // The primary a and its copy b both report, at these offsets on the first branch.
 fn hear_both(edit state: State, at: Int, written: Int, applied: Int) {
-  hear(edit state, at, "a", "primary 1-a/{written} 1-a/{written} 1-a/{written}")
-  hear(edit state, at, "b", "replica 1-a/{applied} 1-a/{applied} 1-a/{applied}")
+  hear(edit state, at, "a", primary("1-a/{written}"))
+  hear(edit state, at, "b", replica("1-a/{applied}"))
 }
 
 test "an idle primary causes no lag, and its next write is only as old as it is" {
@@ -44,8 +44,8 @@ test "a copy that lacks bytes of unknown age isn't called healthy" {
 test "what a primary wrote unheard has a +, even if it's back as a copy when that comes to light" {
   var state = State()
   hear_both(edit state, 0, 100, 100)
-  hear(edit state, 3_600, "a", "replica 1-a/100 1-a/100 1-a/100")
-  hear(edit state, 3_601, "b", "primary 2-b/500 2-b/500 2-b/500 2-b=1-a/500")
+  hear(edit state, 3_600, "a", replica("1-a/100"))
+  hear(edit state, 3_601, "b", primary("2-b/500", "2-b=1-a/500"))
   expect lag_at(state, 3_601, "a") == Span { time: 0s, may_be_longer: true }
   expect status_at(state, 3_601, "a").health == :unknown
 }
@@ -53,9 +53,9 @@ test "what a primary wrote unheard has a +, even if it's back as a copy when tha
 test "hearing a new primary says nothing about the age of what it inherited" {
   var state = State()
   hear_both(edit state, 0, 100, 100)
-  hear(edit state, 3_600, "b", "replica 1-a/100 1-a/100 1-a/100")
-  hear(edit state, 3_601, "c", "replica 2-b/200 2-b/200 2-b/200")
-  hear(edit state, 3_602, "b", "primary 2-b/500 2-b/500 2-b/500 2-b=1-a/500")
+  hear(edit state, 3_600, "b", replica("1-a/100"))
+  hear(edit state, 3_601, "c", replica("2-b/200"))
+  hear(edit state, 3_602, "b", primary("2-b/500", "2-b=1-a/500"))
   expect lag_at(state, 3_602, "c") == Span { time: 0s, may_be_longer: true }
   expect status_at(state, 3_602, "c").health == :unknown
 }
@@ -64,12 +64,10 @@ test "what a primary wrote unheard has a +, even if it's since been rebuilt onto
   var state = State()
   hear_both(edit state, 0, 500, 500)
   promotion_was_heard = each(true, false)
-  if promotion_was_heard {
-    hear(edit state, 1, "b", "primary 2-b/500 2-b/500 2-b/500 2-b=1-a/500")
-  }
+  if promotion_was_heard { hear(edit state, 1, "b", primary("2-b/500", "2-b=1-a/500")) }
 
-  hear(edit state, 3_600, "b", "replica 1-a/500 1-a/500 1-a/500")
-  hear(edit state, 3_601, "c", "primary 3-c/900 3-c/900 3-c/900 2-b=1-a/500 3-c=2-b/900")
+  hear(edit state, 3_600, "b", replica("1-a/500"))
+  hear(edit state, 3_601, "c", primary("3-c/900", "2-b=1-a/500 3-c=2-b/900"))
   expect lag_at(state, 3_601, "b") == Span { time: 0s, may_be_longer: true }
   expect status_at(state, 3_601, "b").health == :unknown
 }
@@ -77,23 +75,24 @@ test "what a primary wrote unheard has a +, even if it's since been rebuilt onto
 test "a new primary's first writes have a + only if another node tells of them first" {
   var state = State()
   hear_both(edit state, 0, 500, 500)
-  (node, role) = each(("b", "primary"), ("c", "replica"))
-  hear(edit state, 1, node, "{role} 2-b/600 2-b/600 2-b/600 2-b=1-a/500")
+  (node, rest) =
+    each(("b", primary("2-b/600", "2-b=1-a/500")), ("c", replica("2-b/600", "2-b=1-a/500")))
+  hear(edit state, 1, node, rest)
   expect lag_at(state, 2, "a") == Span { time: 1s, may_be_longer: node == "c" }
 }
 
 test "bytes that were written while the primary was heard have no +, whoever told of them first" {
   var state = State()
   hear_both(edit state, 0, 100, 100)
-  hear(edit state, 1, "c", "primary 2-c/200 2-c/200 2-c/200")
-  hear(edit state, 2, "c", "primary 2-c/200 2-c/200 2-c/200 2-c=1-a/200")
+  hear(edit state, 1, "c", primary("2-c/200"))
+  hear(edit state, 2, "c", primary("2-c/200", "2-c=1-a/200"))
   expect lag_at(state, 2, "b") == Span { time: 1s, may_be_longer: false }
 }
 
 test "after ten seconds a node is silent, and a silent primary's copies are orphaned" {
   var state = State()
   hear_both(edit state, 0, 100, 100)
-  hear(edit state, 5, "b", "replica 1-a/100 1-a/100 1-a/100")
+  hear(edit state, 5, "b", replica("1-a/100"))
   expect [10, 11].map(at => status_at(state, at, "a").health.name) == ["primary", "silent"]
   expect [10, 11, 16].map(at => status_at(state, at, "b").health.name)
     == ["healthy", "orphaned", "silent"]
@@ -102,43 +101,43 @@ test "after ten seconds a node is silent, and a silent primary's copies are orph
 test "the old primary is deposed at the branch point, and stranded past it until it's rewound" {
   var state = State()
   hear_both(edit state, 0, 500, 500)
-  hear(edit state, 1, "b", "primary 2-b/600 2-b/600 2-b/600 2-b=1-a/500")
+  hear(edit state, 1, "b", primary("2-b/600", "2-b=1-a/500"))
   expect status_at(state, 1, "a").health == :deposed
-  hear(edit state, 2, "a", "{each("primary", "replica")} 1-a/600 1-a/600 1-a/600")
+  hear(edit state, 2, "a", each(primary("1-a/600"), replica("1-a/600")))
   expect status_at(state, each(2, 9_000), "a").health == :stranded
-  hear(edit state, 3, "a", "replica 2-b/600 2-b/600 2-b/600")
+  hear(edit state, 3, "a", replica("2-b/600"))
   expect status_at(state, 3, "a").health == :healthy
 }
 
 test "until a branch point is reported, the old branch's copies aren't judged" {
   var state = State()
   hear_both(edit state, 0, 500, 500)
-  hear(edit state, 1, "c", "primary 2-c/500 2-c/500 2-c/500")
+  hear(edit state, 1, "c", primary("2-c/500"))
   expect status_at(state, 1, "b") == Status { health: :unknown, figures: none }
-  hear(edit state, 2, "c", "primary 2-c/500 2-c/500 2-c/500 2-c=1-a/500")
+  hear(edit state, 2, "c", primary("2-c/500", "2-c=1-a/500"))
   expect status_at(state, 2, "b").health == :healthy and lag_at(state, 2, "b") == no_time
 }
 
 test "any position on a rewound branch makes a healthy copy unknown, and a lagging one stays so" {
   var state = State()
   hear_both(edit state, 0, 600, 600)
-  hear(edit state, 1, "a", "replica 1-a/500 1-a/500 1-a/500")
-  hear(edit state, 2, "c", "primary 2-c/600 2-c/600 2-c/600 2-c=1-a/600")
+  hear(edit state, 1, "a", replica("1-a/500"))
+  hear(edit state, 2, "c", primary("2-c/600", "2-c=1-a/600"))
   held = each("1-a/600 2-c/600 2-c/600", "2-c/600 1-a/600 2-c/600", "2-c/600 2-c/600 1-a/600")
   hear(edit state, 3, "b", "replica {held}")
   expect status_at(state, 3, "b").health == :unknown and lag_at(state, 3, "b") == no_time
 
-  for at in [4, 40] { hear(edit state, at, "c", "primary 2-c/700 2-c/700 2-c/700") }
+  for at in [4, 40] { hear(edit state, at, "c", primary("2-c/700")) }
   hear(edit state, 40, "b", "replica {held}")
   expect status_at(state, 40, "b").health == :lagging
-  hear(edit state, 41, "b", "replica 2-c/700 2-c/700 2-c/700")
+  hear(edit state, 41, "b", replica("2-c/700"))
   expect status_at(state, 41, "b").health == :healthy
 }
 
 test "a clock that's set back gives no lag rather than a negative one" {
   var state = State()
   hear_both(edit state, 0, 100, 100)
-  hear(edit state, 5, "c", "replica 1-a/200 1-a/200 1-a/200")
+  hear(edit state, 5, "c", replica("1-a/200"))
   expect lag_at(state, 3, "b") is none and status_at(state, 3, "b").health == :unknown
   expect status_at(state, 3, "c").health == :silent
 }
@@ -170,7 +169,7 @@ test "a copy that keeps level only has to apply the latest writes" {
   var state = State()
   for at in 0..=9 { hear_both(edit state, at, 100 * at, 100 * at) }
   expect catch_up_at(state, 9) == :after(0s)
-  hear(edit state, 10, "a", "primary 1-a/950 1-a/950 1-a/950")
+  hear(edit state, 10, "a", primary("1-a/950"))
   expect catch_up_at(state, 10) == :after(500ms)
 }
 
@@ -186,9 +185,7 @@ test "a copy that's back from a silence isn't judged by how far it got meanwhile
 test "what a primary wrote during a silence doesn't count as its pace" {
   var state = State()
   hear_both(edit state, 0, 5_000, 0)
-  for at in 1..60 {
-    hear(edit state, at, "b", "replica 1-a/{20 * at} 1-a/{20 * at} 1-a/{20 * at}")
-  }
+  for at in 1..60 { hear(edit state, at, "b", replica("1-a/{20 * at}")) }
 
   for at in 60..=70 {
     hear_both(edit state, at, 5_000 + 10 * at, 20 * at)
@@ -251,8 +248,8 @@ test "there's no estimate from one report, or across a rebuild" {
 test "a backlog that a promotion threw away doesn't count as progress" {
   var state = State()
   hear_both(edit state, 0, 5_000, 100)
-  hear(edit state, 1, "c", "primary 2-c/600 2-c/600 2-c/600 2-c=1-a/500")
-  hear(edit state, 2, "b", "replica 1-a/100 1-a/100 1-a/100")
+  hear(edit state, 1, "c", primary("2-c/600", "2-c=1-a/500"))
+  hear(edit state, 2, "b", replica("1-a/100"))
   expect catch_up_at(state, 2) == :unknown
 }
 
@@ -266,8 +263,8 @@ test "there's no estimate from a time when the copy was past the head" {
   var state = State()
   end = each(Int.max_value(), 5_000)
   hear_both(edit state, 0, end, 0)
-  hear(edit state, 1, "c", "primary 2-c/0 2-c/0 2-c/0 2-c=1-a/0")
-  hear(edit state, 2, "b", "replica 1-a/{end - 1} 1-a/{end - 1} 1-a/{end - 1}")
-  hear(edit state, 3, "a", "primary 3-a/{end} 3-a/{end} 3-a/{end} 3-a=1-a/{end}")
+  hear(edit state, 1, "c", primary("2-c/0", "2-c=1-a/0"))
+  hear(edit state, 2, "b", replica("1-a/{end - 1}"))
+  hear(edit state, 3, "a", primary("3-a/{end}", "3-a=1-a/{end}"))
   expect catch_up_at(state, 3) == :unknown
 }

@@ -1,12 +1,13 @@
 // Who gets an answer, and when a connection closes.
 import server/scenarios { checkpoint, send_sigterm, write_bytes }
+import ../helpers { primary }
 import ./steps { ask, report, send_datagram, signed, stamped, test_key, test_token, with_server }
 
 with scenarios
 
 test "a forged report gets no reply, and isn't recorded" {
   with_server(() => {
-    body = stamped("a", "primary 1-a/5 1-a/5 1-a/5")
+    body = stamped("a", primary("1-a/5"))
     altered = signed(body).replace("/5", "/6")
     for forged in [body, " {body}", altered, signed(body, key: "somebody else's own key")] {
       expect send_datagram("stranger", forged) == ""
@@ -18,12 +19,12 @@ test "a forged report gets no reply, and isn't recorded" {
 
 test "a stranger can't tell a near guess from a wild one, or whether a cluster exists" {
   with_server(() => {
-    if each(false, true) { expect report("a", "primary 1-a/5 1-a/5 1-a/5") == "ok" }
+    if each(false, true) { expect report("a", primary("1-a/5")) == "ok" }
     guess = each(test_token[..31], "{test_token}0", "f".repeat(32), test_key)
     reply = write_bytes("stranger", "auth {guess}\nstatus shop\n", 1s)
     expect reply.bytes() == "error denied\n" and reply.is_closed()
 
-    body = stamped("a", "primary 1-a/4 1-a/4 1-a/4")
+    body = stamped("a", primary("1-a/4"))
     (signature, _) = signed(body).cut(' ')
     for forged in [signature, "{signature[..62]} {body}", "{signature}00 {body}"] {
       expect send_datagram("forger", forged) == ""
@@ -46,7 +47,7 @@ test "a line that isn't a command closes the connection" {
 
 test "a shutdown doesn't wait for an idle operator" {
   with_server(() => {
-    expect report("a", "primary 1-a/5 1-a/5 1-a/5") == "ok"
+    expect report("a", primary("1-a/5")) == "ok"
     expect write_bytes("idle", "auth {test_token}\n", 1s).bytes() == "ok 0\n"
     since = checkpoint()
     send_sigterm()

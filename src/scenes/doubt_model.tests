@@ -1,9 +1,10 @@
 // Draws reports, forgets and disk faults, and compares the doubt that's shown with a model that
 // knows only what the replies have said.
 import server/scenarios
+import ../helpers { replica }
 import ./steps {
-  ask, failover_in_bytes, mend_disk, replica, report, report_copies, send_datagram, signed,
-  status_in_bytes, with_server,
+  ask, failover_in_bytes, mend_disk, report, report_copies, send_datagram, signed, status_in_bytes,
+  with_server,
 }
 
 with scenarios

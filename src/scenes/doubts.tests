@@ -1,9 +1,10 @@
 // The doubt that a refused promotion raises, whether or not that can be saved.
 import tasks
 import server/scenarios { checkpoint, wait }
+import ../helpers { primary, replica }
 import ./steps {
-  ask, cut_power, drop_after, expect_no_change, mend_disk, primary, replica, report, report_copies,
-  send_datagram, signed, stamped, status_in_bytes, with_server,
+  ask, cut_power, drop_after, expect_no_change, mend_disk, report, report_copies, send_datagram,
+  signed, stamped, status_in_bytes, with_server,
 }
 
 with scenarios

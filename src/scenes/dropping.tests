@@ -1,9 +1,10 @@
 // Dropping a branch that was reported by mistake.
 import tasks
 import server/scenarios { checkpoint, stored_rows, write_bytes }
+import ../helpers { primary, replica }
 import ./steps {
-  ask, cut_power, drop_after, failover_in_bytes, history_lines, kill_and_restart, primary, replica,
-  report, report_copies, status_in_bytes, test_token, with_server,
+  ask, cut_power, drop_after, failover_in_bytes, history_lines, kill_and_restart, report,
+  report_copies, status_in_bytes, test_token, with_server,
 }
 
 with scenarios

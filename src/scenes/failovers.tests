@@ -1,8 +1,9 @@
 // Choosing a copy to promote.
 import server/scenarios { stored_rows, wait }
+import ../helpers { primary, replica }
 import ./steps {
-  ask, failover_in_bytes, primary, replica, report, report_copies, send_datagram, signed,
-  status_in_bytes, with_server,
+  ask, failover_in_bytes, report, report_copies, send_datagram, signed, status_in_bytes,
+  with_server,
 }
 
 with scenarios

@@ -1,16 +1,17 @@
 // Forgetting a node or a cluster.
 import server/scenarios
+import ../helpers { primary, replica }
 import ./steps {
-  ask, cut_power, expect_no_change, primary, replica, report, send_datagram, signed, stamped,
-  status_in_bytes, with_server,
+  ask, cut_power, expect_no_change, report, send_datagram, signed, stamped, status_in_bytes,
+  with_server,
 }
 
 with scenarios
 
 test "a forgotten node is no longer listed, but what it received still counts as a loss" {
   with_server(() => {
-    expect report("b", "replica 1-a/100 1-a/100 1-a/100") == "ok"
-    expect report("c", "replica 1-a/70 1-a/70 1-a/70") == "ok"
+    expect report("b", replica("1-a/100")) == "ok"
+    expect report("c", replica("1-a/70")) == "ok"
     expect ask("forget-node shop b") == "ok 0"
     expect ask("forget-node shop b") == "error missing"
     listing = ask("status shop")
@@ -20,15 +21,15 @@ test "a forgotten node is no longer listed, but what it received still counts as
 
 test "a forgotten cluster starts afresh, and others are left alone" {
   with_server(() => {
-    expect report("a", "primary 1-a/100 1-a/100 1-a/100") == "ok"
-    other = "shop2 a {Clock.now().ms()} primary 1-a/5 1-a/5 1-a/5"
+    expect report("a", primary("1-a/100")) == "ok"
+    other = "shop2 a {Clock.now().ms()} {primary("1-a/5")}"
     expect send_datagram("other", signed(other)) == "ok"
     expect ask("forget-cluster shop") == "ok 0"
     expect ask("forget-cluster shop") == "error missing"
     expect ask("clusters") == "ok 1\nshop2"
     expect ask("status shop2") == "ok 1\na primary" and ask("date shop2 1-a/5").starts_with("ok 1")
 
-    expect report("a", "primary 1-a/7 1-a/7 1-a/7") == "ok"
+    expect report("a", primary("1-a/7")) == "ok"
     expect ask("history shop") == "ok 1\n1-a origin=- end=7 current=true"
   })
 }

@@ -1,10 +1,8 @@
 // An operator's preference among the copies.
 import tasks
 import server/scenarios { checkpoint, stored_rows, write_bytes }
-import ./steps {
-  ask, cut_power, failover_in_bytes, primary, replica, report, report_copies, test_token,
-  with_server,
-}
+import ../helpers { primary, replica }
+import ./steps { ask, cut_power, failover_in_bytes, report, report_copies, test_token, with_server }
 
 with scenarios
 

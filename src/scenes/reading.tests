@@ -1,8 +1,7 @@
 // What an operator reads of the clusters, their history and their copies.
 import server/scenarios { wait }
-import ./steps {
-  ask, cut_power, primary, replica, report, send_datagram, signed, status_in_bytes, with_server,
-}
+import ../helpers { primary, replica }
+import ./steps { ask, cut_power, report, send_datagram, signed, status_in_bytes, with_server }
 
 with scenarios
 
@@ -10,7 +9,7 @@ test "an operator sees each cluster once" {
   with_server(() => {
     expect ask("clusters") == "ok 0"
     for node in ["shop a", "shop2 a", "mail a", "shop b"] {
-      body = "{node} {Clock.now().ms()} replica 1-p/5 1-p/5 1-p/5"
+      body = "{node} {Clock.now().ms()} {replica("1-p/5")}"
       expect send_datagram("node", signed(body)) == "ok"
     }
 
@@ -31,9 +30,9 @@ test "an operator reads the branching history" {
 test "an operator watches a copy fall behind the limit" {
   with_server(() => {
     expect ask("status shop") == "error missing"
-    expect report("a", "primary 1-a/100 1-a/100 1-a/100") == "ok"
-    expect report("b", "replica 1-a/100 1-a/100 1-a/100") == "ok"
-    expect report("a", "primary 1-a/200 1-a/200 1-a/200") == "ok"
+    expect report("a", primary("1-a/100")) == "ok"
+    expect report("b", replica("1-a/100")) == "ok"
+    expect report("a", primary("1-a/200")) == "ok"
     expect ask("status shop").starts_with("ok 2\na primary\nb healthy lag=0.")
     wait(3s)
     expect ask("status shop").starts_with("ok 2\na primary\nb lagging lag=3.")

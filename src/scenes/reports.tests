@@ -1,16 +1,17 @@
 // What a report stores, and what a refused one leaves alone.
 import tasks
 import server/scenarios { stored_rows }
+import ../helpers { primary, replica }
 import ./steps {
-  ask, cut_power, expect_no_change, primary, replica, report, send_datagram, signed, stamped,
-  status_in_bytes, tables_changed_by, with_server,
+  ask, cut_power, expect_no_change, report, send_datagram, signed, stamped, status_in_bytes,
+  tables_changed_by, with_server,
 }
 
 with scenarios
 
 test "a report is confirmed once" {
   with_server(() => {
-    datagram = signed(stamped("a", "primary 1-a/5 1-a/5 1-a/5"))
+    datagram = signed(stamped("a", primary("1-a/5")))
     expect send_datagram("a", datagram) == "ok"
     expect send_datagram("a", datagram) == "error stale"
     expect send_datagram("a", signed("shop a")) == "error malformed"
@@ -20,13 +21,13 @@ test "a report is confirmed once" {
 // Each of these tells of a new branch and new bytes.
 test "a refused report stores at most a doubt, and that its primary was rewound" {
   with_server(() => {
-    overtaken = stamped("c", "replica 3-d/990 3-d/990 3-d/990 3-d=2-b/950")
-    expect report("a", "primary 1-a/500 1-a/500 1-a/500") == "ok"
-    expect report("b", "primary 2-b/900 2-b/900 2-b/900 2-b=1-a/500") == "ok"
-    repeated = signed(stamped("c", "replica 2-b/600 2-b/600 2-b/600"))
+    overtaken = stamped("c", replica("3-d/990", "3-d=2-b/950"))
+    expect report("a", primary("1-a/500")) == "ok"
+    expect report("b", primary("2-b/900", "2-b=1-a/500")) == "ok"
+    repeated = signed(stamped("c", replica("2-b/600")))
     expect send_datagram("c", repeated) == "ok"
 
-    news = "replica 3-d/990 3-d/990 3-d/990 3-d=2-b/950"
+    news = replica("3-d/990", "3-d=2-b/950")
     (datagram, reply) = match each(0..9) {
       0 => (signed(stamped("c", news), key: "somebody else's own key"), "")
       1 => (signed(stamped("c", "{news} 4-e")), "error malformed")
@@ -37,7 +38,7 @@ test "a refused report stores at most a doubt, and that its primary was rewound"
       6 => (signed(stamped("new", "{news} 3-d=2-b/951")), "error conflict")
       7 => (signed(stamped("b", "primary 2-b/899 3-d/990 2-b/899 3-d=2-b/950")), "error rewound")
       else => {
-        for i in 3..100 { expect report("n{i}", "replica 1-a/1 1-a/1 1-a/1") == "ok" }
+        for i in 3..100 { expect report("n{i}", replica("1-a/1")) == "ok" }
         (signed(stamped("extra", news)), "error full")
       }
     }
@@ -61,10 +62,10 @@ test "a report with one branch too many stores nothing but a doubt" {
   with_server(() => {
     for first in 2..1_000 by 499 {
       promotions = List.filled_by(499, i => "{first + i}-a=1-a/5").join(" ")
-      expect report("c", "replica 1-a/5 1-a/5 1-a/5 {promotions}") == "ok"
+      expect report("c", replica("1-a/5", "{promotions}")) == "ok"
     }
 
-    last = "replica 1-a/9 1-a/9 1-a/9 1000-a=1-a/7"
+    last = replica("1-a/9", "1000-a=1-a/7")
     datagram = signed(stamped("c", "{last} 1001-a=1-a/8"))
     expect tables_changed_by(datagram, "error full") == ["doubts"]
     expect report("c", last) == "ok"
@@ -78,13 +79,13 @@ test "after a power cut, a confirmed report can't be repeated, nor its branch po
     expect send_datagram("b", datagram) == "ok"
     cut_power()
     expect_no_change(datagram, "error stale")
-    expect_no_change(signed(stamped("c", "replica 2-b/9 2-b/9 2-b/9 2-b=1-a/9")), "error conflict")
+    expect_no_change(signed(stamped("c", replica("2-b/9", "2-b=1-a/9"))), "error conflict")
   })
 }
 
 test "what the disk has no room for isn't confirmed, and leaves nothing but a doubt" {
   with_server(() => {
-    expect report("a", "primary 1-a/400 1-a/400 1-a/400") == "ok"
+    expect report("a", primary("1-a/400")) == "ok"
     scenarios.set_disk_fault(:full)
     expect report("b", "primary 2-b/550 1-a/500 1-a/500 2-b=1-a/500") == "error down"
     expect report("b", primary("2-b/550"), skew: 15s) == "error down"
@@ -114,7 +115,7 @@ test "whatever fails, a promotion is saved whole or not at all, and a confirmed 
 test "when nodes give different branch points at once, just one is confirmed and kept" {
   with_server(() => {
     replies = simulate(only: [], () => {
-      tasks.map_index(3, i => report("n{i}", "replica 2-b/9 2-b/9 2-b/9 2-b=1-a/{i}"))
+      tasks.map_index(3, i => report("n{i}", replica("2-b/9", "2-b=1-a/{i}")))
     })
 
     expect replies.sorted() == ["error conflict", "error conflict", "ok"]

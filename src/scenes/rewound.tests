@@ -1,9 +1,10 @@
 // A primary that comes back with less of its log than it said that it had written.
 import tasks
 import server/scenarios { stored_rows, wait }
+import ../helpers { primary, replica }
 import ./steps {
-  ask, cut_power, drop_after, expect_no_change, failover_in_bytes, kill_and_restart, primary,
-  replica, report, report_copies, send_datagram, signed, stamped, status_in_bytes, with_server,
+  ask, cut_power, drop_after, expect_no_change, failover_in_bytes, kill_and_restart, report,
+  report_copies, send_datagram, signed, stamped, status_in_bytes, with_server,
 }
 
 with scenarios

@@ -3,6 +3,7 @@
 import codec
 import sha256
 import server/scenarios { stored_rows, udp_connect_to, wait, write_bytes }
+import ../helpers { replica }
 import ../main
 
 with scenarios
@@ -60,11 +61,6 @@ pub fn stamped(node: Str, rest: Str, skew: Duration = 0s) -> Text {
 pub fn signed(body: Str, key: Str = test_key) -> Text {
   "{codec.hex(sha256.hmac(key, body).to_send())} {body}"
 }
-
-// A report's role and all that follows it, with one position for all three.
-pub fn primary(at: Str, promotions: Str = "") -> Text { "primary {at} {at} {at} {promotions}" }
-
-pub fn replica(at: Str, promotions: Str = "") -> Text { "replica {at} {at} {at} {promotions}" }
 
 pub fn report(node: Str, rest: Str, skew: Duration = 0s) -> Text {
   send_datagram(node, signed(stamped(node, rest, skew)))
