@@ -45,6 +45,22 @@ test "a line that isn't a command closes the connection" {
   })
 }
 
+test "a datagram may have 8,192 bytes, and a line 1,024" {
+  with_server(() => {
+    for (size, reply, listing) in [(8_193, "", "ok 0"), (8_192, "ok", "ok 1\nshop")] {
+      datagram = signed(stamped("a", primary("1-a/600")).pad_end(size - signed("").size))
+      expect datagram.size == size and send_datagram("a", datagram) == reply
+      expect ask("clusters") == listing
+    }
+
+    expect write_bytes("operator", "auth {test_token}\n", 1s).bytes() == "ok 0\n"
+    longest = write_bytes("operator", "{"clusters".pad_end(1_024)}\n", 1s)
+    expect longest.bytes() == "ok 1\nshop\n" and not longest.is_closed()
+    too_long = write_bytes("operator", "{"clusters".pad_end(1_025)}\n", 1s)
+    expect too_long.bytes() == "error malformed\n" and too_long.is_closed()
+  })
+}
+
 test "a shutdown doesn't wait for an idle operator" {
   with_server(() => {
     expect report("a", primary("1-a/5")) == "ok"

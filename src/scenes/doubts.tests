@@ -134,6 +134,22 @@ test "an unsaved doubt that has ended doesn't return when its generation is drop
   })
 }
 
+test "a restart loses an unsaved doubt, and brings the saved one back to light" {
+  with_server(() => {
+    expect report("a", primary("1-a/600")) == "ok"
+    expect report("b", primary("2-b/600"), skew: -20s) == "error clock"
+    fail_disk()
+    expect report("c", primary("3-c/600")) == "error down"
+    expect status_in_bytes() == ["a unknown refused=c:down"]
+
+    scenarios.kill()
+    scenarios.set_disk_fault(:ok)
+    scenarios.start([])
+    expect report("a", primary("1-a/600")) == "ok"
+    expect status_in_bytes() == ["a unknown refused=b:clock"]
+  })
+}
+
 test "when nodes tell of a promotion at once and the disk fails, it's either saved or in doubt" {
   with_server(() => {
     expect report("a", primary("1-a/600")) == "ok"

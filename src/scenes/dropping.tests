@@ -170,6 +170,16 @@ test "a mistaken promotion can be dropped, but its branch point still can't be m
   })
 }
 
+test "a drop leaves the end that its branch point gave to another branch" {
+  with_server(() => {
+    expect report("a", primary("1-a/600")) == "ok"
+    report_copies([("b", "1-a/600")])
+    drop_after(replica("9-c/900", "9-c=1-a/900"), "9-c")
+    expect history_lines() == ["1-a origin=- end=900 current=true"]
+    expect status_in_bytes()[1] == "b healthy lag_bytes=300 loss_bytes=300"
+  })
+}
+
 test "a lost rival isn't current when the winner is dropped, nor when it's dropped and comes back" {
   with_server(() => {
     for node in ["b", "c"] {

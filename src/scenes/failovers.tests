@@ -201,3 +201,15 @@ test "a primary that goes on reporting isn't lost when the collector's clock ste
     expect failover_in_bytes()[0] == "hold best=b primary=a:writing"
   })
 }
+
+test "a primary whose reports are refused isn't being heard" {
+  with_server(() => {
+    expect report("a", primary("1-a/600")) == "ok"
+    report_copies([("b", "1-a/600")])
+    wait(11s)
+    expect report("a", primary("1-a/700"), skew: -20s) == "error clock"
+    report_copies([("b", "1-a/600")])
+    expect status_in_bytes()[0] == "a silent lag_bytes=0 loss_bytes=0"
+    expect failover_in_bytes()[0] == "risky best=b primary=a:lost"
+  })
+}

@@ -1,7 +1,10 @@
 // What an operator reads of the clusters, their history and their copies.
 import server/scenarios { wait }
 import ../helpers { primary, replica }
-import ./steps { ask, cut_power, report, send_datagram, signed, status_in_bytes, with_server }
+import ./steps {
+  ask, cut_power, history_lines, report, report_copies, send_datagram, signed, status_in_bytes,
+  with_server,
+}
 
 with scenarios
 
@@ -36,6 +39,29 @@ test "an operator watches a copy fall behind the limit" {
     expect ask("status shop").starts_with("ok 2\na primary\nb healthy lag=0.")
     wait(3s)
     expect ask("status shop").starts_with("ok 2\na primary\nb lagging lag=3.")
+  })
+}
+
+test "with no lag allowed, a copy is healthy only while it's level" {
+  with_server(max_lag: "0s", () => {
+    expect report("a", primary("1-a/600")) == "ok"
+    report_copies([("b", "1-a/600")])
+    wait(1s)
+    expect status_in_bytes() == ["a primary", "b healthy lag_bytes=0 loss_bytes=0"]
+    expect report("a", primary("1-a/601")) == "ok"
+    wait(1s)
+    expect status_in_bytes() == ["a primary", "b lagging lag_bytes=1 loss_bytes=1"]
+  })
+}
+
+test "leading zeros make no difference to a generation, an offset or a priority" {
+  with_server(() => {
+    expect report("a", primary("01-a/0600")) == "ok"
+    report_copies([("b", "1-a/600")])
+    expect ask("priority shop b 007") == "ok 0"
+    expect history_lines() == ["1-a origin=- end=600 current=true"]
+    expect ask("failover shop").lines()[2]
+      == "b candidate loss=0.000 loss_bytes=0 replay_bytes=0 strands=- priority=7"
   })
 }
 

@@ -79,6 +79,19 @@ test "no report slips in between a primary's refusal and the record of it" {
   })
 }
 
+test "only the primary's own branch is marked, though it also lacks bytes that it inherited" {
+  with_server(() => {
+    expect report("a", primary("1-a/600")) == "ok"
+    report_copies([("b", "1-a/600")])
+    expect report("c", primary("2-c/600", "2-c=1-a/600")) == "ok"
+    expect report("c", primary("2-c/400")) == "error rewound"
+    report_copies([("d", "2-c/600"), ("e", "2-c/600")])
+    expect report("d", primary("3-d/600", "3-d=2-c/600")) == "ok"
+    expect status_in_bytes().has("b healthy lag_bytes=0 loss_bytes=0")
+    expect status_in_bytes().has("e unknown lag_bytes=0 loss_bytes=0")
+  })
+}
+
 // ## Hearing it as a copy
 
 test "a primary that shows its loss as a copy has its branch marked, until it's forgotten" {

@@ -13,7 +13,7 @@ pub const test_token = "0123456789abcdef0123456789abcdef"
 
 // ## The server
 
-pub fn with_server(scenario: fn()) {
+pub fn with_server(max_lag: Str = "3s", scenario: fn()) {
   scenarios.run(
     main.main,
     settings: [
@@ -22,7 +22,7 @@ pub fn with_server(scenario: fn()) {
       "--listen",
       "127.0.0.1:8090",
       "--max-lag",
-      "3s",
+      max_lag,
       "REPORT_KEY={test_key}",
       "TOKENS=ann:{test_token}",
     ],
