@@ -9,7 +9,8 @@ import sys
 import time
 
 sys.path.insert(0, str(pathlib.Path(__file__).resolve().parent.parent / "test"))
-from full_memory import COPIES, IDLE, PROMOTIONS, ask, repeat_until, replies_to, running_server
+from client import ask
+from low_memory import COPIES, IDLE, PROMOTIONS, repeat_until, replies_to, small_server
 
 
 def seconds():
@@ -20,7 +21,7 @@ def seconds():
         time.sleep(max(0, began + 1 - time.monotonic()))
 
 
-with running_server():
+with small_server():
     repeat_until("ok", [("y", "a", "primary", "1-a/600")])
     fleet = seconds()
     while "error down" not in next(fleet):

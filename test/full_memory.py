@@ -1,70 +1,12 @@
 #!/usr/bin/env python3
 """Fills the built server's memory, and then promotes copies where that can't be saved."""
-import contextlib
-import hmac
-import os
-import socket
-import subprocess
-import tempfile
 import time
 
-PORT = int(os.environ["PORT"])
-KEY = "a key for the nodes to share"
-TOKEN = "0123456789abcdef0123456789abcdef"
-COMMAND = [os.environ["PROGRAM"], "--reports", f"127.0.0.1:{PORT}", "--listen", f"127.0.0.1:{PORT}"]
-ENV = {**os.environ, "REPORT_KEY": KEY, "TOKENS": f"ann:{TOKEN}", "STET_MEMORY": "32M"}
+from client import ErrorReply, ask, error_from
+from low_memory import COPIES, IDLE, PROMOTIONS, repeat_until, replies_to, small_server
 
 LONG = "n" * 64
 BALLAST = []
-IDLE = [
-    ("x", "a", "primary", "1-a/600"),
-    ("x", "d", "replica", "1-a/600"),
-    ("y", "a", "replica", "1-a/600"),
-    ("y", "d", "replica", "1-a/600"),
-]
-COPIES = [("x", "b", "replica", "1-a/500"), ("y", "b", "replica", "1-a/600")]
-PROMOTIONS = [
-    ("x", "b", "primary", "2-b/900", "2-b=1-a/500"),
-    ("y", "b", "primary", "2-b/900", "2-b=1-a/600"),
-]
-
-
-def datagram(cluster, node, role, at, promotions=""):
-    body = f"{cluster} {node} {time.time_ns() // 1_000_000} {role} {at} {at} {at} {promotions}"
-    return f"{hmac.new(KEY.encode(), body.encode(), 'sha256').hexdigest()} {body}".encode()
-
-
-def replies_to(reports):
-    """Reports go out 50 at a time, which fit in the socket's buffer. At its memory limit the
-    server may stop any task, so a datagram can be lost there as it can on a network."""
-    time.sleep(0.001)  # A node's reports need different stamps.
-    replies = set()
-    for first in range(0, len(reports), 50):
-        batch = reports[first : first + 50]
-        with socket.socket(type=socket.SOCK_DGRAM) as udp, contextlib.suppress(TimeoutError):
-            udp.settimeout(2)
-            for report in batch:
-                udp.sendto(datagram(*report), ("127.0.0.1", PORT))
-            replies.update(udp.recv(100).decode().strip() for _ in batch)
-    return replies
-
-
-def repeat_until(reply, reports):
-    for report in reports:
-        assert any(replies_to([report]) == {reply} for _ in range(10)), (report, reply)
-
-
-def ask(command):
-    """Returns none for `error down`."""
-    with socket.create_connection(("127.0.0.1", PORT), timeout=30) as connection:
-        connection.sendall(f"auth {TOKEN}\n{command}\n".encode())
-        lines = connection.makefile()
-        assert lines.readline() == "ok 0\n"
-        word, count = lines.readline().split()
-        if (word, count) == ("error", "down"):
-            return None
-        assert word == "ok", f"{command}: {word} {count}"
-        return [lines.readline().strip() for _ in range(int(count))]
 
 
 def new_clusters(count):
@@ -111,34 +53,24 @@ def check_flood_of_promotions():
         *others, last = BALLAST[first : first + 500]
         replies_to(promotions(others))
         is_refused = replies_to(promotions([last])) == {"error down"}
-        lines = ask(f"status {last}")
-        if lines is None:
+        try:
+            lines = ask(f"status {last}")
+        except ErrorReply as error:
+            assert error.reason == "down", error
             break
         assert not is_refused or lines[0].endswith(f" refused={LONG}:down"), (first, lines)
 
-    assert ask("status z") is None and ask("failover z") is None and ask("failover") is None
+    for command in ("status z", "failover z", "failover"):
+        assert error_from(command) == "down", command
     assert ask("failover y")[0] == "none best=- primary=- refused=b:down"
     time.sleep(11)
     assert "refused=" not in ask("failover z")[0]
 
 
-@contextlib.contextmanager
-def running_server():
-    """Its log is dropped, since that has a line for each report that can't be saved."""
-    with tempfile.TemporaryDirectory() as data, subprocess.Popen(
-        COMMAND + ["--data", data], env=ENV, stdout=subprocess.PIPE, stderr=subprocess.DEVNULL
-    ) as server:
-        try:
-            assert server.stdout.readline().startswith(b"listening")
-            yield
-        finally:
-            server.kill()
-
-
 def check_full_server():
     """Returns false if the store freed memory too late for that to be filled again."""
     BALLAST.clear()
-    with running_server():
+    with small_server():
         fill_memory()
         if not check_promotions():
             return False
