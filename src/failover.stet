@@ -82,18 +82,18 @@ pub fn Failover.new(survey: Survey) -> Failover {
     survey.head is some(head)
       and is_on_course(survey.history, candidate.node.progress, head)
       and 0s <= survey.now - candidate.node.heard_at <= 10s
-      and not candidate.node.is_rewound
+      and not candidate.node.was_refused_as_rewound
   }
 
   claim every candidate in result.candidates {
-    candidate.is_on_rewound_branch == survey.may_hold_lost_bytes(candidate.node)
+    candidate.is_on_rewound_branch == survey.has_position_on_rewound_branch(candidate.node)
   }
 
   claim result.primary?.name == survey.head?.branch.primary
   claim if survey.head is some(head) {
     (result.primary?.state == :stopped) == has_stopped(survey, head)
       and (result.primary?.state == :rewound)
-        == survey.state.was_rewound(survey.cluster, head.branch)
+        == survey.state.is_marked_rewound(survey.cluster, head.branch)
   }
 
   // A node that's being heard as the current branch's primary is never lost, whatever else its
@@ -121,7 +121,7 @@ pub fn Failover.new(survey: Survey) -> Failover {
 }
 
 fn primary_state(survey: Survey, head: Position) -> PrimaryState {
-  if survey.state.is_marked_rewound(survey.cluster, head.branch) { return :rewound }
+  if survey.state.record_for((survey.cluster, head.branch)).is_marked_rewound { return :rewound }
   if survey.state.nodes.get((survey.cluster, head.branch.primary)) is some(node) {
     // If the clock has been set back, a report from the future may have come just now.
     if node.is_writing(head.branch) and survey.now - node.heard_at <= max_silence {
@@ -199,8 +199,8 @@ spec fn has_stopped(survey: Survey, head: Position) -> Bool {
     and node.progress.written == head
     and can_be_placed(survey.history, node.progress, head)
     and is_on_course(survey.history, node.progress, head)
-    and not node.is_rewound
-    and not survey.state.was_rewound(survey.cluster, head.branch)
+    and not node.was_refused_as_rewound
+    and not survey.state.is_marked_rewound(survey.cluster, head.branch)
 }
 
 // The node has all of the current history but this many bytes at its end.
@@ -213,7 +213,7 @@ spec fn is_loss_of(survey: Survey, node: Node, loss_bytes: Int) -> Bool {
 // The part of `status_of`'s claims that a failover goes by.
 spec fn Member.is_measured(self, survey: Survey) -> Bool {
   head = survey.head else return @status.figures is none
-  if @node.is_rewound or not can_be_placed(survey.history, @node.progress, head) {
+  if @node.was_refused_as_rewound or not can_be_placed(survey.history, @node.progress, head) {
     return @status.figures is none
   }
 
@@ -247,7 +247,7 @@ pub proof fn safe_means_stopped_and_level(survey: Survey) {
       == (survey.head is some(head)
         and has_stopped(survey, head)
         and failover.candidates.first() is some(best)
-        and not survey.may_hold_lost_bytes(best.node)
+        and not survey.has_position_on_rewound_branch(best.node)
         and every byte in 0..head.offset {
           has_byte(survey.history, best.node.progress, head, byte)
         })
@@ -264,7 +264,8 @@ pub proof fn safe_means_stopped_and_level(survey: Survey) {
 // A copy with a position on a rewound branch is never the best of a safe verdict.
 pub proof fn safe_means_no_lost_bytes(survey: Survey) {
   claim if Failover(survey) returns failover and failover.verdict() is :safe {
-    failover.candidates.first() is some(best) and not survey.may_hold_lost_bytes(best.node)
+    failover.candidates.first() is some(best)
+      and not survey.has_position_on_rewound_branch(best.node)
   }
 }
 

@@ -22,11 +22,12 @@ pub data Report {
 }
 
 // The branch that the node says that it's writing, which is none for a copy.
-pub fn Report.own_branch(self) -> Branch? {
+pub fn Report.branch_as_primary(self) -> Branch? {
   if @role is :primary { @progress.written.branch } else { none }
 }
 
-// Whether its WRITTEN is on a branch that's named for the node, as a primary's always is.
+// Whether its WRITTEN is on a branch that's named for the node. A primary's always is, and so is
+// that of one which has stopped and reports as a copy.
 pub fn Report.is_on_own_branch(self) -> Bool { @progress.written.branch.primary == @node }
 
 // The report shows that this position's branch has got at least that far.

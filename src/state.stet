@@ -35,10 +35,12 @@ pub data Node {
   heard_at: Moment,
   role: Role,
   progress: Progress,
-  pace: Pace?,               // none for a primary, and while the cluster has no head
-  is_rewound: Bool = false,  // a later report has been refused as rewound
+  pace: Pace?,                           // none for a primary, and while the cluster has no head
+  was_refused_as_rewound: Bool = false,  // of a report that came after this one
   priority: Priority = default_priority,
 }
+
+pub Node is store.Row { was_refused_as_rewound as "is_rewound" }
 
 // A report from the future means that the clock was set back, so its age isn't known.
 pub fn Node.is_reporting(self, now: Moment) -> Bool { 0s <= now - @heard_at <= max_silence }
@@ -49,15 +51,19 @@ pub fn Node.is_writing(self, branch: Branch) -> Bool {
 
 pub data BranchRecord {
   origin: Position? = none,
-  end: Offset = 0,           // the furthest that any node has reported
-  written: Offset = 0,       // the furthest WRITTEN from the node in its name, in either role
-  has_lost: Bool = false,    // its primary gave way to a rival's
-  is_rewound: Bool = false,  // its primary lost bytes, and may since have written others there
+  end: Offset = 0,                  // the furthest that any node has reported
+  written: Offset = 0,              // the furthest WRITTEN of the node in its name, in either role
+  has_lost: Bool = false,           // its primary gave way to a rival's
+  is_marked_rewound: Bool = false,  // its primary came back short, and may have rewritten bytes
 }
+
+pub BranchRecord is store.Row { is_marked_rewound as "is_rewound" }
 
 // What has been settled about a branch. It outlasts a drop, or the report that brings the branch
 // back could move its branch point, revive a lost rival, or take back a rewound primary.
-data Rulings { origin: Position? = none, has_lost: Bool = false, is_rewound: Bool = false }
+data Rulings { origin: Position? = none, has_lost: Bool = false, is_marked_rewound: Bool = false }
+
+Rulings is store.Row { is_marked_rewound as "is_rewound" }
 
 // A refused report that named a higher generation than its cluster knows.
 pub data Doubt { node: Name, reason: Refusal, generation: Generation }
@@ -87,20 +93,21 @@ pub State is saved_state.Stored {
   fn rules(before: State, after: State, edit tx: saved_state.Tx) {
     history_only_grows = after.branches.all_changes(before.branches, (key, old_row, new_row) => {
       (cluster, branch) = key
-      earlier = old_row else return after.keeps_rulings(before, key)
+      earlier = old_row else return after.keeps_permanent_rulings(before, key)
       later = new_row
         else return not after.has_cluster(cluster)
-          or (not before.needs_branch(cluster, branch) and after.keeps_rulings(before, key))
+          or (not before.needs_branch(cluster, branch)
+            and after.keeps_permanent_rulings(before, key))
 
       // Nearly every report just lengthens a branch, which takes no lookups here.
       is_alike = later.origin == earlier.origin and later.has_lost == earlier.has_lost
       later.end >= earlier.end
         and (later.origin is not none or earlier.origin is none)
-        and (is_alike or after.keeps_rulings(before, key))
+        and (is_alike or after.keeps_permanent_rulings(before, key))
     })
 
     drops_keep_rulings = after.dropped.all_changes(before.dropped, (key, _, _) => {
-      not after.has_cluster(key.0) or after.keeps_rulings(before, key)
+      not after.has_cluster(key.0) or after.keeps_permanent_rulings(before, key)
     })
 
     is_kept = tx.keeps_rule(
@@ -115,7 +122,9 @@ pub State is saved_state.Stored {
   }
 }
 
-fn State.keeps_rulings(self, before: State, key: (Name, Branch)) -> Bool {
+// A branch point and a rival's defeat are for good. The mark of a rewound branch is left out, since
+// forgetting its primary lifts it.
+fn State.keeps_permanent_rulings(self, before: State, key: (Name, Branch)) -> Bool {
   earlier = before.rulings_on(key)
   later = @rulings_on(key)
   (earlier.origin is none or later.origin == earlier.origin)

@@ -163,9 +163,9 @@ test "a doubt or a rival doesn't excuse a short copy, and only an accepted repor
   short = "replica 1-a/599 1-a/600 1-a/600"
   expect hear(edit state, 1, "a", short) fails :stale
   hear(edit state, 2, "b", short)
-  expect not state.is_marked_rewound("shop", branch)
+  expect not state.record_for(("shop", branch)).is_marked_rewound
   hear(edit state, 2, "a", short)
-  expect state.is_marked_rewound("shop", branch)
+  expect state.record_for(("shop", branch)).is_marked_rewound
 }
 
 test "a primary that stopped under an older build can't come back short" {
@@ -181,13 +181,13 @@ test "a rewound branch outlasts its primary's other reports, and yields to other
   for n in 1..=1_000 { hear(edit state, n, "a", "primary {n}-a/9 1-a/0 1-a/0") }
   expect hear(edit state, 1_001, "a", "primary 1000-a/8 1-z/0 1-a/0") fails :rewound
   hear(edit state, 1_002, "a", "replica 1000-a/9 1-a/0 1-a/0")
-  expect state.nodes.get(("shop", "a"))?.is_rewound == false
+  expect state.nodes.get(("shop", "a"))?.was_refused_as_rewound == false
 
   caught_up = "primary 1000-a/99 1-a/0 1-a/0"
   expect hear(edit state, 1_003, "a", "{caught_up} 2-a=1-a/1 2-a=1-a/2") fails :conflict
   expect hear(edit state, 1_003, "a", "{caught_up} 2-z=1-a/1") fails :full
   expect hear(edit state, 1_003, "a", caught_up) fails :rewound
-  expect state.nodes.get(("shop", "a"))?.is_rewound == true
+  expect state.nodes.get(("shop", "a"))?.was_refused_as_rewound == true
 }
 
 test "a primary that's rewound while it isn't listed can still be forgotten" {

@@ -68,10 +68,10 @@ pub inline fn Survey.new(state: State, cluster: Name, now: Moment, max_lag: MaxL
   Survey { state, cluster, history: state.history(cluster), head, primary, now, max_lag }
 }
 
-pub spec fn Survey.may_hold_lost_bytes(self, node: Node) -> Bool {
-  @state.was_rewound(@cluster, node.progress.written.branch)
-    or @state.was_rewound(@cluster, node.progress.received.branch)
-    or @state.was_rewound(@cluster, node.progress.applied.branch)
+pub spec fn Survey.has_position_on_rewound_branch(self, node: Node) -> Bool {
+  @state.is_marked_rewound(@cluster, node.progress.written.branch)
+    or @state.is_marked_rewound(@cluster, node.progress.received.branch)
+    or @state.is_marked_rewound(@cluster, node.progress.applied.branch)
 }
 
 pub inline fn Survey.status_of(self, node: Node) -> Status {
@@ -80,9 +80,9 @@ pub inline fn Survey.status_of(self, node: Node) -> Status {
     @head is some(head) and is_on_course(@history, node.progress, head)
   }
 
-  claim (result.health is :rewound) == node.is_rewound
+  claim (result.health is :rewound) == node.was_refused_as_rewound
   claim (result.health is :stranded)
-    == (not node.is_rewound
+    == (not node.was_refused_as_rewound
       and @head is some(head)
       and can_be_placed(@history, node.progress, head)
       and not is_on_course(@history, node.progress, head))
@@ -97,12 +97,12 @@ pub inline fn Survey.status_of(self, node: Node) -> Status {
   }
 
   // Nor is anyone while the current branch's primary is refused as rewound.
-  claim if @head is some(head) and @state.was_rewound(@cluster, head.branch) {
+  claim if @head is some(head) and @state.is_marked_rewound(@cluster, head.branch) {
     result.health is not :healthy
   }
 
-  // Nor is a copy that may hold bytes which a primary lost, however many promotions ago.
-  claim if @may_hold_lost_bytes(node) { result.health is not :healthy }
+  // Nor is a copy with a position on a rewound branch, however many promotions ago.
+  claim if @has_position_on_rewound_branch(node) { result.health is not :healthy }
 
   // Silence never looks like health.
   claim if result.health is :healthy {
@@ -112,7 +112,7 @@ pub inline fn Survey.status_of(self, node: Node) -> Status {
   }
 
   claim (result.figures is not none)
-    == (not node.is_rewound
+    == (not node.was_refused_as_rewound
       and @head is some(head)
       and can_be_placed(@history, node.progress, head))
 
@@ -126,8 +126,8 @@ pub inline fn Survey.status_of(self, node: Node) -> Status {
   // It's healthy too, as long as it has nothing else, is on no rewound branch, and both it and the
   // primary are reporting.
   claim if @head is some(head) and @primary is some(primary) and node.role is :replica {
-    if not node.is_rewound
-        and not @may_hold_lost_bytes(node)
+    if not node.was_refused_as_rewound
+        and not @has_position_on_rewound_branch(node)
         and can_be_placed(@history, node.progress, head)
         and is_on_course(@history, node.progress, head)
         and is_part_of(@history, head, node.progress.applied)
@@ -170,7 +170,7 @@ pub inline fn Survey.status_of(self, node: Node) -> Status {
     }
   }
 
-  if node.is_rewound { return Status { health: :rewound, figures: none } }
+  if node.was_refused_as_rewound { return Status { health: :rewound, figures: none } }
   figures = @figures_of(node)
   Status { health: @health_of(node, figures), figures }
 }
@@ -254,14 +254,14 @@ fn Survey.health_of(self, node: Node, measured: Figures?) -> Health {
   if lag.may_be_longer or @is_on_rewound_branch(node) { :unknown } else { :healthy }
 }
 
-// Positions there can't show whether it has the bytes that were lost, or the ones in their place.
+// Positions there can't show whether it has the original bytes, or ones written in their place.
 pub fn Survey.is_on_rewound_branch(self, node: Node) -> Bool {
-  claim result == @may_hold_lost_bytes(node)
+  claim result == @has_position_on_rewound_branch(node)
 
   Progress { written, received, applied } = node.progress
-  @state.is_marked_rewound(@cluster, written.branch)
-    or @state.is_marked_rewound(@cluster, received.branch)
-    or @state.is_marked_rewound(@cluster, applied.branch)
+  @state.record_for((@cluster, written.branch)).is_marked_rewound
+    or @state.record_for((@cluster, received.branch)).is_marked_rewound
+    or @state.record_for((@cluster, applied.branch)).is_marked_rewound
 }
 
 // How long the oldest byte that hasn't been applied has waited. The age of the last one that has

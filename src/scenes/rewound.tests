@@ -94,7 +94,7 @@ test "only the primary's own branch is marked, though it also lacks bytes that i
 
 // ## Hearing it as a copy
 
-test "a primary that shows its loss as a copy has its branch marked, until it's forgotten" {
+test "a primary that comes back short as a copy has its branch marked, until it's forgotten" {
   with_server(() => {
     expect report("a", primary("1-a/600")) == "ok"
     report_copies([("b", "1-a/600"), ("a", "1-a/500")])

@@ -16,7 +16,7 @@ pub fn State.forget_node(
       or has_unsaved_doubt
       or (old self).doubts.row(cluster)?.node == node
       or any branch: Branch {
-        branch.primary == node and (old self).was_rewound(cluster, branch)
+        branch.primary == node and (old self).is_marked_rewound(cluster, branch)
       })
 
   claim every key: (Name, Name) {
@@ -29,14 +29,12 @@ pub fn State.forget_node(
   }
 
   claim every name: Name, branch: Branch {
-    @was_rewound(name, branch)
-      == ((old self).was_rewound(name, branch) and (name != cluster or branch.primary != node))
+    @is_marked_rewound(name, branch)
+      == ((old self).is_marked_rewound(name, branch)
+        and (name != cluster or branch.primary != node))
   }
 
-  claim every name: Name, branch: Branch {
-    if (old self).has_lost(name, branch) { @has_lost(name, branch) }
-  }
-
+  claim @keeps_lost_rivals(old self)
   claim @has_same_log(old self) and @keeps_branch_points(old self)
   claim if (old self).nodes.row((cluster, node)) is some(latest) {
     @forgotten.row((cluster, node))?.sent_at == latest.sent_at
@@ -45,10 +43,10 @@ pub fn State.forget_node(
   // A refused report can leave either of these behind without its node being listed.
   has_raised_doubt = @doubts.get(cluster)?.node == node
   keys = @branches.all().under(cluster).keys() + @dropped.all().under(cluster).keys()
-  rewound = keys.filter(key => key.1.primary == node and @is_marked_rewound(cluster, key.1))
+  rewound = keys.filter(key => key.1.primary == node and @record_for(key).is_marked_rewound)
   prove every name: Name, branch: Branch {
     rewound.has((name, branch))
-      == (name == cluster and branch.primary == node and @was_rewound(name, branch))
+      == (name == cluster and branch.primary == node and @is_marked_rewound(name, branch))
   }
 
   was_refused = has_raised_doubt or has_unsaved_doubt or not rewound.is_empty()
@@ -63,12 +61,12 @@ pub fn State.forget_node(
   if has_raised_doubt { @doubts.remove(cluster) }
   for done, key in rewound {
     invariant every name: Name, branch: Branch {
-      @was_rewound(name, branch)
-        == ((old self).was_rewound(name, branch) and not rewound[..done].has((name, branch)))
+      @is_marked_rewound(name, branch)
+        == ((old self).is_marked_rewound(name, branch) and not rewound[..done].has((name, branch)))
     }
 
-    _ = @branches.update(key, record => { record.is_rewound = false })
-    _ = @dropped.update(key, rulings => { rulings.is_rewound = false })
+    _ = @branches.update(key, record => { record.is_marked_rewound = false })
+    _ = @dropped.update(key, rulings => { rulings.is_marked_rewound = false })
   }
 
   @give_way(cluster, node)
@@ -92,7 +90,8 @@ pub fn State.forget_branch(edit self, cluster: Name, branch: Branch) -> Bool {
   claim if result { @dates.is_without((old self).dates, cluster, branch) }
 
   // What was settled stays so.
-  claim @keeps_verdicts(old self) and @keeps_branch_points(old self)
+  claim @keeps_branch_points(old self) and @keeps_lost_rivals(old self)
+  claim @has_same_rewound_branches(old self)
   claim if (old self).is_valid() { @is_valid() }
 
   key = (cluster, branch)

@@ -57,15 +57,11 @@ fn State.newest_generation(self, cluster: Name) -> Generation? {
   newest.generation
 }
 
-pub fn State.is_marked_rewound(self, cluster: Name, branch: Branch) -> Bool {
-  @record_for((cluster, branch)).is_rewound
-}
-
 // Returns the branch's row, or else the empty one that a report would start it with.
-fn State.record_for(self, key: (Name, Branch)) -> BranchRecord {
+pub fn State.record_for(self, key: (Name, Branch)) -> BranchRecord {
   if @branches.get(key) is some(record) { return record }
   rulings = @dropped.get(key) else Rulings {}
-  BranchRecord { has_lost: rulings.has_lost, is_rewound: rulings.is_rewound }
+  BranchRecord { has_lost: rulings.has_lost, is_marked_rewound: rulings.is_marked_rewound }
 }
 
 // A branch that has come back may now end before its old branch point, so that stays out of its
@@ -75,7 +71,7 @@ fn State.rulings_on(self, key: (Name, Branch)) -> Rulings {
   Rulings {
     origin: record.origin else @dropped.get(key)?.origin,
     has_lost: record.has_lost,
-    is_rewound: record.is_rewound,
+    is_marked_rewound: record.is_marked_rewound,
   }
 }
 

@@ -28,30 +28,32 @@ pub fn State.receive(edit self, report: Report, now: Moment) -> Refusal? {
   }
 
   claim if result == :rewound {
-    @was_rewound(report.cluster, report.progress.written.branch)
-      and @nodes.row((report.cluster, report.node))?.is_rewound != false
+    @is_marked_rewound(report.cluster, report.progress.written.branch)
+      and @nodes.row((report.cluster, report.node))?.was_refused_as_rewound != false
   }
 
-  // Once a node has shown that it lost bytes, in either role, its branch is current only if marked.
+  // Once a node has come back short, in either role, its branch is current only if marked.
   claim if result is none and (old self).is_short(report) {
     own = report.progress.written.branch
-    @was_rewound(report.cluster, own) or not @is_newest(report.cluster, own)
+    @is_marked_rewound(report.cluster, own) or not @is_newest(report.cluster, own)
   }
 
   // No report lifts a mark.
   claim every cluster: Name, branch: Branch {
-    if (old self).was_rewound(cluster, branch) { @was_rewound(cluster, branch) }
+    if (old self).is_marked_rewound(cluster, branch) { @is_marked_rewound(cluster, branch) }
   }
 
   // Nor does one move a branch point or revive a lost rival, even of a branch that was dropped.
   claim @keeps_branch_points(old self)
-  claim every cluster: Name, branch: Branch {
-    if (old self).has_lost(cluster, branch) { @has_lost(cluster, branch) }
-  }
+  claim @keeps_lost_rivals(old self)
 
   @record(report, now) catch reason {
     if reason is not :stale { @raise_doubt(report, reason) }
-    if reason is :rewound { @mark_rewound(report) }
+    if reason is :rewound {
+      @mark_branch_rewound((report.cluster, report.progress.written.branch))
+      @set_refused_as_rewound((report.cluster, report.node))
+    }
+
     return reason
   }
 
@@ -111,18 +113,16 @@ fn State.record(edit self, report: Report, now: Moment) fails Refusal {
   // A branch is marked just when its own node falls short, and no higher generation is known.
   claim if succeeds {
     every name: Name, branch: Branch {
-      shows_loss = name == report.cluster
+      shows_rewind = name == report.cluster
         and branch == report.progress.written.branch
         and (old self).is_short(report)
         and @is_newest(name, branch)
-      @was_rewound(name, branch) == ((old self).was_rewound(name, branch) or shows_loss)
+      @is_marked_rewound(name, branch)
+        == ((old self).is_marked_rewound(name, branch) or shows_rewind)
     }
   }
 
-  claim every name: Name, branch: Branch {
-    if (old self).has_lost(name, branch) { @has_lost(name, branch) }
-  }
-
+  claim @keeps_lost_rivals(old self)
   claim @keeps_branch_points(old self)
   claim if succeeds and (old self).is_valid() { @is_valid() }
 
@@ -138,14 +138,14 @@ fn State.record(edit self, report: Report, now: Moment) fails Refusal {
 
   // A late, repeated or contradictory report is refused, and no part of it is recorded.
   claim if (report.sent_at - now).abs() > 10s or (old self).is_overtaken(report, now) { fails }
-  claim if (old self).is_in_conflict(report) or (old self).is_rewound(report) { fails }
+  claim if (old self).is_in_conflict(report) or (old self).is_from_rewound_primary(report) { fails }
   claim if fails { identical(self, old self) }
 
   // No report is refused without a reason.
   claim if fails :clock { (report.sent_at - now).abs() > 10s }
   claim if fails :stale { (old self).is_overtaken(report, now) }
   claim if fails :conflict { (old self).is_in_conflict(report) }
-  claim if fails :rewound { (old self).is_rewound(report) }
+  claim if fails :rewound { (old self).is_from_rewound_primary(report) }
   claim if fails :full {
     @branches.count_under(report.cluster) + @new_branches(report).size > 1_000
       or (@nodes.row((report.cluster, report.node)) is none
@@ -178,11 +178,11 @@ fn State.record(edit self, report: Report, now: Moment) fails Refusal {
     @add_promotion(cluster, promotion, now)
   }
 
-  own_branch = report.own_branch()
-  @extend_branch(cluster, report.progress.written, now, own_branch)
-  @extend_branch(cluster, report.progress.received, now, own_branch)
-  @extend_branch(cluster, report.progress.applied, now, own_branch)
-  if report.is_on_own_branch() { @advance_primary(cluster, report.progress.written) }
+  branch_as_primary = report.branch_as_primary()
+  @extend_branch(cluster, report.progress.written, now, branch_as_primary)
+  @extend_branch(cluster, report.progress.received, now, branch_as_primary)
+  @extend_branch(cluster, report.progress.applied, now, branch_as_primary)
+  if report.is_on_own_branch() { @remember_own_written(cluster, report.progress.written) }
 
   // A branch that has stopped growing no longer thins itself, so each new branch prompts that.
   if @branches.count_under(cluster) > branch_count {
@@ -198,13 +198,17 @@ fn State.record(edit self, report: Report, now: Moment) fails Refusal {
     role: report.role,
     progress: report.progress,
     pace: @pace_after(previous?.pace, report, now),
-    is_rewound: false,
+    was_refused_as_rewound: false,
     priority: previous?.priority else default_priority,
   })
 
   if report.role is :replica { @give_way(cluster, report.node) }
-  prove @keeps_verdicts(old self) and @keeps_branch_points(old self)
-  if is_back_short { @note_loss(cluster, report.progress.written.branch) }
+  prove @keeps_lost_rivals(old self)
+    and @has_same_rewound_branches(old self)
+    and @keeps_branch_points(old self)
+  if is_back_short {
+    @mark_branch_rewound_if_newest(cluster, report.progress.written.branch)
+  }
 }
 
 fn State.add_promotion(edit self, cluster: Name, promotion: Promotion, now: Moment) {
@@ -227,7 +231,7 @@ fn State.add_promotion(edit self, cluster: Name, promotion: Promotion, now: Mome
     @written_on(name, other) == (old self).written_on(name, other)
   }
 
-  claim @keeps_verdicts(old self)
+  claim @keeps_lost_rivals(old self) and @has_same_rewound_branches(old self)
   claim if (old self).is_valid() { @is_valid() }
 
   Promotion { branch, origin } = promotion
@@ -243,13 +247,13 @@ fn State.add_promotion(edit self, cluster: Name, promotion: Promotion, now: Mome
 }
 
 // Any node's report can do this, since a primary may die before it reports what it has sent.
-// `own_branch` is the branch that the report's node says that it's writing.
+// `branch_as_primary` is the one that the report's node says that it's writing.
 fn State.extend_branch(
   edit self,
   cluster: Name,
   reached: Position,
   now: Moment,
-  own_branch: Branch? = none,
+  branch_as_primary: Branch? = none,
 ) {
   claim every name: Name, other: Position {
     @has_reached(name, other)
@@ -264,14 +268,14 @@ fn State.extend_branch(
     @written_on(name, other) == (old self).written_on(name, other)
   }
 
-  claim @keeps_verdicts(old self)
+  claim @keeps_lost_rivals(old self) and @has_same_rewound_branches(old self)
   claim if (old self).is_valid() { @is_valid() }
 
   key = (cluster, reached.branch)
   known = @branches.get(key)
   record = known else @record_for(key)
   if reached.offset > record.end {
-    was_watched = @is_watched(cluster, reached.branch, record, now, own_branch)
+    was_watched = @is_watched(cluster, reached.branch, record, now, branch_as_primary)
     @dates.add(cluster, reached.branch, record.end, Date { at: now, is_late: not was_watched })
     @branches.put(key, BranchRecord { ..record, end: reached.offset })
   } else if known is none {
@@ -286,25 +290,17 @@ fn State.is_watched(
   branch: Branch,
   record: BranchRecord,
   now: Moment,
-  own_branch: Branch?,
+  branch_as_primary: Branch?,
 ) -> Bool {
-  if record.is_rewound { return false }
+  if record.is_marked_rewound { return false }
   primary = @nodes.get((cluster, branch.primary)) else return false
 
   // A node on an older branch may have been rebuilt long after it wrote this one, so it takes the
   // node's own word. And until the branch point is known, the bytes may be inherited ones.
-  was_just_promoted = own_branch == branch
+  was_just_promoted = branch_as_primary == branch
     and record.origin is not none
     and primary.progress.written.branch.generation < branch.generation
   primary.is_reporting(now) and (primary.is_writing(branch) or was_just_promoted)
-}
-
-fn State.advance_primary(edit self, cluster: Name, written: Position) {
-  key = (cluster, written.branch)
-  record = @branches.get(key) else panic("the report's branches have been added")
-  if written.offset > record.written {
-    @branches.put(key, BranchRecord { ..record, written: written.offset })
-  }
 }
 
 fn State.pace_after(self, previous: Pace?, report: Report, now: Moment) -> Pace? {

@@ -14,11 +14,15 @@ fn State.check_report(self, report: Report, now: Moment) fails Refusal {
   @check_sender(report, now)
   if @has_conflict(report) { fail :conflict }
 
+  // Only `rewound` marks the branch, so one branch too many mustn't hide that a log is short.
   if report.role is :primary and @falls_short(report) { fail :rewound }
 
   branch_count = @branches.count_under(report.cluster) + @new_branches(report).size
   if branch_count > max_branches_per_cluster { fail :full }
-  if report.own_branch() is some(branch) and @is_marked_rewound(report.cluster, branch) {
+
+  // A branch that's already marked refuses only a report that has nothing else wrong with it.
+  if report.branch_as_primary() is some(branch)
+      and @record_for((report.cluster, branch)).is_marked_rewound {
     fail :rewound
   }
 }

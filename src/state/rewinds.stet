@@ -1,4 +1,6 @@
-// A primary that comes back with less of its log than it said that it had written.
+// A primary that comes back with less of its log than it said that it had written. It may
+// go on to write other bytes at the same positions, so its branch is marked as rewound, until an
+// operator forgets the node. As the primary it's also refused, but as a copy it's still heard.
 part of state
 
 fn State.falls_short(self, report: Report) -> Bool {
@@ -14,31 +16,40 @@ fn State.falls_short(self, report: Report) -> Bool {
   latest.branch == written.branch and written.offset < latest.offset
 }
 
-// A primary that goes on reporting is refused every second, so this writes only what's new.
-fn State.mark_rewound(edit self, report: Report) {
-  @mark_branch_rewound((report.cluster, report.progress.written.branch))
-  node_key = (report.cluster, report.node)
-  if @nodes.get(node_key) is some(node) and not node.is_rewound {
-    @nodes.put(node_key, Node { ..node, is_rewound: true })
+// This is for the node in the branch's name, in either role, so that a primary which has stopped
+// can't start again from less.
+fn State.remember_own_written(edit self, cluster: Name, written: Position) {
+  key = (cluster, written.branch)
+  record = @branches.get(key) else panic("the report's branches have been added")
+  if written.offset > record.written {
+    @branches.put(key, BranchRecord { ..record, written: written.offset })
+  }
+}
+
+// A primary that goes on reporting is refused every second, so this and the next write only what's
+// new.
+fn State.set_refused_as_rewound(edit self, key: (Name, Name)) {
+  if @nodes.get(key) is some(node) and not node.was_refused_as_rewound {
+    @nodes.put(key, Node { ..node, was_refused_as_rewound: true })
   }
 }
 
 fn State.mark_branch_rewound(edit self, key: (Name, Branch)) {
   claim @branches.differs_only_at((old self).branches, key)
-  claim @branches.row(key)
-    == (old self).branches.row(key).map(record => BranchRecord { ..record, is_rewound: true })
+  claim @branches.row(key) == (old self).branches.row(key)
+    .map(record => BranchRecord { ..record, is_marked_rewound: true })
 
-  if @branches.get(key) is some(record) and not record.is_rewound {
-    @branches.put(key, BranchRecord { ..record, is_rewound: true })
+  if @branches.get(key) is some(record) and not record.is_marked_rewound {
+    @branches.put(key, BranchRecord { ..record, is_marked_rewound: true })
   }
 }
 
 // The branch's own node has reported less than before, as a copy. If there's a higher generation,
 // that's just an old primary that's being rebuilt.
-fn State.note_loss(edit self, cluster: Name, own: Branch) {
+fn State.mark_branch_rewound_if_newest(edit self, cluster: Name, own: Branch) {
   claim every name: Name, branch: Branch {
     is_marked = name == cluster and branch == own and @is_newest(name, branch)
-    @was_rewound(name, branch) == ((old self).was_rewound(name, branch) or is_marked)
+    @is_marked_rewound(name, branch) == ((old self).is_marked_rewound(name, branch) or is_marked)
       and @has_lost(name, branch) == (old self).has_lost(name, branch)
   }
 

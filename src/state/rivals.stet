@@ -76,7 +76,7 @@ pub fn State.primary_of(self, cluster: Name, branch: Branch) -> Node? {
 
   node = try @nodes.get((cluster, branch.primary))
   if not node.is_writing(branch) { return none }
-  if @is_marked_rewound(cluster, branch) { none } else { node }
+  if @record_for((cluster, branch)).is_marked_rewound { none } else { node }
 }
 
 // The node has reported as a copy or been forgotten. If its branch is a rival, that loses for good,

@@ -28,9 +28,9 @@ spec fn State.has_lost(self, cluster: Name, branch: Branch) -> Bool {
   (@branches.row(key)?.has_lost else @dropped.row(key)?.has_lost) == true
 }
 
-pub spec fn State.was_rewound(self, cluster: Name, branch: Branch) -> Bool {
+pub spec fn State.is_marked_rewound(self, cluster: Name, branch: Branch) -> Bool {
   key = (cluster, branch)
-  (@branches.row(key)?.is_rewound else @dropped.row(key)?.is_rewound) == true
+  (@branches.row(key)?.is_marked_rewound else @dropped.row(key)?.is_marked_rewound) == true
 }
 
 // The history has each stored branch point of this cluster, and no others.
@@ -79,7 +79,7 @@ pub spec fn State.has_primary(self, cluster: Name, branch: Branch) -> Bool {
   @nodes.row((cluster, branch.primary)) is some(node)
     and node.role is :primary
     and node.progress.written.branch == branch
-    and not @was_rewound(cluster, branch)
+    and not @is_marked_rewound(cluster, branch)
 }
 
 spec fn State.is_outdone(self, cluster: Name, branch: Branch) -> Bool {
@@ -122,11 +122,15 @@ spec fn State.keeps_branch_points(self, before: State) -> Bool {
   }
 }
 
-// Just the same branches are rewound, and each one that had lost still has.
-spec fn State.keeps_verdicts(self, before: State) -> Bool {
+spec fn State.keeps_lost_rivals(self, before: State) -> Bool {
   every cluster: Name, branch: Branch {
-    @was_rewound(cluster, branch) == before.was_rewound(cluster, branch)
-      and if before.has_lost(cluster, branch) { @has_lost(cluster, branch) }
+    if before.has_lost(cluster, branch) { @has_lost(cluster, branch) }
+  }
+}
+
+spec fn State.has_same_rewound_branches(self, before: State) -> Bool {
+  every cluster: Name, branch: Branch {
+    @is_marked_rewound(cluster, branch) == before.is_marked_rewound(cluster, branch)
   }
 }
 
@@ -161,9 +165,9 @@ spec fn State.is_short(self, report: Report) -> Bool {
       or (latest.branch == written.branch and written.offset < latest.offset))
 }
 
-spec fn State.is_rewound(self, report: Report) -> Bool {
+spec fn State.is_from_rewound_primary(self, report: Report) -> Bool {
   report.role is :primary
-    and (@is_short(report) or @was_rewound(report.cluster, report.progress.written.branch))
+    and (@is_short(report) or @is_marked_rewound(report.cluster, report.progress.written.branch))
 }
 
 // It names a higher generation than any that its cluster has, or is in doubt over.
