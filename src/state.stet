@@ -8,6 +8,7 @@ import ./pace { Pace, Sample }
 import ./position { Branch, Generation, Name, Offset, Position }
 import ./report { Progress, Report, Role }
 
+part state/branches
 part state/doubts
 part state/forgetting
 part state/priorities

@@ -16,6 +16,13 @@ fn State.raise_doubt(edit self, report: Report, reason: Refusal) {
   if @new_doubt(report, reason) is some(doubt) { @doubts.put(report.cluster, doubt) }
 }
 
+// The report is one that has been accepted.
+fn State.settle_doubt(edit self, report: Report) {
+  if @doubts.get(report.cluster) is some(doubt) and doubt.is_settled_by(report) {
+    @doubts.remove(report.cluster)
+  }
+}
+
 fn State.new_doubt(self, report: Report, reason: Refusal) -> Doubt? {
   claim result
     == if @is_outranked_by(report) {

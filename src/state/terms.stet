@@ -114,6 +114,16 @@ spec fn State.has_same_log(self, before: State) -> Bool {
   }
 }
 
+// Each branch is still there, is no shorter, and has the branch point that it had.
+spec fn State.keeps_log(self, before: State) -> Bool {
+  every key: (Name, Branch) {
+    if before.branches.row(key) is some(earlier) {
+      @has_reached(key.0, Position { branch: key.1, offset: earlier.end })
+        and (earlier.origin is none or @origin_of(key.0, key.1) == earlier.origin)
+    }
+  }
+}
+
 spec fn State.keeps_branch_points(self, before: State) -> Bool {
   every cluster: Name, branch: Branch {
     if before.confirmed_origin(cluster, branch) is some(origin) {
@@ -175,4 +185,63 @@ spec fn State.is_outranked_by(self, report: Report) -> Bool {
   (any newest: Branch {
     @is_newest(report.cluster, newest) and newest.generation < report.generation()
   }) and if @doubts.row(report.cluster) is some(doubt) { doubt.generation < report.generation() }
+}
+
+// ## What an accepted report changes
+
+// The report is its node's latest, and no other node's has changed.
+spec fn State.has_as_latest(self, before: State, report: Report, now: Moment) -> Bool {
+  @nodes.differs_only_at(before.nodes, (report.cluster, report.node))
+    and @nodes.row((report.cluster, report.node)) is some(node)
+    and node.sent_at == report.sent_at
+    and node.heard_at == now
+    and node.role == report.role
+    and node.progress == report.progress
+    and node.priority == before.priority_of((report.cluster, report.node))
+}
+
+// The branches, their ends, their branch points and what their own nodes have said that they wrote
+// are just those that were known or reported.
+spec fn State.has_log_after(self, before: State, report: Report) -> Bool {
+  has_ends = every name: Name, reached: Position {
+    @has_reached(name, reached)
+      == (before.has_reached(name, reached) or (name == report.cluster and report.reaches(reached)))
+  }
+
+  has_origins = every name: Name, branch: Branch, origin: Position {
+    (@origin_of(name, branch) == origin)
+      == (before.origin_of(name, branch) == origin
+        or (name == report.cluster and report.has_origin(branch, origin)))
+  }
+
+  has_written = every name: Name, branch: Branch {
+    is_its_own = name == report.cluster
+      and branch.primary == report.node
+      and branch == report.progress.written.branch
+    said = before.written_on(name, branch)
+    @written_on(name, branch)
+      == if is_its_own { max(said, report.progress.written.offset) } else { said }
+  }
+
+  has_ends and has_origins and has_written
+}
+
+// A branch is newly marked just when its own node falls short, and no higher generation is known.
+spec fn State.has_rewound_branches_after(self, before: State, report: Report) -> Bool {
+  every name: Name, branch: Branch {
+    shows_rewind = name == report.cluster
+      and branch == report.progress.written.branch
+      and before.is_short(report)
+      and @is_newest(name, branch)
+    @is_marked_rewound(name, branch) == (before.is_marked_rewound(name, branch) or shows_rewind)
+  }
+}
+
+// A doubt has ended just if the report tells of its generation, or a higher one.
+spec fn State.has_doubts_after(self, before: State, report: Report) -> Bool {
+  every name: Name {
+    doubt = before.doubts.row(name)
+    ends = name == report.cluster and doubt is some(held) and held.generation <= report.generation()
+    @doubts.row(name) == if ends { none } else { doubt }
+  }
 }
