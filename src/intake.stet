@@ -59,7 +59,7 @@ fn respond(body: [u8]) -> Text {
   // If the store gives no answer, for whatever reason, the report gets to raise its doubt.
   claim result == "error malformed"
     or saved_state.Database<State>.change<Refusal?> returned _
-    or unsaved.raise_doubt called
+    or unsaved.hold_doubt called
 
   report = Report.parse(body) else return "error malformed"
   arrived_at = Clock.now()  // A save can be slow to fail, and a stale report would then look late.
@@ -68,7 +68,7 @@ fn respond(body: [u8]) -> Text {
   refusal = tasks.isolated(() => {
     database.change(rules.no_caller(), (state, tx) => state.receive(report, tx.now))
   }) catch e {
-    unsaved.raise_doubt(report, arrived_at)
+    unsaved.hold_doubt(report, arrived_at)
     Log.line("can't save a report: {e}")
     return "error down"
   }

@@ -18,16 +18,16 @@ import ./unsaved { Unsaved, UnsavedDoubts }
 
 // These are the only ways to the stored rows, so none skips the check of a signature or a token.
 claim never uses saved_state.Database.change except [intake.respond, commands.Command.run]
-claim never uses saved_state.Database.state except [commands.Command.run, unsaved.raise_doubt]
+claim never uses saved_state.Database.state except [commands.Command.run, unsaved.hold_doubt]
 claim never uses intake.respond except [intake.handle_datagram]
 claim never uses commands.Command.run except [talk.handle_connection]
-claim never uses unsaved.raise_doubt except [intake.respond]
+claim never uses unsaved.hold_doubt except [intake.respond]
 
 // No command reads more than a cluster's name without the doubt that couldn't be saved.
 claim never uses saved_state.Database.state except [
   unsaved.state_of,
   unsaved.state_of_fleet,
-  unsaved.raise_doubt,
+  unsaved.hold_doubt,
   commands.cluster_lines,
 ]
 

@@ -19,8 +19,7 @@ fn UnsavedDoubts.get(self, cluster: Name) -> Doubt? { @by_cluster.get(cluster) }
 fn UnsavedDoubts.all(self) -> Map<Name, Doubt> { @by_cluster }
 
 fn UnsavedDoubts.raise(edit self, cluster: Name, doubt: Doubt) {
-  if @by_cluster.get(cluster) is some(earlier) and doubt.generation <= earlier.generation { return }
-  @by_cluster[cluster] = doubt
+  if doubt.wins_over(@by_cluster.get(cluster)) { @by_cluster[cluster] = doubt }
 }
 
 fn UnsavedDoubts.remove(edit self, cluster: Name) { _ = @by_cluster.swap_remove(cluster) }
@@ -53,7 +52,7 @@ pub fn state_of_fleet() -> State {
 }
 
 // The report arrived at `now`, and couldn't be saved.
-pub fn raise_doubt(report: Report, now: Moment) {
+pub fn hold_doubt(report: Report, now: Moment) {
   doubt = database.state().doubt_if_unsaved(report, now) else return
 
   // The runtime stops this if memory is too full even for a doubt.

@@ -1,10 +1,30 @@
-// The doubt that a refused promotion raises.
+// The doubt that a refused promotion raises. This is the whole rule:
+//
+// - A refused report raises a doubt if it isn't stale, and names a higher generation than any that
+//   its cluster has.
+// - The doubt is saved, unless the refusal is `down`. Then unsaved.stet holds it in memory, and
+//   adds it to the rows that an operator reads. So a cluster can have one of each kind.
+// - Of two doubts, the first with the highest generation wins. It takes the place of one of its own
+//   kind, and only hides one of the other.
+// - Each ends by itself, when an accepted report names its generation or a higher one, or when its
+//   node or its cluster is forgotten. A held one also ends with the process.
 part of state
+
+pub fn Doubt.wins_over(self, earlier: Doubt?) -> Bool {
+  claim result == (if earlier is some(other) { @generation > other.generation } else { true })
+
+  @generation > (earlier?.generation else 0)
+}
 
 // The report is one that has been accepted.
 pub fn Doubt.is_settled_by(self, report: Report) -> Bool { report.generation() >= @generation }
 
-fn State.raise_doubt(edit self, report: Report, reason: Refusal) {
+// A cluster that doesn't exist is in no doubt.
+fn State.is_new_generation(self, cluster: Name, generation: Generation) -> Bool {
+  @newest_generation(cluster) is some(newest) and generation > newest
+}
+
+fn State.save_doubt(edit self, report: Report, reason: Refusal) {
   claim @doubts.differs_only_at((old self).doubts, report.cluster)
   claim @doubts.row(report.cluster)
     == if (old self).is_outranked_by(report) {
@@ -23,6 +43,7 @@ fn State.settle_doubt(edit self, report: Report) {
   }
 }
 
+// Returns the doubt that a refusal raises, unless the saved one already wins.
 fn State.new_doubt(self, report: Report, reason: Refusal) -> Doubt? {
   claim result
     == if @is_outranked_by(report) {
@@ -32,12 +53,9 @@ fn State.new_doubt(self, report: Report, reason: Refusal) -> Doubt? {
     }
 
   generation = report.generation()
-  if generation <= try @newest_generation(report.cluster) { return none }
-  if @doubts.get(report.cluster) is some(earlier) and generation <= earlier.generation {
-    return none
-  }
-
-  Doubt { node: report.node, reason, generation }
+  if not @is_new_generation(report.cluster, generation) { return none }
+  doubt = Doubt { node: report.node, reason, generation }
+  if doubt.wins_over(@doubts.get(report.cluster)) { doubt } else { none }
 }
 
 // Returns the doubt that a report raises if it can't be saved.
@@ -58,8 +76,7 @@ pub fn State.doubt_if_unsaved(self, report: Report, now: Moment) -> Doubt? {
   doubt
 }
 
-// This is for a copy of the state that's only read. The report may have been saved after all, and
-// then there's no doubt. A stored one of the same generation came later, so this takes its place.
+// This is for a copy of the state that's only read.
 pub fn State.add_unsaved_doubt(edit self, cluster: Name, doubt: Doubt) {
   claim identical(self, State { ..old self, doubts: @doubts })
   claim @doubts.differs_only_at((old self).doubts, cluster)
@@ -68,8 +85,10 @@ pub fn State.add_unsaved_doubt(edit self, cluster: Name, doubt: Doubt) {
     if @is_current(cluster, branch) { doubt.generation <= branch.generation }
   }
 
-  newest = @newest_generation(cluster) else return
-  if doubt.generation <= newest { return }
-  if @doubts.get(cluster) is some(stored) and doubt.generation < stored.generation { return }
+  // The report may have been saved after all.
+  if not @is_new_generation(cluster, doubt.generation) { return }
+
+  // A saved doubt that's as high came later, or this one wouldn't have been raised.
+  if @doubts.get(cluster) is some(saved) and saved.wins_over(doubt) { return }
   @doubts.put(cluster, doubt)
 }

@@ -48,7 +48,7 @@ pub fn State.receive(edit self, report: Report, now: Moment) -> Refusal? {
   claim @keeps_lost_rivals(old self)
 
   @record(report, now) catch reason {
-    if reason is not :stale { @raise_doubt(report, reason) }
+    if reason is not :stale { @save_doubt(report, reason) }
     if reason is :rewound {
       @mark_branch_rewound((report.cluster, report.progress.written.branch))
       @set_refused_as_rewound((report.cluster, report.node))
