@@ -1,11 +1,10 @@
 // The operators' commands, and the lines that answer them.
 import cores
-import server/rules
 import ./failover { Candidate, Failover }
+import ./ledger { Missing, state_of }
 import ./position { Branch, Name, Position }
-import ./state { database, Priority, State }
+import ./state { Priority, State }
 import ./status { Figures, MaxLag, Span, Survey }
-import ./unsaved { state_of }
 
 pub type Command =
   | clusters
@@ -18,12 +17,6 @@ pub type Command =
   | forget_node(cluster: Name, node: Name)
   | forget_branch(cluster: Name, branch: Branch)
   | forget_cluster(cluster: Name)
-
-// The command names something that no node has reported.
-pub data Missing {}
-
-// The branch can't be dropped.
-pub data Needed {}
 
 pub fn Command.parse(line: [u8]) -> Command? {
   match (try line.utf8()).words().list() {
@@ -48,7 +41,7 @@ pub fn Command.parse(line: [u8]) -> Command? {
 
 pub fn Command.run(self, operator: Str, max_lag: MaxLag) -> List<Text> {
   match self {
-    :clusters => cluster_lines()
+    :clusters => ledger.cluster_names().map(name => "{name}")
     :status(cluster) => status_lines(state_of(cluster), cluster, Clock.now(), max_lag)
     :history(cluster) => history_lines(state_of(cluster), cluster)
     :date(cluster, reached) => [date_line(state_of(cluster), cluster, reached)]
@@ -56,50 +49,28 @@ pub fn Command.run(self, operator: Str, max_lag: MaxLag) -> List<Text> {
     :fleet_failover => {
       // A large fleet takes a while, and reports that went unread meanwhile would look like
       // silence.
-      state = unsaved.state_of_fleet()
+      state = ledger.state_of_fleet()
       now = Clock.now()
       cores.compute(() => fleet_lines(state, now, max_lag)) else fail NoAnswer {}
     }
     :priority(cluster, node, priority) => {
-      database.change(rules.no_caller(), (state, tx) => {
-        if not state.set_priority(cluster, node, priority) { fail Missing {} }
-        tx.log_after_commit("{operator} set the priority of {node} in {cluster} to {priority}")
-      })
-
+      ledger.set_priority(operator, cluster, node, priority)
       []
     }
     :forget_node(cluster, node) => {
-      has_unsaved_doubt = unsaved.has_raised_doubt(cluster, node)
-      database.change(rules.no_caller(), (state, tx) => {
-        if not state.forget_node(cluster, node, tx.now, has_unsaved_doubt) { fail Missing {} }
-        tx.log_after_commit("{operator} removed the node {node} from {cluster}")
-      })
-
-      unsaved.forget_node(cluster, node)
+      ledger.forget_node(operator, cluster, node)
       []
     }
     :forget_branch(cluster, branch) => {
-      database.change(rules.no_caller(), (state, tx) => {
-        if not state.branches.has((cluster, branch)) { fail Missing {} }
-        if not state.forget_branch(cluster, branch) { fail Needed {} }
-        tx.log_after_commit("{operator} removed the branch {branch} from {cluster}")
-      })
-
+      ledger.forget_branch(operator, cluster, branch)
       []
     }
     :forget_cluster(cluster) => {
-      database.change(rules.no_caller(), (state, tx) => {
-        if not state.forget_cluster(cluster, tx.now) { fail Missing {} }
-        tx.log_after_commit("{operator} removed the cluster {cluster}")
-      })
-
-      unsaved.forget_cluster(cluster)
+      ledger.forget_cluster(operator, cluster)
       []
     }
   }
 }
-
-pub fn cluster_lines() -> List<Text> { database.state().cluster_names().map(name => "{name}") }
 
 fn status_lines(state: State, cluster: Name, now: Moment, max_lag: MaxLag) -> List<Text> {
   if not state.has_cluster(cluster) { fail Missing {} }

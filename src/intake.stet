@@ -3,11 +3,10 @@ import codec
 import keys
 import net
 import tasks
-import server/rules
 import server/saved_state
+import ./ledger
 import ./report { Report }
-import ./state { database, Refusal, State }
-import ./unsaved
+import ./state { Refusal, State }
 
 const max_datagram_size = 8_192
 
@@ -59,21 +58,8 @@ fn respond(body: [u8]) -> Text {
   // If the store gives no answer, for whatever reason, the report gets to raise its doubt.
   claim result == "error malformed"
     or saved_state.Database<State>.change<Refusal?> returned _
-    or unsaved.hold_doubt called
+    or ledger.hold_doubt called
 
   report = Report.parse(body) else return "error malformed"
-  arrived_at = Clock.now()  // A save can be slow to fail, and a stale report would then look late.
-
-  // Near the memory limit a save can be stopped partway, and that has to count as failing too.
-  refusal = tasks.isolated(() => {
-    database.change(rules.no_caller(), (state, tx) => state.receive(report, tx.now))
-  }) catch e {
-    unsaved.hold_doubt(report, arrived_at)
-    Log.line("can't save a report: {e}")
-    return "error down"
-  }
-
-  if refusal is some(reason) { return "error {reason.name}" }
-  unsaved.settle_doubt(report)
-  "ok"
+  if ledger.receive(report) is some(reason) { "error {reason.name}" } else { "ok" }
 }

@@ -11,24 +11,26 @@ import server/listener
 import server/saved_state
 import ./commands
 import ./intake
+import ./ledger { Unsaved, UnsavedDoubts }
 import ./state { database }
 import ./status { MaxLag }
 import ./talk
-import ./unsaved { Unsaved, UnsavedDoubts }
 
-// These are the only ways to the stored rows, so none skips the check of a signature or a token.
+// Who reaches the stored rows: no way to them skips the check of a signature or a token.
 claim never uses saved_state.Database.change except [intake.respond, commands.Command.run]
-claim never uses saved_state.Database.state except [commands.Command.run, unsaved.hold_doubt]
+claim never uses saved_state.Database.state except [commands.Command.run, ledger.hold_doubt]
 claim never uses intake.respond except [intake.handle_datagram]
 claim never uses commands.Command.run except [talk.handle_connection]
-claim never uses unsaved.hold_doubt except [intake.respond]
+claim never uses ledger.hold_doubt except [intake.respond]
 
-// No command reads more than a cluster's name without the doubt that couldn't be saved.
+// How they're read: no command sees more than a cluster's name without its unsaved doubt. The list
+// above lets off all that a command calls, so it can't say this. Nor could this list stand alone,
+// since it doesn't say who may call these.
 claim never uses saved_state.Database.state except [
-  unsaved.state_of,
-  unsaved.state_of_fleet,
-  unsaved.hold_doubt,
-  commands.cluster_lines,
+  ledger.state_of,
+  ledger.state_of_fleet,
+  ledger.cluster_names,
+  ledger.hold_doubt,
 ]
 
 data Options is cli.Cli {

@@ -148,7 +148,8 @@ fn World.take_step(edit self, edit state: State, step: Step) {
     }
     :forget(who) => {
       was_known = @known.forget(who)
-      expect state.forget_node("shop", who.node_name(), second(@now)) == was_known
+      expect state.knows_node("shop", who.node_name()) == was_known
+      if was_known { state.forget_node("shop", who.node_name(), second(@now)) }
     }
     :forget_branch(nth_newest) => {
       lines = @known.logs.keys().sorted_by(line => -line.generation)

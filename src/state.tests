@@ -2,6 +2,11 @@ import ./helpers { hear, primary, replica, report_from, second }
 
 fn head_text(state: State) -> Text { state.head("shop").map(head => "{head}") else "contested" }
 
+fn forget_node(edit state: State, at: Int, node: Name) {
+  expect state.knows_node("shop", node)
+  state.forget_node("shop", node, second(at))
+}
+
 test "a report that's repeated or overtaken is refused" {
   var state = State()
   hear(edit state, 5, "b", replica("1-a/9"))
@@ -19,7 +24,7 @@ test "a report from a wrong clock is refused, and doesn't block the next one" {
 
 fn forget_either_way(edit state: State, at: Int, node: Name) {
   if each(true, false) {
-    expect state.forget_node("shop", node, second(at))
+    forget_node(edit state, at, node)
   } else {
     expect state.forget_cluster("shop", second(at))
   }
@@ -82,7 +87,7 @@ test "a rival loses only while another has its primary, and a new rival still co
   var state = State()
   for node in ["b", "c"] { hear(edit state, 1, node, "primary 2-{node}/9 1-a/5 1-a/5") }
   hear(edit state, 2, "d", "replica 2-e/9 1-a/5 1-a/5")
-  expect state.forget_node("shop", "c", second(3))
+  forget_node(edit state, 3, "c")
   expect head_text(state) == "2-b/9"
 
   hear(edit state, 4, "b", "replica 2-b/9 1-a/5 1-a/5")
@@ -93,7 +98,7 @@ test "a rival loses only while another has its primary, and a new rival still co
   expect head_text(state) == "2-b/9"
 
   hear(edit state, 7, "e", "replica 2-b/9 1-a/5 1-a/5")
-  expect state.forget_node("shop", "b", second(8))
+  forget_node(edit state, 8, "b")
   expect head_text(state) == "2-b/9"
   hear(edit state, 9, "f", "primary 2-f/9 1-a/5 1-a/5")
   expect head_text(state) == "2-f/9"
@@ -133,7 +138,7 @@ test "a primary can't go back on its branch, though it's still heard as a copy" 
   var state = State()
   hear(edit state, 1, "a", "primary 1-a/100 1-a/0 1-a/0")
   hear(edit state, 2, "a", replica("1-a/50"))
-  if each(false, true) { expect state.forget_node("shop", "a", second(2)) }
+  if each(false, true) { forget_node(edit state, 2, "a") }
   expect hear(edit state, 3, "a", "primary 1-a/99 1-a/0 1-a/0") fails :rewound
 }
 
@@ -193,13 +198,13 @@ test "a rewound branch outlasts its primary's other reports, and yields to other
 test "a primary that's rewound while it isn't listed can still be forgotten" {
   var state = State()
   hear(edit state, 1, "a", "primary 1-a/200 1-a/0 1-a/0")
-  expect state.forget_node("shop", "a", second(2))
+  forget_node(edit state, 2, "a")
   for end in [150, 250] {
     expect hear(edit state, 3, "a", "primary 1-a/{end} 1-a/0 1-a/0") fails :rewound
   }
 
   expect state.nodes.size() == 0
-  expect state.forget_node("shop", "a", second(4))
+  forget_node(edit state, 4, "a")
   hear(edit state, 5, "a", "primary 1-a/250 1-a/0 1-a/0")
 }
 

@@ -4,7 +4,8 @@ import net
 import server/auth_throttle
 import server/config
 import server/listener
-import ./commands { Command, Missing, Needed }
+import ./commands { Command }
+import ./ledger { Missing, Needed }
 import ./status { MaxLag }
 
 const max_line_size = 1_024

@@ -2,7 +2,7 @@
 //
 // - A refused report raises a doubt if it isn't stale, and names a higher generation than any that
 //   its cluster has.
-// - The doubt is saved, unless the refusal is `down`. Then unsaved.stet holds it in memory, and
+// - The doubt is saved, unless the refusal is `down`. Then ledger.stet holds it in memory, and
 //   adds it to the rows that an operator reads. So a cluster can have one of each kind.
 // - Of two doubts, the first with the highest generation wins. It takes the place of one of its own
 //   kind, and only hides one of the other.

@@ -3,22 +3,22 @@ part of state
 
 // ## A node
 
-// The history keeps what the node reported. Returns false if there's nothing to forget.
-pub fn State.forget_node(
-  edit self,
-  cluster: Name,
-  node: Name,
-  now: Moment,
-  has_unsaved_doubt: Bool = false,
-) -> Bool {
+// A refused report can leave a doubt or a mark behind without its node being listed.
+pub fn State.knows_node(self, cluster: Name, node: Name) -> Bool {
   claim result
-    == ((old self).nodes.row((cluster, node)) is not none
-      or has_unsaved_doubt
-      or (old self).doubts.row(cluster)?.node == node
+    == (@nodes.row((cluster, node)) is not none
+      or @doubts.row(cluster)?.node == node
       or any branch: Branch {
-        branch.primary == node and (old self).is_marked_rewound(cluster, branch)
+        branch.primary == node and @is_marked_rewound(cluster, branch)
       })
 
+  @nodes.has((cluster, node))
+    or @doubts.get(cluster)?.node == node
+    or not @branches_rewound_by(cluster, node).is_empty()
+}
+
+// The history keeps what the node reported.
+pub fn State.forget_node(edit self, cluster: Name, node: Name, now: Moment) {
   claim every key: (Name, Name) {
     @nodes.row(key) == if key == (cluster, node) { none } else { (old self).nodes.row(key) }
   }
@@ -40,25 +40,14 @@ pub fn State.forget_node(
     @forgotten.row((cluster, node))?.sent_at == latest.sent_at
   }
 
-  // A refused report can leave either of these behind without its node being listed.
-  has_raised_doubt = @doubts.get(cluster)?.node == node
-  keys = @branches.all().under(cluster).keys() + @dropped.all().under(cluster).keys()
-  rewound = keys.filter(key => key.1.primary == node and @record_for(key).is_marked_rewound)
-  prove every name: Name, branch: Branch {
-    rewound.has((name, branch))
-      == (name == cluster and branch.primary == node and @is_marked_rewound(name, branch))
-  }
-
-  was_refused = has_raised_doubt or has_unsaved_doubt or not rewound.is_empty()
-  if not @nodes.has((cluster, node)) and not was_refused { return false }
-
+  rewound = @branches_rewound_by(cluster, node)
   if @nodes.get((cluster, node)) is some(latest) {
     @nodes.remove((cluster, node))
     @drop_old_stamps(now)
     @forgotten.put((cluster, node), Forgotten { sent_at: latest.sent_at })
   }
 
-  if has_raised_doubt { @doubts.remove(cluster) }
+  if @doubts.get(cluster)?.node == node { @doubts.remove(cluster) }
   for done, key in rewound {
     invariant every name: Name, branch: Branch {
       @is_marked_rewound(name, branch)
@@ -70,7 +59,6 @@ pub fn State.forget_node(
   }
 
   @give_way(cluster, node)
-  true
 }
 
 // ## A branch

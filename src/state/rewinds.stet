@@ -57,3 +57,14 @@ fn State.mark_branch_rewound_if_newest(edit self, cluster: Name, own: Branch) {
 
   if @newest_generation(cluster) == own.generation { @mark_branch_rewound((cluster, own)) }
 }
+
+// Returns the key of each marked branch that's named for the node, including dropped ones.
+fn State.branches_rewound_by(self, cluster: Name, node: Name) -> List<(Name, Branch)> {
+  claim every name: Name, branch: Branch {
+    result.has((name, branch))
+      == (name == cluster and branch.primary == node and @is_marked_rewound(name, branch))
+  }
+
+  keys = @branches.all().under(cluster).keys() + @dropped.all().under(cluster).keys()
+  keys.filter(key => key.1.primary == node and @record_for(key).is_marked_rewound)
+}
