@@ -156,7 +156,7 @@ fn fleet_lines(state: State, now: Moment, max_lag: MaxLag) -> List<Text> {
 }
 
 fn verdict_line(state: State, cluster: Name, failover: Failover) -> Text {
-  best = failover.candidates.first().map(candidate => "{candidate.name}") else "-"
+  best = failover.candidates.first().map(candidate => "{candidate.member.name}") else "-"
   primary = failover.primary.map(found => "{found.name}:{found.state.name}") else "-"
   "{failover.verdict().word} best={best} primary={primary}{doubt_text(state, cluster)}"
 }
@@ -165,5 +165,6 @@ fn candidate_line(failover: Failover, candidate: Candidate) -> Text {
   stranded = failover.stranded_by(candidate).map(member => "{member.name}")
   strands = if stranded.is_empty() { "-" } else { stranded.join(",") }
   figures = "{loss_text(candidate.figures)} replay_bytes={candidate.replay_bytes()}"
-  "{candidate.name} candidate {figures} strands={strands} priority={candidate.node.priority}"
+  member = candidate.member
+  "{member.name} candidate {figures} strands={strands} priority={member.node.priority}"
 }

@@ -27,8 +27,8 @@ pub table Verdict | word: Str {
 // A listed node.
 pub data Member { name: Name, node: Node, status: Status }
 
-// A copy that may be promoted.
-pub data Candidate { name: Name, node: Node, figures: Figures, is_on_rewound_branch: Bool }
+// A member that may be promoted, and so is known to have figures.
+pub data Candidate { member: Member, figures: Figures, is_on_rewound_branch: Bool }
 
 pub data Failover {
   primary: Primary?,            // none if no branch is current
@@ -52,17 +52,14 @@ pub fn Failover.new(survey: Survey) -> Failover {
 
   // The candidates are just the eligible members, in order of rank.
   claim every candidate in result.candidates {
-    any member in result.members {
-      member.is_eligible(survey)
-        and member.name == candidate.name
-        and member.node == candidate.node
-        and member.status.figures == candidate.figures
-    }
+    result.members.has(candidate.member)
+      and candidate.member.is_eligible(survey)
+      and candidate.member.status.figures == candidate.figures
   }
 
   claim every member in result.members {
     if member.is_eligible(survey) {
-      any candidate in result.candidates { candidate.name == member.name }
+      any candidate in result.candidates { candidate.member == member }
     }
   }
 
@@ -80,13 +77,13 @@ pub fn Failover.new(survey: Survey) -> Failover {
   // A stranded, silent or rewound node is never a candidate.
   claim every candidate in result.candidates {
     survey.head is some(head)
-      and is_on_course(survey.history, candidate.node.progress, head)
-      and 0s <= survey.now - candidate.node.heard_at <= 10s
-      and not candidate.node.was_refused_as_rewound
+      and is_on_course(survey.history, candidate.member.node.progress, head)
+      and 0s <= survey.now - candidate.member.node.heard_at <= 10s
+      and not candidate.member.node.was_refused_as_rewound
   }
 
   claim every candidate in result.candidates {
-    candidate.is_on_rewound_branch == survey.has_position_on_rewound_branch(candidate.node)
+    candidate.is_on_rewound_branch == survey.has_position_on_rewound_branch(candidate.member.node)
   }
 
   claim result.primary?.name == survey.head?.branch.primary
@@ -153,7 +150,7 @@ fn Member.as_candidate(self, survey: Survey) -> Candidate? {
     :healthy | :lagging | :orphaned | :unknown => {
       figures = try @status.figures
       is_on_rewound_branch = survey.is_on_rewound_branch(@node)
-      Candidate { name: @name, node: @node, figures, is_on_rewound_branch }
+      Candidate { member: self, figures, is_on_rewound_branch }
     }
     :rewound | :stranded | :silent | :primary | :deposed => none
   }
@@ -164,12 +161,12 @@ pub fn Candidate.replay_bytes(self) -> Int { @figures.lag_bytes - @figures.loss_
 
 // The least is the best.
 fn Candidate.rank(self) -> (Offset, Int, Int) {
-  (@figures.loss_bytes, -@node.priority, @replay_bytes())
+  (@figures.loss_bytes, -@member.node.priority, @replay_bytes())
 }
 
 // The members that aren't candidates, in `status` order.
 pub fn Failover.excluded(self) -> List<Member> {
-  @members.filter(member => not @candidates.any(candidate => candidate.name == member.name))
+  @members.filter(member => not @candidates.any(candidate => candidate.member.name == member.name))
 }
 
 // The members that promoting this candidate would leave past the branch point, in `status` order.
@@ -233,7 +230,8 @@ spec fn Member.is_eligible(self, survey: Survey) -> Bool {
 spec fn Candidate.outranks(self, other: Candidate) -> Bool {
   (own, theirs) = (@figures, other.figures)
   if own.loss_bytes != theirs.loss_bytes { return own.loss_bytes < theirs.loss_bytes }
-  if @node.priority != other.node.priority { return @node.priority > other.node.priority }
+  (own_priority, their_priority) = (@member.node.priority, other.member.node.priority)
+  if own_priority != their_priority { return own_priority > their_priority }
   own.lag_bytes - own.loss_bytes < theirs.lag_bytes - theirs.loss_bytes
 }
 
@@ -247,9 +245,9 @@ pub proof fn safe_means_stopped_and_level(survey: Survey) {
       == (survey.head is some(head)
         and has_stopped(survey, head)
         and failover.candidates.first() is some(best)
-        and not survey.has_position_on_rewound_branch(best.node)
+        and not survey.has_position_on_rewound_branch(best.member.node)
         and every byte in 0..head.offset {
-          has_byte(survey.history, best.node.progress, head, byte)
+          has_byte(survey.history, best.member.node.progress, head, byte)
         })
   }
 
@@ -258,14 +256,6 @@ pub proof fn safe_means_stopped_and_level(survey: Survey) {
     prove if has_stopped(survey, head) and head.offset > 0 {
       has_byte(survey.history, node.progress, head, head.offset - 1)
     }
-  }
-}
-
-// A copy with a position on a rewound branch is never the best of a safe verdict.
-pub proof fn safe_means_no_lost_bytes(survey: Survey) {
-  claim if Failover(survey) returns failover and failover.verdict() is :safe {
-    failover.candidates.first() is some(best)
-      and not survey.has_position_on_rewound_branch(best.node)
   }
 }
 
@@ -279,7 +269,7 @@ pub proof fn safe_means_nothing_is_lacking(survey: Survey, known: Position, byte
       and survey.head is some(head) {
     if survey.history.writer(known.branch, byte) == survey.history.writer(head.branch, byte) {
       failover.candidates.first() is some(best)
-        and has_byte(survey.history, best.node.progress, head, byte)
+        and has_byte(survey.history, best.member.node.progress, head, byte)
     }
   }
 }
@@ -307,7 +297,7 @@ pub proof fn strands_is_what_status_would_say(
   promotion: Promotion,
   member: Member,
 ) {
-  spec own = candidate.node.progress
+  spec own = candidate.member.node.progress
   spec theirs = member.node.progress
 
   require promotion.origin == own.written
@@ -334,7 +324,7 @@ pub proof fn strands_is_what_status_would_say(
       and failover.members.has(member) {
     prove member.is_measured(before)
     if before.head is some(head) and after.head is some(new_head) {
-      loss_is_from_the_furthest(before, candidate.node, head, candidate.figures.loss_bytes)
+      loss_is_from_the_furthest(before, candidate.member.node, head, candidate.figures.loss_bytes)
       promotion_cuts_the_history(
         before.history, after.history, promotion, head, new_head, theirs.written,
       )

@@ -7,7 +7,7 @@ fn failover_at(state: State, at: Int) -> Failover {
 }
 
 fn ranking(state: State, at: Int) -> Text {
-  failover_at(state, at).candidates.map(candidate => "{candidate.name}").join(" ")
+  failover_at(state, at).candidates.map(candidate => "{candidate.member.name}").join(" ")
 }
 
 test "candidates rank by loss, then priority, then what they have to replay, then name" {

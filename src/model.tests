@@ -568,7 +568,7 @@ fn World.check_failover(edit self, state: State, failover: Failover) {
   current = @known.current_line()
   candidates = current.map(line => @candidates(line)) else []
   excluded = Who.all.filter(who => @known.heard.has(who) and not candidates.has(who))
-  expect failover.candidates.map(candidate => candidate.name) == node_names(candidates)
+  expect failover.candidates.map(candidate => candidate.member.name) == node_names(candidates)
   expect failover.excluded().map(member => member.name) == node_names(excluded)
 
   expect failover.primary?.name == current.map(line => line.primary.node_name())

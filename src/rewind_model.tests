@@ -115,7 +115,7 @@ fn Cluster.check(self) -> Int {
       vouched_for += 1
     }
 
-    if failover.verdict() == :safe and failover.candidates[0].name == machine.name {
+    if failover.verdict() == :safe and failover.candidates[0].member.name == machine.name {
       expect machine.log == real_log
       vouched_for += 1
     }
