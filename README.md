@@ -1,14 +1,29 @@
 # How Far Behind Each Replica
 
-A collector of database log positions. Nodes report over UDP how far they have written, received and applied. It keeps each cluster's branching history on disk, and dates each position. Operators ask over TCP for each copy's lag in seconds, when it should catch up, what promoting it would lose, and whether it's stranded on an abandoned history. In a failover, it says which copy to promote, and whether that's safe yet.
+This server tells the operators of a database service how far behind each copy of a database is, and which copy to promote when the primary fails. Every node reports over UDP how far it has got in the primary's log of changes. The server, which this page calls the collector, keeps each cluster's history on disk and notes when each part of the log appeared. So it can give a copy's lag in seconds, when it should catch up, and what promoting it would lose. It only gives advice, and never promotes or stops a node.
+
+## How a log branches
+When a copy is promoted, it keeps the log as far as it had it, and writes its own bytes from there on. The old primary may have written other bytes past that place, so a count of bytes alone doesn't say what a node has.
+
+    1-a  ──────────┬── 520
+                  500
+    2-b            └────────────── 900
+
+- A **branch** is the log as one primary wrote it. It's named for a **generation** and that node, as in `2-b`. Each promotion takes a higher generation than any before it, and the highest is normally the **current** branch.
+- A **position** is a branch and a count of bytes from the very start of the log, as in `2-b/900`. A branch ends at the furthest position that any node has reported on it.
+- A **branch point** is the position at which a new branch left an older one. Above, b was promoted at `1-a/500`.
+- The **head** is the end of the current branch, here `2-b/900`. The **current history** is all the bytes that lead up to it.
+- A node is **stranded** if it went past a branch point on the old branch, as a did by 20 bytes. It can't follow the new primary until those bytes are undone or it's rebuilt.
 
 ## Running it
-Build it with `stet build`, and then, in bash:
+This builds the collector, plays the promotion above, and asks how each node stands. Run it in bash, from the project's folder.
 
 ```bash
+stet build
 export REPORT_KEY=$(openssl rand -hex 16)  # The nodes sign with this. It needs 16 bytes or more.
 TOKEN=$(openssl rand -hex 16)              # TOKENS lists operators as name:token,name:token.
-TOKENS=ann:$TOKEN tmp/main --reports 127.0.0.1:7400 --listen 127.0.0.1:7401 --data data --max-lag 30s &
+DATA=$(mktemp -d)                          # Each run of this example starts with no history.
+TOKENS=ann:$TOKEN tmp/main --reports 127.0.0.1:7400 --listen 127.0.0.1:7401 --data "$DATA" &
 sleep 1
 
 report() {
@@ -28,10 +43,12 @@ sleep 1
 exec 3<> /dev/tcp/127.0.0.1/7401
 printf 'auth %s\nstatus shop\n' "$TOKEN" >&3
 head -5 <&3
-kill $!
+exec 3>&-
+kill $! && wait $!
+rm -r "$DATA"
 ```
 
-That prints something like this:
+Besides the build's messages and the collector's log, it prints these lines, with slightly different times:
 
     ok 0
     ok 3
@@ -39,7 +56,33 @@ That prints something like this:
     b primary
     c healthy lag=2.012 lag_bytes=300 catch_up=3.021 loss=0.000 loss_bytes=0
 
-Neither port is encrypted, so keep them on a private network.
+So c has received all of the log, and promoting it would lose nothing. But it has yet to apply 300 bytes, the oldest of which has waited 2 seconds. In a failover, you would send `failover shop` to learn [which copy to promote](#choosing-a-copy-to-promote).
+
+In real use, give `--data` a folder that lasts, or leave it out to use `data`. `--max-lag` sets the most lag that a healthy copy may have, which is 30s by default. Neither port is encrypted, so keep them on a private network.
+
+## What's proved, and what's only tested
+Stet proves these main rules of the code, for every input. `stet prove --list-claims` lists every claim, including those on why a report is refused and on what an operator's change leaves alone.
+
+- **A copy that has applied everything shows no lag,** however long the primary has been idle.
+- **A copy that went past a branch point on the way to the current branch is never called healthy.** Two positions count as sharing just the bytes that were written on the same branch, and aren't compared if no known promotions connect them.
+- **Silence never looks like health.** A healthy copy's lag is within `--max-lag`, and both it and the primary have had a report accepted in the last 10 seconds. No copy is healthy while its cluster is [in doubt](#doubts) over a promotion, or while it or the head is on a branch that's [marked as rewound](#rewound-primaries).
+- **The bytes that a copy lags by, and that promoting it would lose, are counted exactly,** as far as the current history has been reported.
+- **A failover is called safe just when** the primary is still reporting that it has [stopped](#choosing-a-copy-to-promote), and the best candidate has every byte up to the head and no position on a rewound branch. A primary that's being heard as the current one is never called lost.
+- **No priority puts a candidate above one that loses less,** and a stranded, silent or rewound node is never a candidate. The nodes that a candidate is said to strand are just those that promoting it would.
+- **The branches, their ends and their branch points are just those that accepted reports told of,** less what an operator has removed. A report that's refused as faulty changes none of them, nor any position or date. Short of forgetting the cluster, nothing moves a branch point.
+- **No report is read or answered without a valid signature, and no command runs without a valid token.** A report gets `ok` only if the store said that it was saved.
+
+The proofs start from a report that has been parsed, and end at an answer that has yet to be printed. They trust the store to save a change whole or not at all, and to read it back unchanged. They also trust that every promotion is reported, that a primary never rewrites bytes unnoticed, that a branch which you drop was a mistake, and that the collector's clock isn't set back. Where one of those fails, a copy can wrongly be called healthy, or a failover safe, as [the limits](#limits) describe.
+
+These are only tested:
+
+- Each byte gets the right date, and so each figure in seconds is right.
+- The other healths and verdicts are chosen correctly, and a rival promotion loses when it should.
+- A doubt that couldn't be saved is held in memory until it ends.
+- A confirmed change survives a crash or a power cut.
+- The protocol's text is read and written correctly, and its limits on size are kept.
+
+The tests compare the collector with models whose nodes hold real logs, run it on a simulated network and disk that fail, and try the built server at its largest sizes and with its memory full. `stet test --scripts` runs them. The rest of this page is the reference.
 
 ## Reports
 Each node sends one datagram about every second, even when it's idle:
@@ -48,11 +91,10 @@ Each node sends one datagram about every second, even when it's idle:
 
 - The **signature** is the HMAC-SHA-256, in hex, of all that follows the first space. A datagram with a wrong one, or of over 8,192 bytes, gets no reply.
 - A **name** is 1 to 64 letters, digits, `-`, `_` and `.`.
-- A **branch** is a generation and the node that was promoted, as in `2-b`. Each promotion takes a generation higher than any before it, and the highest is the current history.
-- A **position** is a branch and a count of bytes from the very start of the log, as in `2-b/900`. A primary's WRITTEN is what's safely on its disk, on its own branch. It should repeat that for the other two.
+- WRITTEN, RECEIVED and APPLIED are positions. A primary's WRITTEN is what's safely on its disk, on its own branch. It should repeat that for the other two.
 - A **promotion** is a branch and its branch point, as in `2-b=1-a/500`. Datagrams get lost, so every node should repeat the latest few that it knows in every report.
 
-The reply is `ok` once the report is on disk. A node needn't wait for it. Otherwise it's `error` and one of these. After `down`, the report may have been saved. After the others it hasn't, though what [a refusal leaves behind](#after-a-failover) is on disk.
+The reply is `ok` once the report is on disk. A node needn't wait for it. Otherwise it's `error` and one of these. After `down`, the report may have been saved. After the others it hasn't, though what [a refusal leaves behind](#when-a-promotion-goes-wrong) is on disk.
 
 | Error | Meaning |
 |-|-|
@@ -60,7 +102,7 @@ The reply is `ok` once the report is on disk. A node needn't wait for it. Otherw
 | `clock` | UNIX_MS is over 10 seconds from the collector's clock. |
 | `stale` | UNIX_MS isn't later than in this node's last accepted report. If the node or its cluster has been forgotten, that stamp counts only while it's within 10 seconds of the collector's clock. |
 | `conflict` | It gives a branch a different branch point than before. |
-| `rewound` | A primary has written less than it gave as WRITTEN on this branch before, as the primary or as a copy, or the branch is [marked as rewound](#after-a-failover). It has to start a new branch. |
+| `rewound` | A primary has written less than it gave as WRITTEN on this branch before, as the primary or as a copy, or the branch is [marked as rewound](#rewound-primaries). It has to start a new branch. |
 | `full` | The cluster would have over 100 nodes or 1,000 branches. |
 | `down` | It couldn't be saved. |
 
@@ -80,6 +122,7 @@ Each is one line, and the first must be `auth TOKEN`. The reply is `ok N` and N 
 | `forget-branch CLUSTER BRANCH` | Takes [a branch that was reported by mistake](#dropping-a-branch), and its dates, out of the history. |
 | `forget-cluster CLUSTER` | Removes a cluster and its history. |
 
+### Health and figures
 A node's health is the first of these that fits:
 
 | Health | Meaning |
@@ -91,15 +134,15 @@ A node's health is the first of these that fits:
 | `primary` | It's writing the current history. |
 | `deposed` | It says that it's the primary, but of an older branch. |
 | `orphaned` | The current primary is silent, has stepped down or is refused as `rewound`, and may have written more than anyone has reported. |
-| `lagging` | Its lag is over `--max-lag`, which is 30s by default. |
-| `unknown` | It lacks bytes whose age isn't known, so its lag may be over that. Or it has a position on a branch that's [marked as rewound](#after-a-failover). |
+| `lagging` | Its lag is over `--max-lag`. |
+| `unknown` | It lacks bytes whose age isn't known, so its lag may be over that. Or it has a position on a branch that's [marked as rewound](#rewound-primaries). |
 | `healthy` | None of the above. |
 
 | Figure | Meaning |
 |-|-|
 | `lag`, `lag_bytes` | The age in seconds of the oldest byte that it hasn't applied, and how many there are. |
 | `catch_up` | The seconds until it's level, if it and the primary keep their pace, measured over at most the 10 seconds before its latest report. It's `never` if it isn't gaining, and `unknown` if there's no pace to go by, as just after either has been silent. |
-| `loss`, `loss_bytes` | What it doesn't have in any form, and promoting it would lose. `loss` is the seconds from the first such write to the last, so it's 0 for a single write. Only `loss_bytes=0` means that nothing known is lost. |
+| `loss`, `loss_bytes` | The part of the current history that it doesn't have in any form, and promoting it would lose. `loss` is the seconds from the first such write to the last, so it's 0 for a single write. Only `loss_bytes=0` means that nothing known is lost. |
 | `stranded_bytes` | How far it went past the branch point. |
 
 A byte's date is when the collector first heard of it, so times are as fine as the reports are frequent. Old dates are thinned, which makes one earlier by at most 5% of its age. A `+` after a time, or `or earlier` after a date, means that the node that wrote those bytes may not have been heard at the time, so they may be much older. Thinning never takes that away. Once bytes are over an hour old, it may give them the date of such bytes just before them, along with its `+`.
@@ -165,16 +208,23 @@ The **verdict** is the first of these that fits:
        d excluded health=silent priority=50
 
    Promoting c loses at least 100 bytes, and it has 500 to replay first.
-4. Shut a off by other means, and promote c at the furthest of its positions. `status shop` then calls a and d `stranded`, and they have to be rewound or rebuilt before they follow c.
+4. Shut a off by other means, and promote c at the furthest of its positions. `status shop` then calls a and d `stranded`, and they have to undo those bytes or be rebuilt before they follow c.
 
-## After a failover
-**A refused promotion.** A report that's refused as `clock`, `conflict`, `rewound`, `full` or `down`, and names a higher generation than any that its cluster knows, puts the cluster in doubt. No branch is then current, and every `status` line ends with `refused=NODE:ERROR`, from the first such report with the highest generation. The doubt ends when an accepted report tells of that generation or a higher one, or when that node or the cluster is forgotten. `forget-node` works even if the node isn't listed. A very old replay can't be told from a slow clock, so it may raise a doubt too. A stale report raises none, even if it gets `down`. A doubt over `down` is kept only in memory, so after a restart it takes the next such report to raise it again.
+## When a promotion goes wrong
+### Doubts
+A report that's refused as `clock`, `conflict`, `rewound`, `full` or `down`, and names a higher generation than any that its cluster knows, puts the cluster **in doubt**. No branch is then current, and every `status` line ends with `refused=NODE:ERROR`, from the first such report with the highest generation.
 
-**A primary that lost its log's end.** After one `error rewound`, every otherwise acceptable report as that branch's primary is `rewound` too, however far it has written, and the branch counts as having no primary. The node in a branch's name marks it as rewound in the same way if it reports as a copy, with less WRITTEN on it than it gave before. That report is still accepted. It marks nothing if the cluster knows a higher generation, from that report or before, since an old primary that's being rebuilt reports just so. If the report was mistaken, forgetting the node or the cluster lifts this.
+The doubt ends when an accepted report tells of that generation or a higher one, or when that node or the cluster is forgotten. `forget-node` works even if the node isn't listed. A stale report raises none, even if it gets `down`. A doubt over `down` is kept only in memory, so after a restart it takes the next such report to raise it again.
 
-The mark outlasts the next promotion, since positions can't show whether a copy has the bytes that were lost or the ones that were written in their place. While a copy has any of its three positions on that branch, it's `unknown` where it would be `healthy`. It keeps its figures and its place among the candidates, but if it's the best, the verdict is `risky` where it would be `safe`. Rebuild it from the new primary.
+### Rewound primaries
+A primary that comes back with less of its log than it had reported may go on to write other bytes at the same positions. So it gets `error rewound`, and its branch is **marked as rewound**. From then on, every otherwise acceptable report as that branch's primary is `rewound` too, however far it has written, and the branch counts as having no primary.
 
-**Rival promotions.** Branches that share the highest generation are rivals. Among several, one is current only if it alone still has its primary. A rival loses for good when its primary reports as a copy or is forgotten, while another still has its own. It's then no longer a rival, and is never current. The last rival left is current, with or without its primary.
+The node in a branch's name marks it as rewound in the same way if it reports as a copy, with less WRITTEN on it than it gave before. That report is still accepted. It marks nothing if the cluster knows a higher generation, from that report or before, since an old primary that's being rebuilt reports just so. If the report was mistaken, forgetting the node or the cluster lifts this.
+
+The mark outlasts the next promotion, since positions can't show whether a copy has the old bytes or the ones that were written in their place. While a copy has any of its three positions on that branch, it's `unknown` where it would be `healthy`. It keeps its figures and its place among the candidates, but if it's the best, the verdict is `risky` where it would be `safe`. Rebuild it from the new primary.
+
+### Rival promotions
+Two copies that are promoted at once may take the same generation. Branches that share the highest generation are rivals. Among several, one is current only if it alone still has its primary. A rival loses for good when its primary reports as a copy or is forgotten, while another still has its own. It's then no longer a rival, and is never current. The last rival left is current, with or without its primary.
 
 ## Dropping a branch
 `forget-branch shop 9-c` takes that branch and its dates out of the history. Every command then goes by the branches that remain, and it no longer counts toward the 1,000. Nodes, priorities, other branches and any doubt stay as they are. The reply is `ok 0` once it's on disk, and it's logged with your name. It's `error missing` if there's no such cluster or branch, and `error needed` for any of these, which changes nothing and leaves the connection open:
@@ -195,77 +245,46 @@ A copy c has reported `9-c/500`, and now every node is `unknown`, or `stranded` 
 1. Find the branch that never existed in `history shop`. It's usually the last line.
 2. Put c right, so that it names `9-c` in no position or promotion, and wait for its next report. If it's gone for good, use `forget-node shop c`.
 3. Send `forget-branch shop 9-c`. If there are several wrong branches, drop each, from the highest down.
-4. Check that `history shop` calls the real branch current, and look at `status shop`. A copy that's behind may have `catch_up=unknown` for its next 10 seconds of reports. If lines end with `refused=`, there's [a doubt](#after-a-failover) to settle too.
+4. Check that `history shop` calls the real branch current, and look at `status shop`. A copy that's behind may have `catch_up=unknown` for its next 10 seconds of reports. If lines end with `refused=`, there's [a doubt](#doubts) to settle too.
 
 ## Limits
-- **A promoted copy is taken to replay all that it has.** So lag is measured from what it has applied, and loss from the furthest of its three positions. One that takes over sooner loses more than `loss` says.
-- **A stranded copy is believed once it reports otherwise.** Nothing checks that it was really rewound or rebuilt.
-- **A copy on a rewound branch is believed once it reports only later branches.** Nothing checks that it was rebuilt, and it may have just carried on with the wrong bytes. That includes one that was promoted itself, if another is then promoted from the same rewound branch.
-- **Forgetting a rewound primary lifts the mark,** even if you forgot it for another reason. Copies that hold the lost bytes can then be `healthy`, and a failover `safe`.
-- **Only the primary's own branch is marked.** If it also lost bytes that it had inherited, a copy that's still on an older branch can be `healthy` with those after the next promotion.
+
+### Setting it up
 - **Nodes share one key.** Whoever has it can report for any node of any cluster.
-- **The collector's clock is trusted not to step far back.** After a step of two minutes, everyone is `silent` for two minutes, and then a dead copy is `healthy` for 10 seconds. A lag that spans the step is two minutes short.
-- **A primary's lower report never brings the head back.** A position that's wrongly too high makes every other copy lag, until the primary passes it, a promotion leaves it behind, or its branch or cluster is forgotten.
+- **A very old datagram can't be told from a slow clock.** Anyone who captured one that names a generation which you've since dropped can send it again without the key, and put the cluster in doubt. `forget-node` ends the doubt, but also resets that node's priority.
+- **Don't name a node `-`.** It's a valid name, but `best=-` otherwise means that there's no candidate.
+- **The collector's clock mustn't step far back.** After a step of two minutes, everyone is `silent` for two minutes, and then a dead copy is `healthy` for 10 seconds. A lag that spans the step is two minutes short. If you forget the nodes so that they're heard sooner, a lag that begins after the step can be short too: the copy is `unknown` until the clock catches up, and then `healthy`.
+
+### Reading a copy's status
+- **A primary's lower report never brings the head back.** A copy that reports more than its primary wrote can be `healthy`, and makes every other copy lag. That lasts until the primary passes it, a promotion leaves it behind, or you remove its branch or cluster.
+- **A stranded copy is believed once it reports otherwise.** Nothing checks that it was really put right.
+- **Thinning can shrink `loss`.** An hour later, 48 seconds of writes may share one date, and show as `loss=0.000` with no `+`. `loss_bytes` stays exact.
 - **Thinning may spread a `+` after an hour.** So with a `--max-lag` longer than that, a copy that's within it can be `unknown`.
-- **A primary that lost unreported bytes, and came back as a level copy, looks `stopped`.** So the verdict can be `safe` though those bytes are gone.
-- **`stopped` goes by the primary's latest accepted report,** which may be 10 seconds old. The collector doesn't keep it from writing again.
-- **Doubts over `down` need memory too.** With `STET_MEMORY=32M` and the store full, there's room for about 8,000 with the longest names, and more with short ones. For 10 seconds after one doesn't fit, nobody knows which cluster it was for. So `failover` alone gives `error down`, and so do `status`, `history`, `date` and `failover` for any cluster that has no such doubt.
+
+### Failing over
+- **A promoted copy is taken to replay all that it has.** So lag is measured from what it has applied, and loss from the furthest of its three positions. One that takes over sooner loses more than `loss` says.
 - **A node is heard only when its report is accepted.** A primary whose reports all get `down` or `clock` goes `silent`, and is `lost` once its branch stops growing. Check it by other means before you act on `risky`.
+- **`stopped` goes by the primary's latest accepted report,** which may be 10 seconds old. The collector doesn't keep it from writing again, and if its new reports are refused as `clock` or `down`, the verdict stays `safe` until it's silent.
+- **A primary that lost unreported bytes, and came back as a level copy, looks `stopped`.** So the verdict can be `safe` though those bytes are gone.
+- **Settle any rival promotion before a switchover.** If a dead rival primary is still listed, the real branch loses for good when its own primary steps down.
+
+### Sorting out a refused promotion
+- **A refused rival raises no doubt,** since its generation isn't new. Copies stay `healthy`, and nothing shows that there are two primaries.
+- **The first branch point to be reported stands, even if it's wrong.** The real primary then gets `error conflict`, which neither `status` nor `failover` shows. A copy that's past the real branch point can be the best candidate, with `loss_bytes=0`. Dropping the branch doesn't let the real branch point in.
+- **A doubt names only one node.** Forgetting that node ends it, even if others told of the same promotion, and copies can be `healthy` until the next refused report.
+- **A cluster has no way past 1,000 real promotions.** The next gets `error full`, and leaves it in doubt. Each old branch is needed by the one after it, so only `forget-cluster` makes room.
+
+### Recovering from a rewound primary
+- **A short log can go unnoticed.** It's seen only in a report that's saved, and isn't refused for another reason, such as `clock` or `down`. If the primary has written past its old end by the time it's heard, copies that hold the old bytes are `healthy`.
+- **Only the primary's own branch is marked.** If it also lacks bytes that it had inherited, a copy that's still on an older branch can be `healthy` with those after the next promotion.
+- **Forgetting a rewound primary lifts the mark,** even if you forgot it for another reason. Copies that hold the old bytes can then be `healthy`, and a failover `safe`.
+- **A copy on a rewound branch is believed once it reports only later branches.** Nothing checks that it was rebuilt, and it may have just carried on with the wrong bytes. That includes one that was promoted itself, if another is then promoted from the same rewound branch.
+
+### Undoing a mistaken branch
 - **A drop is taken on your word.** If the branch was real, the one before it may be current again until a node reports it, and copies that it stranded can be `healthy`, or the best of a `safe` verdict.
-- **A drop doesn't undo what else the mistake did.** A wrong branch point may have lengthened a real branch, and that stays. A doubt that the wrong generation ended or prevented is only raised by the next refused report.
+- **A drop doesn't free the branch's name,** though `history` no longer shows it. If that node is really promoted to that generation at another branch point, it gets `error conflict`, and the cluster is in doubt. So take a higher generation.
+- **A drop doesn't undo what else the mistake did.** A wrong branch point may have lengthened a real branch, so that level copies lag and its primary isn't `stopped` when it steps down. A real branch that lost to the mistaken one stays lost. A doubt that the wrong generation ended or prevented is only raised by the next refused report.
 
-## What's proved
-Here, the **head** is the end of the current branch, and what a node **has** is what its latest report says.
-
-**What's stored**, for any report or command:
-- An accepted report becomes its node's latest. The branches, their ends and their branch points are then exactly those that were known before or that it told of. No other node's report changes.
-- A report is refused if its stamp is over 10 seconds from the collector's clock, or is `stale`. Forgetting a node or its cluster keeps its last stamp. A report that gives a branch another branch point is refused too.
-- A primary is refused if its branch is rewound, or it has written less than it said before. That covers each WRITTEN on that branch in its own accepted reports, in either role, since the branch was last dropped. Other nodes' reports don't count.
-- A refused report changes no node's positions, and no branch's end, branch point or dates. A stale one changes nothing. After any other refusal but `down`, no branch stays current if the report named a higher generation.
-- A report that the store gives no answer to is passed on to raise a doubt. It has one just when it isn't stale, and names a higher generation than its cluster knows or has a saved doubt over. With that doubt added to the rows, no lower branch is current. Keeping it in memory, adding it for each command and ending it are only tested.
-- `error rewound` marks the branch, and the node if it's listed. An accepted report marks a branch just when it's from the node in its name, gives less WRITTEN there than that node said before, and no higher generation is known. No report or drop lifts the branch's mark. An accepted report ends a doubt just when it names the doubt's generation or a higher one.
-- Each of `clock`, `stale`, `conflict`, `rewound` and `full` is given only for [its own reason](#reports).
-- No report changes a priority, and a node that's newly listed has 50. Setting one changes nothing else, and works just for a listed node.
-- A branch is dropped just when it exists and isn't [needed](#dropping-a-branch). That takes it and all its dates out of the history. It changes no node, priority or doubt, and nothing that's stored about another branch. A drop that's refused changes nothing.
-- Short of forgetting the cluster, nothing moves a branch point or revives a lost rival, even if its branch is dropped and comes back. Nothing shortens a branch that's in the history, or removes one that's needed. All that is also checked on every change.
-
-**What a node's status says**, whatever is stored:
-- It's judged by the current branch and the branch points in the history. The current branch is the one of the highest generation that hasn't lost. If there are several, it's the only one that still has its primary. Otherwise, or in doubt, none is current.
-- No copy is healthy while its cluster is in doubt, the current branch is rewound, or it has a position on a rewound branch.
-- Two positions are counted as sharing exactly the bytes that were written on the same branch. If no known promotions connect them, they aren't compared.
-- A copy that has any byte outside the current history is never called healthy. That includes one that went past a branch point that leads to the current branch. Just those copies are called stranded, unless they're `rewound` or can't be compared with the head.
-- A copy that has applied everything gets no lag, however long the primary has been idle. It's healthy if it has nothing else, it isn't `rewound`, its positions can be compared and none is on a rewound branch, and both it and the primary are reporting.
-- `lag_bytes` counts exactly the bytes of the current history that a copy hasn't applied, and `loss_bytes` those that it doesn't have.
-- `lag` is the age of the date that's found for the first byte that it hasn't applied. Whether that date and its `+` are right is only tested.
-- A healthy copy's lag is known, has no `+` and is within `--max-lag`, and both it and the primary have been heard in the last 10 seconds.
-
-**What a failover says**, whatever is stored:
-- It's `safe` just when the best candidate has every byte up to the head and no position on a rewound branch, and the primary has stopped. That is, the primary was heard in the last 10 seconds as a copy whose WRITTEN is the head, it has nothing outside the current history, and neither it nor its branch is rewound.
-- The primary is never `lost` if it was heard in the last 10 seconds, and its latest accepted report is as the current branch's primary.
-- The candidates are just the nodes that [the rule](#choosing-a-copy-to-promote) allows, given their health. Each was heard in the last 10 seconds, has nothing outside the current history, and isn't `rewound`.
-- They're in order of `loss_bytes`, then priority, then the bytes to replay. So no priority puts one above another that loses less.
-- A candidate strands just the listed nodes that `status` would newly call `stranded`, once a branch of a higher generation that starts at the furthest of its positions is current.
-
-**Three more** hold if the stored history is sound: each branch has dates for its bytes, and reaches its branch point, which is on an older branch. It's proved to start sound and stay so, but what's read from disk at startup isn't checked.
-- With `loss_bytes=0`, a copy has every byte of the current history that an accepted report told of, on whichever branch, unless that branch was dropped afterwards.
-- So does the best candidate, when the verdict is `safe`.
-- Judging a node never panics. That leaves out the store's own checks on its rows, and running out of stack, which is tested at 1,000 branches.
-
-**Who gets in:** no report is read, and no datagram is answered, unless its signature was verified. No command runs unless the connection gave a valid token. Nothing else in this program changes the stored rows, and `ok` is the reply to a report only if the store said that its change was saved.
-
-The proofs start from a report that has been read, and end at a status or a verdict that has yet to be printed. They take the store's word for its tables, and for saving a change whole or not at all. They also take four things on trust, and where one fails, a copy can wrongly be called healthy, or a failover safe:
-- **Each promotion is told of.** One that only refused reports tell of strands nobody, and raises a doubt only if its generation is new.
-- **A primary never writes other bytes in place of ones that it lost, on the same branch.** The `rewound` mark guards against that only in part. The loss is seen only if it gives less WRITTEN on that branch than before, in a report that's saved and isn't refused for another reason, and as a copy only until there's a higher generation. [The limits](#limits) say where the guard ends.
-- **A dropped branch was a mistake.** Its bytes count toward nobody's loss, and its branch point strands nobody.
-- **The collector's clock measures time.** If it's set back, every silence and lag that spans the change looks that much shorter.
-
-## What's only tested
-- Reading and writing the protocol's text, passing each node and the time to be judged, and what a stranger is told on TCP.
-- Dates, each `+`, thinning, `loss` in seconds, `catch_up` and `stranded_bytes`, and the choice among the healths other than `healthy`, `stranded`, `rewound` and `silent`.
-- The rest of the choice between `writing` and `lost`, and that among the verdicts other than `safe`. Also `replay_bytes`, the `excluded` lines, whatever is in `status` order, the fleet's lines, and that `failover` doesn't panic or change anything.
-- That a rival loses just when it should, which refusal a doubt names, and that a forgotten node's stamp is kept for long enough.
-- The choice between `error missing` and `error needed`, and that `date` answers as before for the branches that remain after a drop.
-- That a malformed report changes nothing. A test compares every stored row before and after each kind of refusal.
-- That a cluster is held to 100 nodes and 1,000 branches, and that what a report, a refusal, a priority or a forget has stored survives a crash or a power cut once it's answered.
-
-Every health, verdict, ranking, `+` and figure but `catch_up` is compared with a model whose nodes hold real logs. It draws late branch points, rival primaries, late and repeated reports, wrong clocks, conflicts, primaries that report less than before, silences, nodes that are promoted and rebuilt unheard, priorities, switchovers, forgotten nodes and clusters, and branches that are dropped and come back. It also promotes each candidate, to see whom that strands. In a second model they really do lose bytes and write others there, and no copy that holds a lost one may be `healthy` or `safe`, short of [the limits](#limits). Doubts are compared with the replies through drawn disk faults, and tried on the built server with its memory full. `catch_up` is compared with drawn speeds, through silences of the copy and of the primary.
+### Running short of memory
+- **Doubts over `down` need memory too.** With `STET_MEMORY=32M` and the store full, there's room for about 8,000 with the longest names, and more with short ones. For 10 seconds after one doesn't fit, nobody knows which cluster it was for. So `failover` alone gives `error down`, and so do `status`, `history`, `date` and `failover` for any cluster that has no such doubt.
+- **A listing that's too large resets the connection, with no `error` line.** With `STET_MEMORY=64M`, `failover` alone does that at 200,000 clusters, and `clusters` at 300,000. With memory full, far fewer are enough.
