@@ -1,6 +1,6 @@
-// A primary that comes back with less of its log than it said that it had written. It may
-// go on to write other bytes at the same positions, so its branch is marked as rewound, until an
-// operator forgets the node. As the primary it's also refused, but as a copy it's still heard.
+// A primary that comes back with less of its log than it said that it had written. It may go on to
+// write other bytes at the same positions, so its branch is marked as rewound until an operator
+// forgets the node. As the primary it's also refused, but as a copy it's still heard.
 part of state
 
 fn State.falls_short(self, report: Report) -> Bool {
